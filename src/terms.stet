@@ -88,7 +88,45 @@ pub fn Terms.disposal(self, today: Date) -> Disposal {
 
 pub fn Disposal.has_come(self, today: Date) -> Bool { self is :from(date) and date <= today }
 
-pub fn Terms.is_expired(self, today: Date) -> Bool { @disposal(today).has_come(today) }
+pub fn Terms.is_expired(self, today: Date) -> Bool {
+  // A date that's missing keeps the folder, and so do dates that disagree.
+  claim if result { @missing_dates.is_empty() and not @ends.is_empty() }
+  claim if result {
+    every a in @ends {
+      every b in @ends { a == b }
+    }
+  }
+
+  claim if result {
+    every a in @amendments {
+      a.signed <= today and a.signed <= a.ends and every b in @amendments {
+        if a.signed == b.signed { a.ends == b.ends }
+      }
+    }
+  }
+
+  // The whole period has run from the end date as last amended.
+  claim if result and @amendments.is_empty() {
+    every end in @ends { has_run(@retention, end, today) }
+  }
+
+  claim if result {
+    every last in @amendments {
+      if @amendments.all(other => other.signed <= last.signed) {
+        has_run(@retention, last.ends, today)
+      }
+    }
+  }
+
+  @disposal(today).has_come(today)
+}
+
+// Counts calendar months by itself, so that it shares no date arithmetic with the code.
+spec fn has_run(retention: Retention?, end: Date, today: Date) -> Bool {
+  some(:months(months)) = retention else return false
+  passed = (today.year - end.year) * 12 + today.month - end.month
+  passed > months or (passed == months and today.day > end.day)
+}
 
 // Whether someone could think that the folder should be gone: the period has run from one of the
 // end dates that it has ever had, or there's no telling.
