@@ -92,7 +92,7 @@ spec fn Family.is_passed_up(self, marks: [Bool], found: [Size?], at: Int) -> Boo
     and if is_found and @parents.get(at) is some(some(above)) { found.get(above) is some(some(_)) }
 }
 
-proof fn Family.within_parent(self, low: Int, middle: Int, high: Size) {
+pub proof fn Family.within_parent(self, low: Int, middle: Int, high: Size) {
   require @is_within(low, middle), @parents.get(middle) == some(some(high))
   decreases max(low, 0)
   claim @is_within(low, high)

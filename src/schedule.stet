@@ -1,0 +1,121 @@
+// Which folders may go today, according to the register alone.
+import time { Date }
+import ./family { Family }
+import ./terms { Disposal, Terms }
+
+pub data Hold { id: Text, released: Date?, reason: Text }
+pub data Contract { id: Text, folder: Text, terms: Terms, holds: List<Hold> = [] }
+
+pub data Register { contracts: List<Contract>, family: Family }
+  where contracts.size == family.parents.size
+
+// Why a folder has to stay. The numbers are positions in the register.
+pub type Reason =
+  | held(Size)  // There's a hold on that contract, which is this one or an agreement above it.
+  | not_expired
+  | needed_by(Size)  // That contract is under this one, and is held or hasn't expired.
+
+// A hold lasts through the day of its release.
+pub fn Hold.is_in_force(self, today: Date) -> Bool {
+  claim result == not (@released is some(date) and date < today)
+
+  @released is none or (@released is some(date) and today <= date)
+}
+
+spec fn Register.is_held(self, at: Int, today: Date) -> Bool {
+  any above in 0..@contracts.size {
+    @family.is_within(at, above) and @contracts[above].holds.any(hold => hold.is_in_force(today))
+  }
+}
+
+spec fn Register.may_go(self, at: Int, today: Date) -> Bool {
+  every under in 0..@contracts.size {
+    if @family.is_within(under, at) {
+      @contracts[under].terms.is_expired(today) and not @is_held(under, today)
+    }
+  }
+}
+
+pub type Schedule {
+  pub readonly register: Register,
+  pub readonly today: Date,
+  pub readonly reasons: List<Reason?>,  // none for each folder that's due
+}
+  claim @reasons.size == @register.contracts.size
+  // A folder is due exactly when its contract and all those under it have expired and aren't held.
+  claim every at, reason in @reasons { (reason is none) == @register.may_go(at, @today) }
+
+pub fn Schedule.new(take register: Register, today: Date) -> Schedule {
+  claim result.register == old register and result.today == today
+
+  has_hold = register.contracts.map(contract => contract.holds.any(hold => hold.is_in_force(today)))
+  held_by = register.family.marked_above(has_hold)
+  is_expired = register.contracts.map(contract => contract.terms.is_expired(today))
+  must_stay = List.filled_by(held_by.size, at => held_by[at] is not none or not is_expired[at])
+  needed_by = register.family.marked_below(must_stay)
+  reasons = List.filled_by(held_by.size, at => reason(held_by[at], is_expired[at], needed_by[at]))
+  Schedule { register, today, reasons }
+}
+
+fn reason(held_by: Size?, is_expired: Bool, needed_by: Size?) -> Reason? {
+  if held_by is some(above) { return :held(above) }
+  if not is_expired { return :not_expired }
+  :needed_by(try needed_by)
+}
+
+pub fn Schedule.is_due(self, at: Size) -> Bool {
+  require at < @reasons.size
+
+  // Nothing under a hold is due.
+  claim if result {
+    every hold in @register.contracts[at].holds { not hold.is_in_force(@today) }
+  }
+
+  // No parent is due while a contract under it isn't.
+  claim if result {
+    every child, parent in @register.family.parents {
+      if parent == at { @reasons[child] is none }
+    }
+  }
+
+  prove every child, parent in @register.family.parents {
+    if parent == at and @reasons[at] is none { @reasons[child] is none }
+  } by {
+    @register.goes_with_its_parent(child, at, @today)
+  }
+
+  @reasons[at] is none
+}
+
+proof fn Register.goes_with_its_parent(self, child: Size, parent: Size, today: Date) {
+  claim if @family.parents.get(child) == some(some(parent)) and @may_go(parent, today) {
+    @may_go(child, today)
+  }
+
+  if @family.parents.get(child) == some(some(parent)) {
+    prove every under in 0..@contracts.size {
+      if @family.is_within(under, child) { @family.is_within(under, parent) }
+    } by {
+      if @family.is_within(under, child) { @family.within_parent(under, child, parent) }
+    }
+  }
+}
+
+// Returns each folder's disposal date, holds aside: the latest of its own and those under it.
+pub fn Schedule.disposal_dates(self) -> List<Disposal> {
+  var dates = @register.contracts.map(contract => contract.terms.disposal(@today))
+  for at, parent in reverse @register.family.parents {
+    if parent is some(above) { dates[above] = later(dates[above], dates[at]) }
+  }
+
+  dates
+}
+
+fn later(first: Disposal, second: Disposal) -> Disposal {
+  match (first, second) {
+    (:from(a), :from(b)) => :from(max(a, b))
+    (:permanent, _) | (_, :permanent) => :permanent
+    (:unknown(_), _) => first
+    (_, :unknown(_)) => second
+  }
+}

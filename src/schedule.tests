@@ -1,0 +1,57 @@
+import ./helpers { day }
+
+fn today() -> Date { day("2027-01-07") }
+
+table State | end: Str     | is_held: Bool {
+  expired   | "2010-01-01" | false
+  held      | "2010-01-01" | true
+  running   | "2030-01-01" | false
+  undated   | ""           | false
+}
+
+fn schedule_of(rows: [(State, Size?)]) -> Schedule {
+  var contracts = List<Contract>(), family = Family.new()
+  for at, (state, parent) in rows {
+    terms = Terms {
+      retention: :months(12),
+      ends: if state.end == "" { [] } else { [day(state.end)] },
+    }
+
+    holds: List<Hold> = if state.is_held {
+      [Hold { id: "H", released: none, reason: "" }]
+    } else {
+      []
+    }
+
+    contracts.push(Contract { id: "C{at}", folder: "c{at}", terms, holds })
+    family.add(parent)
+  }
+
+  Schedule.new(Register { contracts, family }, today())
+}
+
+test "a hold lasts through the day of its release" {
+  expect Hold { id: "H", released: today(), reason: "" }.is_in_force(today())
+  expect not Hold { id: "H", released: day("2027-01-06"), reason: "" }.is_in_force(today())
+}
+
+test "a hold keeps what's under it and above it, but not what's beside it" {
+  schedule = schedule_of([(:expired, none), (:held, 0), (:expired, 1), (:expired, 0)])
+  expect schedule.reasons == [:needed_by(1), :held(1), :held(1), none]
+}
+
+test "a parent stays for a contract at any depth, and takes its date" {
+  schedule = schedule_of([(:expired, none), (:expired, 0), (:running, 1)])
+  expect schedule.reasons == [:needed_by(2), :needed_by(2), :not_expired]
+  expect schedule.disposal_dates().all(date => date == :from(day("2031-01-02")))
+}
+
+test "a parent has no date while a contract under it has none" {
+  schedule = schedule_of([(:expired, none), (:undated, 0), (:expired, 0)])
+  expect schedule.reasons == [:needed_by(1), :not_expired, none]
+  expect schedule.disposal_dates()[0] == :unknown(:no_end_date)
+}
+
+test "an expired contract needn't wait for its parent" {
+  expect schedule_of([(:running, none), (:expired, 0)]).reasons == [:not_expired, none]
+}
