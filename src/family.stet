@@ -25,6 +25,22 @@ pub spec fn Family.is_within(self, low: Int, high: Int) -> Bool {
   parent < low and @is_within(parent, high)
 }
 
+pub fn Family.is_under(self, low: Size, high: Size) -> Bool {
+  require low < @parents.size
+  claim result == (low != high and @is_within(low, high))
+
+  var at = low
+  while @parents[at] is some(parent) {
+    invariant at <= low and (at == low or at != high)
+    invariant low == high or @is_within(low, high) == @is_within(at, high)
+
+    if parent == high { return true }
+    at = parent
+  }
+
+  false
+}
+
 // For each contract, finds the nearest marked one among itself and the agreements above it.
 pub fn Family.marked_above(self, marks: [Bool]) -> List<Size?> {
   require marks.size == @parents.size

@@ -1,0 +1,238 @@
+// Reads the register's four CSV files. A doubtful end date only keeps its own contract, but any
+// other mistake refuses the whole register, since there's no telling which folder it was to keep.
+import csv
+import time { Date }
+import unicode
+import ./display { quoted }
+import ./family { Family }
+import ./schedule { Contract, Hold, Register }
+import ./terms { Amendment, AmendmentKind, Months, Retention, Terms }
+
+pub table Sheet | file_name: Str {
+  retention     | "retention.csv"
+  contracts     | "contracts.csv"
+  amendments    | "amendments.csv"
+  holds         | "holds.csv"
+}
+
+pub data Sheets { retention: Text, contracts: Text, amendments: Text, holds: Text }
+
+// The failure for a register that can't be trusted. It has a line for each mistake.
+pub data Mistakes { lines: List<Text> }
+
+data RetentionRow is csv.Csv { category: Text, keep: Text }
+data AmendmentRow is csv.Csv { contract: Text, kind: Text, signed: Text, ends: Text }
+data HoldRow is csv.Csv { hold: Text, contract: Text, released: Text, reason: Text }
+
+data ContractRow is csv.Csv {
+  contract: Text,
+  folder: Text,
+  category: Text,
+  parent: Text,
+  starts: Text,
+  ends: Text,
+}
+
+// A contract whose parent is still only a name. `place` is where it was first listed.
+data Draft { contract: Contract, category: Text, parent: Text, place: Text }
+
+type Reader {
+  periods: Map<Text, Retention> = Map(),
+  drafts: Map<Text, Draft> = Map(),
+  mistakes: List<Text> = [],
+}
+
+pub fn parse(sheets: Sheets) -> Register {
+  var reader = Reader {}
+  for (place, row) in rows<RetentionRow>(:retention, sheets.retention) {
+    reader.add_period(place, row)
+  }
+
+  for (place, row) in rows<ContractRow>(:contracts, sheets.contracts) {
+    reader.add_contract(place, row)
+  }
+
+  for (place, row) in rows<AmendmentRow>(:amendments, sheets.amendments) {
+    reader.add_amendment(place, row)
+  }
+
+  for (place, row) in rows<HoldRow>(:holds, sheets.holds) { reader.add_hold(place, row) }
+
+  mistakes = reader.mistakes + unknown_parents(reader.drafts)
+  if not mistakes.is_empty() { fail Mistakes { lines: mistakes } }
+  register = parents_first(reader.drafts)
+  overlaps = overlapping_folders(register)
+  if not overlaps.is_empty() { fail Mistakes { lines: overlaps } }
+  register
+}
+
+// Returns each row with its place, such as "holds.csv line 2". The header is required even if there
+// are no rows, so a file that was emptied isn't taken for one with no holds.
+fn rows<T: csv.Csv + Owned>(sheet: Sheet, text: Str) -> List<(Text, T)> {
+  var found = List<(Text, T)>()
+  {
+    var reader = csv.named_reader(text, ',')
+    reader.rename_columns(name => name.trim().lower_ascii())
+    if csv.column_names<T>().first_where(name => not reader.names.has(name)) is some(name) {
+      fail Mistakes { lines: ["{sheet.file_name}: there's no column {quoted(name)}"] }
+    }
+
+    while reader.next() {
+      if reader.row.all(cell => cell.is_blank()) { continue }
+      row = reader.decode<T>(csv.RecordOptions { trim_cells: true })
+      found.push(("{sheet.file_name} line {reader.line}", row))
+    }
+  } catch e {
+    match e {
+      Mistakes(mistakes) => fail mistakes
+      csv.ParseError(error) => fail Mistakes { lines: ["{sheet.file_name}: {error}"] }
+      csv.RecordError(error) => fail Mistakes { lines: ["{sheet.file_name}: {error}"] }
+    }
+  }
+
+  found
+}
+
+fn Reader.refuse(edit self, place: Str, mistake: Str) { @mistakes.push("{place}: {mistake}") }
+
+fn parse_retention(text: Str) -> Retention? {
+  if text == "permanent" { return :permanent }
+  (digits, unit) = text.cut(' ')
+  count = try digits.parse_digits(10)
+  months = match try unit {
+    "year" | "years" => try count.checked_mul(12)
+    "month" | "months" => count
+    else => return none
+  }
+
+  :months(try Months.of(months))
+}
+
+fn Reader.add_period(edit self, place: Str, row: RetentionRow) {
+  period = parse_retention(row.keep.lower_ascii())
+    else return @refuse(place, "write a period as \"7 years\", \"18 months\" or \"permanent\"")
+  if row.category.is_empty() { return @refuse(place, "the category is blank") }
+  if @periods.get_or_insert(row.category, period) != period {
+    @refuse(place, "{quoted(row.category)} already has another period")
+  }
+}
+
+fn is_below_archive(folder: Str) -> Bool {
+  not folder.has('\0') and folder.split('/').all(name => name is not "" | "." | "..")
+}
+
+fn Reader.add_contract(edit self, place: Str, row: ContractRow) {
+  if row.contract.is_empty() { return @refuse(place, "the contract is blank") }
+  folder = row.folder.trim_suffix("/")
+  if not is_below_archive(folder) {
+    @refuse(place, "{quoted(row.folder)} isn't a path below the archive, such as acme/2015")
+  }
+
+  starts = Date.parse(row.starts)
+  if starts is none and not row.starts.is_empty() {
+    @refuse(place, "the start date is neither blank nor YYYY-MM-DD")
+  }
+
+  terms = Terms { retention: @periods.get(row.category), starts }
+  contract = Contract { id: row.contract, folder, terms }
+  first = Draft { contract, category: row.category, parent: row.parent, place }
+  edit draft = @drafts.get_or_insert(row.contract, first)
+  match Date.parse(row.ends) {
+    some(end) => draft.contract.terms.ends.push(end)
+    none => draft.contract.terms.missing_dates.push(place)
+  }
+
+  is_same = draft.contract.folder == folder
+    and draft.contract.terms.starts == starts
+    and draft.category == row.category
+    and draft.parent == row.parent
+  if not is_same {
+    @refuse(place, "{quoted(row.contract)} has other details on {draft.place}")
+  }
+}
+
+fn not_listed(id: Str) -> Text { "{quoted(id)} isn't in contracts.csv" }
+
+fn Reader.add_amendment(edit self, place: Str, row: AmendmentRow) {
+  kind = AmendmentKind.from_name(row.kind.lower_ascii())
+    else return @refuse(place, "the kind is neither renewal nor amendment")
+  edit draft = @drafts.get(row.contract) else return @refuse(place, not_listed(row.contract))
+  match (Date.parse(row.signed), Date.parse(row.ends)) {
+    (some(signed), some(ends)) =>
+      draft.contract.terms.amendments.push(Amendment { kind, signed, ends })
+    else => draft.contract.terms.missing_dates.push(place)
+  }
+}
+
+fn Reader.add_hold(edit self, place: Str, row: HoldRow) {
+  released = Date.parse(row.released)
+  if released is none and not row.released.is_empty() {
+    return @refuse(place, "the release date is neither blank nor YYYY-MM-DD")
+  }
+
+  edit draft = @drafts.get(row.contract) else return @refuse(place, not_listed(row.contract))
+  draft.contract.holds.push(Hold { id: row.hold, released, reason: row.reason })
+}
+
+fn unknown_parents(drafts: Map<Text, Draft>) -> List<Text> {
+  var mistakes = List<Text>()
+  for _, draft in drafts {
+    if not draft.parent.is_empty() and not drafts.has(draft.parent) {
+      mistakes.push("{draft.place}: the parent {not_listed(draft.parent)}")
+    }
+  }
+
+  mistakes
+}
+
+// Keeps the register's order, except that a parent is moved ahead of the contracts under it.
+fn parents_first(drafts: Map<Text, Draft>) -> Register {
+  var contracts = List<Contract>(), family = Family.new(), positions = Map<Text, Size>()
+  for id, draft in drafts {
+    var chain = Set<Text>(), next = id
+    while not positions.has(next) and drafts.get(next) is some(above) {
+      if not chain.add(next) {
+        fail Mistakes { lines: ["{draft.place}: its chain of parents runs in a circle"] }
+      }
+
+      next = above.parent
+    }
+
+    for link in reverse chain.keys() {
+      linked = drafts.get(link) else panic("a chain has only listed contracts")
+      family.add(positions.get(linked.parent))
+      positions[link] = contracts.size
+      contracts.push(linked.contract)
+    }
+  }
+
+  Register { contracts, family }
+}
+
+// Removing a folder removes what's inside it, so that may only hold the folders of contracts under
+// it, which go first. Case is ignored, since the archive's disk may ignore it.
+fn overlapping_folders(register: Register) -> List<Text> {
+  var owners = Map<Text, Size>(), mistakes = List<Text>()
+  for at, contract in register.contracts {
+    owner = owners.get_or_insert(unicode.name_key(contract.folder), at)
+    if owner != at {
+      other = register.contracts[owner]
+      mistakes.push("{quoted(other.id)} and {quoted(contract.id)} have the same folder")
+    }
+  }
+
+  for at, contract in register.contracts {
+    var folder = contract.folder[..]
+    while folder.cut_last('/') is (outer, some(_)) {
+      if owners.get(unicode.name_key(outer)) is some(owner)
+          and not register.family.is_under(at, owner) {
+        (inside, around) = (quoted(contract.id), quoted(register.contracts[owner].id))
+        mistakes.push("{inside} has its folder inside that of {around}, but isn't under it")
+      }
+
+      folder = outer
+    }
+  }
+
+  mistakes
+}

@@ -1,0 +1,110 @@
+import ./helpers { day }
+
+fn sheets(contracts: Str, amendments: Str = "", holds: Str = "", retention: Str = "") -> Sheets {
+  Sheets {
+    retention: "category,keep\nsales,7 years\n{retention}",
+    contracts: "contract,folder,category,parent,starts,ends\n{contracts}",
+    amendments: "contract,kind,signed,ends\n{amendments}",
+    holds: "hold,contract,released,reason\n{holds}",
+  }
+}
+
+fn mistakes(given: Sheets) -> Text {
+  _ = parse(given) catch e { return e.lines.join("\n") }
+  ""
+}
+
+const one = "A,a,sales,,,2010-01-01\n"
+
+test "each sheet adds to its contract" {
+  register = parse(
+    sheets(
+      "A, a/ ,sales,,2001-01-01,2010-01-01\n,,,,,\n",
+      amendments: "A,Renewal,2009-01-01,2012-01-01\n",
+      holds: "H1,A,,Smith v. Us\n",
+    )
+  )
+
+  renewal = Amendment { kind: :renewal, signed: day("2009-01-01"), ends: day("2012-01-01") }
+  terms = Terms {
+    retention: :months(84),
+    starts: day("2001-01-01"),
+    ends: [day("2010-01-01")],
+    amendments: [renewal],
+  }
+
+  hold = Hold { id: "H1", released: none, reason: "Smith v. Us" }
+  expect register.contracts == [Contract { id: "A", folder: "a", terms, holds: [hold] }]
+}
+
+test "a spreadsheet's export is read" {
+  holds = "\u{feff}Reason, Contract ,Lawyer,Released,Hold\r\n\"a, b\",A,Ann,2020-01-01,H1\r\n"
+  expect parse(Sheets { ..sheets(one), holds }).contracts[0].holds
+    == [Hold { id: "H1", released: day("2020-01-01"), reason: "a, b" }]
+}
+
+test "periods" {
+  expect parse_retention("1 year") == :months(12) and parse_retention("0 months") == :months(0)
+  expect parse_retention("permanent") == :permanent
+  expect parse_retention(each("", "7", "-1 years", "1.5 years", "7 days")) is none
+  expect parse_retention("9223372036854775807 years") is none
+}
+
+test "a bad end date is left for its own contract to explain" {
+  bad = each("", "31/12/2010", "2010-02-30")
+  register = parse(
+    sheets(one + "A,a,sales,,,{bad}\n", "A,renewal,{bad},2012-01-01\nA,renewal,2009-01-01,{bad}")
+  )
+  expect register.contracts[0].terms.missing_dates
+    == ["contracts.csv line 3", "amendments.csv line 2", "amendments.csv line 3"]
+}
+
+test "parents come first, wherever they're listed" {
+  register = parse(sheets("C,a/b/c,sales,B,,\nD,d,sales,,,\nB,b,sales,A,,\n" + one))
+  expect register.contracts.map(contract => contract.id) == ["A", "B", "C", "D"]
+  expect register.family.parents == [none, 0, 1, none]
+}
+
+test "a name that may be a typo refuses the register" {
+  expect mistakes(sheets(one + "B,b,sales,Z,,", "X,renewal,,", "H,a,,")) == """
+    amendments.csv line 2: "X" isn't in contracts.csv
+    holds.csv line 2: "a" isn't in contracts.csv
+    contracts.csv line 3: the parent "Z" isn't in contracts.csv
+    """
+}
+
+test "a sheet that's emptied or cut short is refused" {
+  expect mistakes(Sheets { ..sheets(one), holds: "" }) == `holds.csv: there's no column "hold"`
+  expect mistakes(sheets(one, holds: "H1,A")).starts_with("holds.csv: ")
+}
+
+test "a folder has to be below the archive" {
+  folder = each("", "/", ".", "..", "/etc", "a/../b", "a//b")
+  expect mistakes(sheets("A,{folder},sales,,,")).contains("isn't a path below the archive")
+}
+
+test "a folder can't take another contract's with it" {
+  expect mistakes(sheets(one + "B,A,sales,A,,")) == `"A" and "B" have the same folder`
+  expect mistakes(sheets(one + "B,a/x/b,sales,,,"))
+    == `"B" has its folder inside that of "A", but isn't under it`
+  expect mistakes(sheets("A,b/a,sales,,,\nB,b,sales,A,,")).contains("isn't under it")
+}
+
+test "other mistakes" {
+  expect mistakes(sheets("A,a,sales,B,,\nB,b,sales,A,,")).ends_with("runs in a circle")
+  expect mistakes(sheets("A,a,sales,A,,")).ends_with("runs in a circle")
+  expect mistakes(sheets(one + "A,b,sales,,,")).ends_with("other details on contracts.csv line 2")
+  expect mistakes(sheets(",a,sales,,,")).ends_with("the contract is blank")
+  expect mistakes(sheets("A,a,sales,,soon,")).contains("the start date")
+  expect mistakes(sheets(one, holds: "H,A,no,")).contains("the release date")
+  expect mistakes(sheets(one, "A,extension,,")).contains("the kind")
+  expect mistakes(sheets(one, retention: "sales,1 year")).ends_with("already has another period")
+  expect mistakes(sheets(one, retention: ",1 year")).ends_with("the category is blank")
+}
+
+test "a damaged sheet is read or refused, with no panic" (position: u16, byte: Ascii) {
+  whole = sheets(one + "B,a/b,sales,A,2001-01-01,2011-01-01\n", holds: "H,B,,x\n")
+  var bytes = copy whole.contracts.bytes
+  bytes[Int(position) % bytes.size] = byte
+  _ = mistakes(Sheets { ..whole, contracts: bytes.utf8_lossy() })
+}
