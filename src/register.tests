@@ -1,13 +1,4 @@
-import ./helpers { day }
-
-fn sheets(contracts: Str, amendments: Str = "", holds: Str = "", retention: Str = "") -> Sheets {
-  Sheets {
-    retention: "category,keep\nsales,7 years\n{retention}",
-    contracts: "contract,folder,category,parent,starts,ends\n{contracts}",
-    amendments: "contract,kind,signed,ends\n{amendments}",
-    holds: "hold,contract,released,reason\n{holds}",
-  }
-}
+import ./helpers { day, sheets }
 
 fn mistakes(given: Sheets) -> Text {
   _ = parse(given) catch e { return e.lines.join("\n") }

@@ -32,9 +32,12 @@ pub type Doubt =
 // `from` has the first day on which the folder may go.
 pub type Disposal = from(Date) | permanent | unknown(Doubt)
 
-// Returns the end date that the latest amendment gives, or else the original one.
+pub fn Terms.latest_amendment(self) -> Amendment? {
+  @amendments.max_by(amendment => amendment.signed)
+}
+
 pub fn Terms.end_date(self) -> Date? {
-  if @amendments.max_by(amendment => amendment.signed) is some(latest) { return latest.ends }
+  if @latest_amendment() is some(latest) { return latest.ends }
   @ends.first()
 }
 

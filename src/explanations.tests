@@ -1,0 +1,37 @@
+import ./helpers { day, sheets }
+import ./register
+
+fn reasons(contracts: Str, amendments: Str = "", holds: Str = "") -> List<Text> {
+  given = sheets(contracts, amendments, holds, retention: "deeds,permanent\nnda,18 months")
+  schedule = Schedule.new(register.parse(given), day("2027-01-07"))
+  List.filled_by(schedule.reasons.size, at => why_kept(schedule, at) else "due")
+}
+
+test "a hold is named wherever it keeps a folder" {
+  contracts = "A,a,sales,,,2010-01-01\nB,b,sales,A,,2010-01-01\nC,c,sales,B,,2010-01-01"
+  expect reasons(contracts, holds: "H0,B,2020-01-01,\nH1,B,,audit\nH2,B,2030-01-01,") == [
+    `"B" is under it and must stay: it's under hold "H1" ("audit") and hold "H2"`,
+    `it's under hold "H1" ("audit") and hold "H2"`,
+    `it's under hold "H1" ("audit") and hold "H2" on the agreement "B" above it`,
+  ]
+}
+
+test "a period that's still running is explained by its dates" {
+  contracts = "A,a,nda,,,2010-01-01\nB,b,deeds,,,2010-01-01\nC,c,sales,,,2010-01-01"
+  expect reasons(contracts, "A,renewal,2009-12-01,2026-01-31") == [
+    "it isn't due until 2027-08-01 (end date 2026-01-31 by the renewal signed on 2009-12-01, "
+      + "retention 18 months)",
+    "its period never ends (end date 2010-01-01, retention permanent)",
+    "due",
+  ]
+}
+
+test "a doubt says what to mend" {
+  contracts = "A,a,sales,,,2010-01-01\nB,b,sales,A,,\nC,c,sale,,,2010-01-01\nD,d,sales,,,2012-01-01"
+  expect reasons(contracts, "D,renewal,2009-12-01,2011-01-01") == [
+    `"B" is under it and must stay: a date on contracts.csv line 3 is blank or isn't YYYY-MM-DD`,
+    "a date on contracts.csv line 3 is blank or isn't YYYY-MM-DD",
+    "its category isn't in retention.csv",
+    "the renewal signed on 2009-12-01 moves its end back to 2011-01-01",
+  ]
+}
