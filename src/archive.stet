@@ -1,0 +1,56 @@
+// Looks at the archive, which is the folder that holds the contracts' folders. It changes nothing
+// and follows no link.
+import io
+import ./display { quoted }
+import ./register { Mistakes }
+import ./schedule { Contract, Register }
+
+// What can't be examined counts as being there, so that it keeps its parent.
+pub fn has_folder(archive: io.Folder, contract: Contract) -> Bool {
+  archive.exists(contract.folder) catch _ { true }
+}
+
+// A link could lead a held contract into the folder of one that's due, and the register wouldn't
+// show it. So a register that reaches a folder by a link is refused.
+pub fn refuse_links(archive: io.Folder, register: Register) {
+  lines = register.contracts
+    .filter(contract => is_linked(archive, contract.folder))
+    .map(contract => {
+      "{quoted(contract.id)} reaches its folder by a symbolic link: list the real folder"
+    })
+
+  if not lines.is_empty() { fail Mistakes { lines } }
+}
+
+fn is_linked(archive: io.Folder, folder: Str) -> Bool {
+  stat = archive.stat(folder) catch e { return e.reason is :link }
+  stat?.kind == :link
+}
+
+// Returns the paths that belong to no contract, and lead to none. A folder that can't be listed is
+// returned in place of what's in it.
+pub fn unregistered(archive: io.Folder, register: Register) -> List<Text> {
+  registered = Set.of(register.contracts.map(contract => contract.folder))
+  var on_the_way = Set<Text>()
+  for folder in registered {
+    var path = folder[..]
+    while path.cut_last('/') is (outer, some(_)) and on_the_way.add(outer) { path = outer }
+  }
+
+  var found = List<Text>(), pending = archive.list_names()
+  while pending.pop() is some(path) {
+    if registered.has(path) { continue }
+    names = if on_the_way.has(path) { names_in(archive, path) } else { none }
+    if names is some(inside) {
+      for name in inside { pending.push("{path}/{name}") }
+    } else {
+      found.push(path)
+    }
+  }
+
+  found.sorted()
+}
+
+fn names_in(archive: io.Folder, path: Str) -> List<Text>? {
+  archive.list_names(path) catch _ { none }
+}

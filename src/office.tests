@@ -1,0 +1,32 @@
+// A simulated machine with a register and an archive, for the tests that run `main`.
+import server/scenarios { main_host, move_clock, read_file, run_command, write_file }
+import ./helpers { day, sheets }
+
+// Sets the date to 2027-01-07, and writes a register with these rows.
+pub fn set_up(contracts: Str, amendments: Str = "", holds: Str = "") {
+  move_clock(day("2027-01-07").start_of_day() + 9h - Clock.now())
+  given = sheets(contracts, amendments, holds)
+  write_file("register/retention.csv", given.retention)
+  write_file("register/contracts.csv", given.contracts)
+  write_file("register/amendments.csv", given.amendments)
+  write_file("register/holds.csv", given.holds)
+}
+
+// Each file's contents are its own path.
+pub fn add_files(paths: [Str]) {
+  for path in paths { write_file("archive/{path}", path) }
+}
+
+// Runs a command that has to succeed, and returns what it printed.
+pub fn output_of(arguments: Str) -> Text {
+  result = run_command(arguments)
+  expect (result.exit_code, result.stderr) == (0, "")
+  result.stdout
+}
+
+// Runs a command that has to be refused, and returns its message.
+pub fn refusal_of(arguments: Str) -> Text {
+  result = run_command(arguments)
+  expect (result.exit_code, result.stdout) == (2, "")
+  result.stderr
+}

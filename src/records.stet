@@ -1,0 +1,90 @@
+// What's saved about each batch. Every file is saved whole, in the folder batch-N of the records.
+import codec
+import io
+import json { Json }
+import sha256
+import unix { Process }
+import ./inventory { Entry }
+import ./survey { Kept }
+
+// The failure for a command that can't go ahead.
+pub data Refusal { message: Text }
+
+// When a step was taken, and the ID of the user whose process took it.
+pub data Signature { at: Moment, user: Int }
+
+// A folder to destroy. `basis` says why it's due.
+pub data Item { contract: Text, folder: Text, basis: Text, entries: List<Entry> }
+
+// `register` and `archive` are full paths. A parent's item comes before those under it.
+pub data Proposal {
+  signature: Signature,
+  register: Text,
+  archive: Text,
+  items: List<Item>,
+  kept: List<Kept>,
+}
+
+Proposal is Json { is_saved = true }
+
+pub type BatchNumber = Int where it >= 1
+
+// `fingerprint` is the SHA-256 of proposal.json.
+pub type Batch {
+  folder: Path,
+  pub readonly number: BatchNumber,
+  pub readonly proposal: Proposal,
+  pub readonly fingerprint: Text,
+}
+
+pub fn sign() -> Signature { Signature { at: Clock.now(), user: Process.user() } }
+
+// Keeps other commands from changing anything in `folder` until the result is dropped.
+pub fn lock(folder: Path) -> io.Lock {
+  io.lock("{folder}/", wait: 0s) catch io.Error { reason: :busy, .. } {
+    fail Refusal { message: "it's busy: another command is at work in {folder.display()}" }
+  }
+}
+
+pub fn create(records: Path) { io.make_folders(records) }
+
+fn batch_folder(records: Path, number: BatchNumber) -> Path { "{records}/batch-{number}" }
+
+fn fingerprint(bytes: [u8]) -> Text { codec.hex(sha256.sha256(bytes)) }
+
+fn decode<T: Json + Owned>(path: Path, bytes: [u8]) -> T {
+  json.decode_saved<T>(bytes) catch e {
+    fail Refusal { message: "{path.display()} is damaged: {e}" }
+  }
+}
+
+// A batch's folder may be empty, if a crash came before its proposal was saved.
+fn batch_numbers(records: Path) -> List<BatchNumber> {
+  var numbers = List<BatchNumber>()
+  for name in io.list_names(records) {
+    number =
+      BatchNumber.of(name.strip_prefix("batch-")?.parse_digits(10) else continue) else continue
+    if io.exists("{batch_folder(records, number)}/proposal.json") { numbers.push(number) }
+  }
+
+  numbers.sorted()
+}
+
+pub fn add_batch(records: Path, take proposal: Proposal) -> Batch {
+  number = (batch_numbers(records).last() else 0) + 1
+  folder = batch_folder(records, number)
+  text = json.encode(proposal)
+  io.make_folders(folder)
+  io.save_new("{folder}/proposal.json", text)
+  Batch { folder, number, proposal, fingerprint: fingerprint(text) }
+}
+
+pub fn load_batch(records: Path, number: BatchNumber) -> Batch {
+  folder = batch_folder(records, number)
+  path: Path = "{folder}/proposal.json"
+  bytes = io.read(path) catch io.Error { reason: :missing, .. } {
+    fail Refusal { message: "there's no batch {number}" }
+  }
+
+  Batch { folder, number, proposal: decode<Proposal>(path, bytes), fingerprint: fingerprint(bytes) }
+}

@@ -1,0 +1,50 @@
+// A batch as people read it.
+import ./display { quoted }
+import ./inventory { Entry }
+import ./records { Batch, Signature }
+import ./survey { kept_section, section, title }
+
+fn signature_text(signature: Signature) -> Text { "{signature.at} (user {signature.user})" }
+
+fn totals(entries: [Entry]) -> Text {
+  files = entries.count(entry => entry.content is not :folder)
+  bytes = entries.sum(entry => if entry.content is :file(file) { file.size } else { 0 })
+  "{files.with_noun("file", "files")}, {bytes.with_noun("byte", "bytes")}"
+}
+
+fn entry_lines(entries: [Entry]) -> Text {
+  var text = ""
+  for entry in entries {
+    text.add("\n    {quoted(entry.path)}: ")
+    text.add(match entry.content {
+      :folder => "folder"
+      :file(file) => "{file.size.with_noun("byte", "bytes")}, SHA-256 {file.sha256}"
+      :link(target) => "link to {quoted(target)}"
+    })
+
+    if entry.has_other_links { text.add(", has other hard links") }
+  }
+
+  text
+}
+
+fn heading(batch: Batch) -> Text {
+  """
+    Archive:  {quoted(batch.proposal.archive)}
+    Register: {quoted(batch.proposal.register)}
+    Proposed: {signature_text(batch.proposal.signature)}, SHA-256 {batch.fingerprint}
+
+    """
+}
+
+pub fn proposal(batch: Batch, lists_files: Bool) -> Text {
+  lines = batch.proposal.items.map(item => {
+    files = if lists_files { entry_lines(item.entries) } else { "" }
+    "{title(item.contract, item.folder)}: {totals(item.entries)} ({item.basis}){files}"
+  })
+
+  "Batch {batch.number} is waiting for approval.\n"
+    + heading(batch)
+    + section("To destroy", lines)
+    + kept_section(batch.proposal.kept)
+}

@@ -1,0 +1,64 @@
+// Sets the schedule beside what's in the archive, and accounts for the folders that stay.
+import io
+import ./archive
+import ./display { quoted }
+import ./explanations { basis, disposal_text, why_kept }
+import ./schedule { Schedule }
+
+// A folder that looks overdue and stays. `contract` is none if the register doesn't list it.
+pub data Kept { contract: Text?, folder: Text, reason: Text }
+
+pub fn title(contract: Str, folder: Str) -> Text { "{quoted(contract)} in {quoted(folder)}" }
+
+// Lists every folder that looks overdue and isn't going. For one that the register would let go,
+// `obstacle` says what else keeps it, if anything does.
+pub fn kept_folders(schedule: Schedule, top: io.Folder, obstacle: fn(Size) -> Text?) -> List<Kept> {
+  var kept = List<Kept>()
+  for at, contract in schedule.register.contracts {
+    if not contract.terms.looks_overdue(schedule.today) { continue }
+    if not archive.has_folder(top, contract) { continue }
+    reason = why_kept(schedule, at) else obstacle(at) else continue
+    kept.push(Kept { contract: contract.id, folder: contract.folder, reason })
+  }
+
+  for folder in archive.unregistered(top, schedule.register) {
+    kept.push(Kept { contract: none, folder, reason: "it isn't in the register" })
+  }
+
+  kept
+}
+
+pub fn section(heading: Str, lines: [Text]) -> Text {
+  var text = "\n{heading} ({lines.size.with_commas()}):\n"
+  for line in lines { text.add("  {line}\n") }
+  text
+}
+
+pub fn kept_section(kept: [Kept]) -> Text {
+  section("Kept, though they look overdue", kept.map(one => {
+    name = if one.contract is some(id) { title(id, one.folder) } else { quoted(one.folder) }
+    "{name}: {one.reason}"
+  }))
+}
+
+// Gives every contract's disposal date, and then the reasons for those that look overdue.
+pub fn review(schedule: Schedule, top: io.Folder) -> Text {
+  var due = List<Text>(), staying = List<Text>(), absent = List<Text>()
+  for at, disposal in schedule.disposal_dates() {
+    contract = schedule.register.contracts[at]
+    line = "{title(contract.id, contract.folder)}: {disposal_text(disposal)}"
+    if not archive.has_folder(top, contract) {
+      absent.push(line)
+    } else if schedule.is_due(at) {
+      due.push("{line} ({basis(schedule, at)})")
+    } else {
+      staying.push(if schedule.reasons[at] is some(:held(_)) { "{line}, on hold" } else { line })
+    }
+  }
+
+  "Review of {schedule.today}\n"
+    + section("Due", due)
+    + section("Staying", staying)
+    + section("Not in the archive", absent)
+    + kept_section(kept_folders(schedule, top, _ => none))
+}
