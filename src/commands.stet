@@ -54,6 +54,13 @@ pub fn propose(places: Places) -> Text {
   reports.proposal(records.add_batch(places.records, proposal), lists_files: false)
 }
 
+pub fn approve(places: Places, number: BatchNumber, by: Str) -> Text {
+  _lock = records.lock(places.records)
+  var batch = records.load_batch(places.records, number)
+  batch.approve(by)
+  reports.proposal(batch, lists_files: false)
+}
+
 pub fn show(places: Places, number: BatchNumber) -> Text {
   reports.proposal(records.load_batch(places.records, number), lists_files: true)
 }

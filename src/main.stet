@@ -18,6 +18,12 @@ type Command =
   | review  // show each folder's disposal date, and why overdue-looking ones are kept
   | propose  // save the folders that are due as a batch, for approval
   | show(batch: BatchNumber)  // print a batch, with every file in it
+  | approve(batch: BatchNumber, Approver)  // allow a batch to be destroyed
+
+data Approver { by: Name }
+type Name = Text where not it.is_blank(), "can't be blank"
+
+Approver is cli.Cli { by as "--by NAME" }
 
 Options is cli.Cli {
   register as "--register FOLDER"
@@ -37,6 +43,7 @@ fn run(options: Options) -> u8 {
     :review => commands.review(places)
     :propose => commands.propose(places)
     :show(batch) => commands.show(places, batch)
+    :approve(batch, approver) => commands.approve(places, batch, approver.by)
   })
 
   0

@@ -1,6 +1,6 @@
 // These tests run the real main on a simulated machine.
 import file_details
-import server/scenarios { main_host, remove_file }
+import server/scenarios { main_host, read_file, remove_file, write_file }
 import ./office { add_files, output_of, refusal_of, set_up }
 
 fn with_tool(scene: fn()) { scenarios.run(main, autostart: false, scene) }
@@ -100,5 +100,21 @@ test "the records can't be kept in the archive" with scenarios {
     set_up("A,a,sales,,,2010-01-31")
     add_files(["a/1"])
     expect refusal_of("--records archive/a/records propose").contains("outside the archive")
+  })
+}
+
+test "an approval is given once, by name, to one exact proposal" with scenarios {
+  with_tool(() => {
+    set_up("A,a,sales,,,2010-01-31")
+    add_files(["a/1"])
+    _ = output_of("propose")
+    expect refusal_of("approve 1 --by ' '").contains("can't be blank")
+    expect output_of("approve 1 --by Ann").starts_with("Batch 1 is approved.")
+    expect refusal_of("approve 1 --by Bo") == "dispose: batch 1 is already approved\n"
+    expect output_of("show 1").contains(`(user 0), by "Ann"`)
+
+    proposal = read_file("records/batch-1/proposal.json") else panic("it was saved")
+    write_file("records/batch-1/proposal.json", proposal.replace("a/1", "a/2"))
+    expect refusal_of("show 1").contains("has changed since it was approved")
   })
 }

@@ -27,6 +27,11 @@ pub data Proposal {
 
 Proposal is Json { is_saved = true }
 
+// `fingerprint` is that of the proposal that was approved.
+pub data Approval { by: Text, signature: Signature, fingerprint: Text }
+
+Approval is Json { is_saved = true }
+
 pub type BatchNumber = Int where it >= 1
 
 // `fingerprint` is the SHA-256 of proposal.json.
@@ -35,7 +40,10 @@ pub type Batch {
   pub readonly number: BatchNumber,
   pub readonly proposal: Proposal,
   pub readonly fingerprint: Text,
+  pub readonly approval: Approval? = none,
 }
+  // An approval is only ever taken for the proposal that it was given to.
+  claim if @approval is some(approval) { approval.fingerprint == @fingerprint }
 
 pub fn sign() -> Signature { Signature { at: Clock.now(), user: Process.user() } }
 
@@ -56,6 +64,11 @@ fn decode<T: Json + Owned>(path: Path, bytes: [u8]) -> T {
   json.decode_saved<T>(bytes) catch e {
     fail Refusal { message: "{path.display()} is damaged: {e}" }
   }
+}
+
+fn load_if_saved<T: Json + Owned>(path: Path) -> T? {
+  bytes = io.read(path) catch io.Error { reason: :missing, .. } { return none }
+  decode<T>(path, bytes)
 }
 
 // A batch's folder may be empty, if a crash came before its proposal was saved.
@@ -86,5 +99,21 @@ pub fn load_batch(records: Path, number: BatchNumber) -> Batch {
     fail Refusal { message: "there's no batch {number}" }
   }
 
-  Batch { folder, number, proposal: decode<Proposal>(path, bytes), fingerprint: fingerprint(bytes) }
+  actual = fingerprint(bytes)
+  approval = load_if_saved<Approval>("{folder}/approval.json")
+  if approval is some(given) and given.fingerprint != actual {
+    fail Refusal { message: "{path.display()} has changed since it was approved" }
+  }
+
+  Batch { folder, number, proposal: decode<Proposal>(path, bytes), fingerprint: actual, approval }
+}
+
+pub fn Batch.approve(edit self, by: Str) {
+  if @approval is not none {
+    fail Refusal { message: "batch {@number} is already approved" }
+  }
+
+  approval = Approval { by, signature: sign(), fingerprint: @fingerprint }
+  io.save_new("{@folder}/approval.json", json.encode(approval))
+  @approval = approval
 }

@@ -29,10 +29,16 @@ fn entry_lines(entries: [Entry]) -> Text {
 }
 
 fn heading(batch: Batch) -> Text {
+  approval = match batch.approval {
+    some(given) => "{signature_text(given.signature)}, by {quoted(given.by)}"
+    none => "no"
+  }
+
   """
     Archive:  {quoted(batch.proposal.archive)}
     Register: {quoted(batch.proposal.register)}
     Proposed: {signature_text(batch.proposal.signature)}, SHA-256 {batch.fingerprint}
+    Approved: {approval}
 
     """
 }
@@ -43,7 +49,8 @@ pub fn proposal(batch: Batch, lists_files: Bool) -> Text {
     "{title(item.contract, item.folder)}: {totals(item.entries)} ({item.basis}){files}"
   })
 
-  "Batch {batch.number} is waiting for approval.\n"
+  state = if batch.approval is none { "waiting for approval" } else { "approved" }
+  "Batch {batch.number} is {state}.\n"
     + heading(batch)
     + section("To destroy", lines)
     + kept_section(batch.proposal.kept)
