@@ -1,15 +1,69 @@
-// The register's files on disk.
+// The register's files on disk, which people may edit at any time.
+import file_details
 import io
-import ./register { Sheet, Sheets }
+import system { FileTime }
+import tasks
+import ./register { Mistakes, Sheet, Sheets }
 import ./schedule { Register }
+
+// No disk's clock ticks more slowly than FAT's, so any edit that comes this long after the last one
+// changes the file's times. The wait also lets a save that's under way finish.
+const quiet_time = 2s
+const max_waits = 30
+
+// What changes when a file is edited or replaced.
+data Stamp { device: Int, inode: Int, size: Int, modified: FileTime, changed: FileTime }
+
+// Tells whether the register's files are still the ones that were read.
+pub type Version { stamps: List<Stamp?> }
 
 fn path_of(folder: Path, sheet: Sheet) -> Path { "{folder}/{sheet.file_name}" }
 
-pub fn read(folder: Path) -> Register {
-  register.parse(Sheets {
+fn read_sheets(folder: Path) -> Sheets {
+  Sheets {
     retention: io.read_text(path_of(folder, :retention)),
     contracts: io.read_text(path_of(folder, :contracts)),
     amendments: io.read_text(path_of(folder, :amendments)),
     holds: io.read_text(path_of(folder, :holds)),
-  })
+  }
+}
+
+// Reads the register as it is, for a command that removes nothing.
+pub fn read(folder: Path) -> Register { register.parse(read_sheets(folder)) }
+
+// This opens the file, since on NFS a stat by name may be answered from a stale cache.
+fn stamp(path: Path) -> Stamp? {
+  file = file_details.open_regular_file(path) catch io.Error { reason: :missing, .. } {
+    return none
+  }
+
+  now = file_details.metadata_of(file)
+  Stamp {
+    device: now.device,
+    inode: now.inode,
+    size: now.size,
+    modified: now.modified,
+    changed: now.changed,
+  }
+}
+
+fn version_of(folder: Path) -> Version {
+  Version { stamps: Sheet.all.map(sheet => stamp(path_of(folder, sheet))) }
+}
+
+pub fn Version.is_current(self, folder: Path) -> Bool { self == version_of(folder) }
+
+// Reads the register once nobody is changing it. A half-written list of holds may look like a whole
+// one that's shorter, so it mustn't be acted on.
+pub fn read_settled(folder: Path) -> (Register, Version) {
+  for _ in 0..max_waits {
+    version = version_of(folder)
+    if tasks.sleep(quiet_time) is not :woke { fail io.error(folder, :canceled) }
+    if Sheet.all.any(sheet => io.is_open_for_writing(path_of(folder, sheet)) == true) { continue }
+    if not version.is_current(folder) { continue }
+    sheets = read_sheets(folder)
+    if version.is_current(folder) { return (register.parse(sheets), version) }
+  }
+
+  fail Mistakes { lines: ["a program has kept changing it, or has it open for writing"] }
 }

@@ -1,0 +1,55 @@
+import system { FakeDisk }
+import tasks
+import ./helpers { day, sheets }
+import ./register { Mistakes }
+
+const contracts = "A,a,sales,,,2010-01-31\nB,b,sales,A,,2010-01-31\nC,c,sales,B,,2010-01-31\n"
+
+fn disk_with_register() -> FakeDisk {
+  var disk = FakeDisk.new()
+  given = sheets(contracts)
+  disk.write_file("register/retention.csv", given.retention)
+  disk.write_file("register/contracts.csv", given.contracts)
+  disk.write_file("register/amendments.csv", given.amendments)
+  disk.write_file("register/holds.csv", given.holds)
+  for path in ["a/1", "c/1"] { disk.write_file("archive/{path}", "x") }
+  disk
+}
+
+with Fs, Disk, FileInfo, FileControl = disk_with_register()
+
+fn top() -> io.Folder { io.Folder.open_to_read("archive") }
+
+fn recheck() -> Recheck { Recheck.new("register", top(), day("2027-01-07")) }
+
+test "a hold that arrives between two questions is seen" {
+  var asked = recheck()
+  expect asked.objection(top(), "C", "c") is none
+  io.append_lines("register/holds.csv", "H1,C,,\n")
+  expect asked.objection(top(), "C", "c") == `it's under hold "H1"`
+}
+
+test "a contract that has been moved or dropped isn't cleared" {
+  var asked = recheck()
+  io.save("register/contracts.csv", sheets("C,d,sales,,,2010-01-31").contracts)
+  expect asked.objection(top(), "C", "c") == `the register now has it in "d"`
+  expect asked.objection(top(), "A", "a") == "it's no longer in the register"
+}
+
+test "a parent waits for every folder under it to be gone" {
+  var asked = recheck()
+  expect asked.objection(top(), "A", "a") == `"C" is under it, and its folder is still there`
+  io.remove_tree("archive/c")
+  expect asked.objection(top(), "A", "a") is none
+}
+
+test "a list of holds that's half written isn't acted on" {
+  var asked = recheck()
+  file = io.open_to_write("register/holds.csv")
+  file.add("H0,A,2020-01-01,\n")
+  expect asked.objection(top(), "C", "c") fails Mistakes { .. }
+
+  file.add("H1,C,,\n")
+  _ = take file
+  expect asked.objection(top(), "C", "c") == `it's under hold "H1"`
+}
