@@ -1,4 +1,5 @@
 // Helpers that several test files share.
+import system { FakeDisk }
 import time { Date }
 import ./register { Sheets }
 
@@ -17,4 +18,16 @@ pub fn sheets(
     amendments: "contract,kind,signed,ends\n{amendments}",
     holds: "hold,contract,released,reason\n{holds}",
   }
+}
+
+// A disk that has these contracts in its register, and these files in its archive.
+pub fn disk_with_register(contracts: Str, files: [Str]) -> FakeDisk {
+  var disk = FakeDisk.new()
+  given = sheets(contracts)
+  disk.write_file("register/retention.csv", given.retention)
+  disk.write_file("register/contracts.csv", given.contracts)
+  disk.write_file("register/amendments.csv", given.amendments)
+  disk.write_file("register/holds.csv", given.holds)
+  for path in files { disk.write_file("archive/{path}", path) }
+  disk
 }

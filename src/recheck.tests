@@ -1,22 +1,11 @@
 import system { FakeDisk }
 import tasks
-import ./helpers { day, sheets }
+import ./helpers { day, disk_with_register, sheets }
 import ./register { Mistakes }
 
 const contracts = "A,a,sales,,,2010-01-31\nB,b,sales,A,,2010-01-31\nC,c,sales,B,,2010-01-31\n"
 
-fn disk_with_register() -> FakeDisk {
-  var disk = FakeDisk.new()
-  given = sheets(contracts)
-  disk.write_file("register/retention.csv", given.retention)
-  disk.write_file("register/contracts.csv", given.contracts)
-  disk.write_file("register/amendments.csv", given.amendments)
-  disk.write_file("register/holds.csv", given.holds)
-  for path in ["a/1", "c/1"] { disk.write_file("archive/{path}", "x") }
-  disk
-}
-
-with Fs, Disk, FileInfo, FileControl = disk_with_register()
+with Fs, Disk, FileInfo, FileControl = disk_with_register(contracts, ["a/1", "c/1"])
 
 fn top() -> io.Folder { io.Folder.open_to_read("archive") }
 

@@ -36,7 +36,7 @@ pub type BatchNumber = Int where it >= 1
 
 // `fingerprint` is the SHA-256 of proposal.json.
 pub type Batch {
-  folder: Path,
+  pub readonly folder: Path,
   pub readonly number: BatchNumber,
   pub readonly proposal: Proposal,
   pub readonly fingerprint: Text,
@@ -60,7 +60,7 @@ fn batch_folder(records: Path, number: BatchNumber) -> Path { "{records}/batch-{
 
 fn fingerprint(bytes: [u8]) -> Text { codec.hex(sha256.sha256(bytes)) }
 
-fn decode<T: Json + Owned>(path: Path, bytes: [u8]) -> T {
+pub fn decode<T: Json + Owned>(path: Path, bytes: [u8]) -> T {
   json.decode_saved<T>(bytes) catch e {
     fail Refusal { message: "{path.display()} is damaged: {e}" }
   }

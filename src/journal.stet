@@ -1,0 +1,54 @@
+// A batch's removals, each in a numbered file. The file is saved as a plan before anything is
+// touched, and is replaced by what was destroyed once that's known.
+import io
+import json { Json }
+import ./records { Batch, Item, Signature, decode }
+
+pub type Mode = Int where 0 <= it <= 0o7777
+
+// A folder that has to be made writable for a while. The archive itself has the path "".
+pub data ReadOnlyFolder { path: Text, mode: Mode }
+
+pub data Plan { item: Item, started: Signature, read_only: List<ReadOnlyFolder> }
+
+// `item` has just the entries that were destroyed.
+pub data Destruction { item: Item, started: Signature, finished: Signature }
+
+type Removal = planned(Plan) | done(Destruction)
+Removal is Json { is_saved = true }
+
+pub type Journal { folder: Path, count: Int }
+
+pub fn Journal.open(batch: Batch) -> Journal {
+  folder: Path = "{batch.folder}/removals"
+  names = io.list_names(folder) catch io.Error { reason: :missing, .. } { [] }
+  numbers = names.filter_map(name => name.strip_suffix(".json")?.parse_digits(10))
+  Journal { folder, count: numbers.max() else 0 }
+}
+
+fn Journal.path_of(self, number: Int) -> Path { "{@folder}/{number}.json" }
+
+fn Journal.load(self, number: Int) -> Removal {
+  decode<Removal>(@path_of(number), io.read(@path_of(number)))
+}
+
+pub fn Journal.begin(edit self, plan: Plan) {
+  claim if succeeds { io.save_new returned _ }
+
+  if @count == 0 { io.make_folders(@folder) }
+  io.save_new(@path_of(@count + 1), json.encode(Removal.planned(plan)))
+  @count += 1
+}
+
+pub fn Journal.finish(self, take destruction: Destruction) {
+  io.save(@path_of(@count), json.encode(Removal.done(destruction)))
+}
+
+pub fn Journal.destructions(self) -> List<Destruction> {
+  var all = List<Destruction>()
+  for number in 1..=@count {
+    if take @load(number) is :done(destruction) { all.push(destruction) }
+  }
+
+  all
+}

@@ -1,0 +1,144 @@
+// The only code that changes the archive.
+import file_details
+import io
+import system
+import unix { FileControl }
+import ./inventory { Entry, Found, Obstacle, is_untouched }
+import ./journal { Destruction, Journal, Plan, ReadOnlyFolder }
+import ./recheck { Recheck }
+import ./records { Item }
+
+const owner_may_write = 0o200
+
+// Destroys what was found in the item's folder, from the bottom up, and records what went. Fails
+// with an Obstacle if the folder has to stay after all, which may be when part of it is gone.
+pub fn destroy(
+  top: io.Folder,
+  item: Item,
+  found: [Found],
+  edit recheck: Recheck,
+  edit journal: Journal,
+) {
+  plan = make_plan(top, item, found)
+  journal.begin(plan)
+  var removed: Size = 0
+  remove_all(top, plan, found, edit recheck, edit removed) catch e {
+    finish(top, plan, copy plan.item.entries.last_items(removed), journal)
+    fail e
+  }
+
+  finish(top, plan, plan.item.entries, journal)
+}
+
+// The folders whose contents change: the one that holds the item's folder, and all those in it.
+fn folders_to_change(item: Item) -> List<Text> {
+  (before, after) = item.folder.cut_last('/')
+  var folders: List<Text> = [if after is none { "" } else { before }]
+  for entry in item.entries {
+    if entry.content is :folder { folders.push(entry.path) }
+  }
+
+  folders
+}
+
+fn make_plan(top: io.Folder, item: Item, found: [Found]) -> Plan {
+  present = Item { ..item, entries: found.map(one => one.entry) }
+  var read_only = List<ReadOnlyFolder>()
+  for path in folders_to_change(present) {
+    mode = folder_mode(top, path) else fail Obstacle.at(path, "has been moved")
+    if mode & owner_may_write == 0 { read_only.push(ReadOnlyFolder { path, mode }) }
+  }
+
+  Plan { item: present, started: records.sign(), read_only }
+}
+
+// Returns none if there's no folder there any more.
+fn folder_mode(top: io.Folder, path: Str) -> Int? {
+  metadata = try (file_details.metadata_in(top, path) catch io.Error { reason: :link, .. } { none })
+  if metadata.kind is :folder { metadata.mode } else { none }
+}
+
+fn remove_all(
+  top: io.Folder,
+  plan: Plan,
+  found: [Found],
+  edit recheck: Recheck,
+  edit removed: Size,
+) {
+  make_writable(top, plan)
+  for one in reverse found {
+    if recheck.objection(top, plan.item.contract, plan.item.folder) is some(reason) {
+      fail Obstacle { reason }
+    }
+
+    remove_entry(top, one, edit removed)
+  }
+}
+
+// This comes first, so that a folder that this user can't empty is left whole. A file's mode
+// doesn't matter to its removal, and is left alone because a hard link elsewhere would share the
+// change.
+fn make_writable(top: io.Folder, plan: Plan) {
+  for folder in plan.read_only {
+    file_details.set_metadata(top, folder.path, mode: folder.mode | owner_may_write) catch e {
+      fail Obstacle.at(folder.path, "can't be made writable: {e.reason}")
+    }
+  }
+
+  for path in folders_to_change(plan.item) {
+    {
+      answer = if path.is_empty() {
+        FileControl.check_write_access_in(top.handle, [], false)
+      } else {
+        FileControl.check_write_access_in(top.subfolder(path).handle, [], false)
+      }
+
+      if answer is :failed(reason) { fail top.error(path, reason) }
+    } catch e {
+      fail Obstacle.at(path, "can't be emptied: {e.reason}")
+    }
+  }
+}
+
+// Removes one entry if it's still the one that was read, and counts it if it's gone.
+fn remove_entry(top: io.Folder, found: Found, edit removed: Size) {
+  path = found.entry.path
+  top.with_parent(path, (parent, name) => {
+    now = file_details.metadata_in(parent, name) else fail Obstacle.at(path, "has been moved")
+    if not is_untouched(found.metadata, now) {
+      fail Obstacle.at(path, "changed during the removal")
+    }
+
+    unlink(parent, name, found.entry) catch e {
+      // A failing disk can report an error for a removal that took effect.
+      if not parent.exists(name) { removed += 1 }
+      fail e
+    }
+
+    removed += 1
+  }) catch io.Error(error) {
+    fail Obstacle.at(path, "can't be removed: {error.reason}")
+  }
+}
+
+fn unlink(parent: io.Folder, name: Str, entry: Entry) {
+  if entry.content is not :folder { return parent.remove(name, durable: false) }
+  if not parent.remove_folder_if_empty(name, durable: false) { fail parent.error(name, :not_empty) }
+}
+
+// Makes what's left read-only again. The removals are synced before they're recorded, or a power
+// cut could bring back a file that the record calls destroyed.
+fn finish(top: io.Folder, plan: Plan, take destroyed: List<Entry>, journal: Journal) {
+  for folder in plan.read_only {
+    if folder_mode(top, folder.path) == folder.mode | owner_may_write {
+      file_details.set_metadata(top, folder.path, mode: folder.mode)
+    }
+  }
+
+  for path in folders_to_change(plan.item) {
+    if folder_mode(top, path) is not none { top.sync(path) }
+  }
+
+  item = Item { ..plan.item, entries: destroyed }
+  journal.finish(Destruction { item, started: plan.started, finished: records.sign() })
+}

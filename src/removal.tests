@@ -1,0 +1,79 @@
+import system { FakeDisk }
+import ./helpers { day, disk_with_register }
+import ./records { Proposal }
+
+fn disk() -> FakeDisk {
+  disk_with_register("A,acme/a,sales,,,2010-01-31", ["acme/a/1", "acme/a/annex/2", "acme/b/1"])
+}
+
+with Fs, Disk, FileInfo, FileControl = disk(), Process = unix.FakeProcess.new()
+
+fn make_read_only() {
+  for path in ["acme/a/annex", "acme/a", "acme"] {
+    file_details.set_metadata(io.Folder.open_to_edit("archive"), path, mode: 0o555)
+  }
+}
+
+fn mode_of(path: Str) -> Int? { folder_mode(io.Folder.open_to_read("archive"), path) }
+
+data Outcome { obstacle: Text? = none, recorded: List<Text> }
+
+// Destroys the folder acme/a, and calls `meanwhile` between its inventory and its removal.
+fn destroy_after<E>(meanwhile: fn() fails E) -> Outcome {
+  top = io.Folder.open_to_edit("archive")
+  item = Item { contract: "A", folder: "acme/a", basis: "", entries: [] }
+  records.create("records")
+  proposal = Proposal { signature: records.sign(), register: "", archive: "", items: [], kept: [] }
+  var journal = Journal.open(records.add_batch("records", proposal))
+  var recheck = Recheck.new("register", top, day("2027-01-07")), obstacle: Text? = none
+  found = inventory.list(top, item.folder, Set())
+  meanwhile()
+  destroy(top, item, found, edit recheck, edit journal) catch Obstacle(e) { obstacle = e.reason }
+  recorded = journal.destructions().flat_map(one => one.item.entries.map(entry => entry.path))
+  Outcome { obstacle, recorded }
+}
+
+test "a read-only tree goes, and what's around it stays as it was" {
+  file_details.make_symlink("../b", "archive/acme/a/link")
+  make_read_only()
+  expect destroy_after(() => {})
+    == Outcome { recorded: ["acme/a", "acme/a/1", "acme/a/annex", "acme/a/annex/2", "acme/a/link"] }
+
+  expect io.list_names("archive/acme") == ["b"] and io.exists("archive/acme/b/1")
+  expect mode_of("acme") == 0o555
+}
+
+test "a file that's edited at the last moment stays, in a folder that's read-only again" {
+  make_read_only()
+  expect destroy_after(() => io.open_to_write("archive/acme/a/1").add("more")) == Outcome {
+    obstacle: `"acme/a/1" changed during the removal`,
+    recorded: ["acme/a/annex", "acme/a/annex/2"],
+  }
+
+  expect io.exists("archive/acme/a/1") and mode_of("acme/a") == 0o555
+}
+
+test "a file that's added at the last moment stays" {
+  outcome = destroy_after(() => io.save("archive/acme/a/annex/3", "new"))
+  expect outcome.recorded == ["acme/a/annex/2"] and io.exists("archive/acme/a/annex/3")
+}
+
+test "a folder that's swapped for another at the last moment leads nowhere" {
+  outcome = destroy_after(() => {
+    io.rename("archive/acme/a/annex", "archive/acme/moved")
+    io.save("archive/acme/b/2", "someone else's")
+    if each(true, false) {
+      file_details.make_symlink("../b", "archive/acme/a/annex")
+    } else {
+      io.rename("archive/acme/b", "archive/acme/a/annex")
+    }
+  })
+
+  expect outcome.obstacle is not none and outcome.recorded.is_empty()
+  expect io.exists("archive/acme/a/annex/2")
+}
+
+test "a folder that this user can't empty is left whole" {
+  outcome = destroy_after(() => FileControl.check_write_access_in.answer_next(:failed(:denied)))
+  expect outcome == Outcome { obstacle: `"acme" can't be emptied: access is denied`, recorded: [] }
+}
