@@ -4,8 +4,12 @@ import system
 import time { Date }
 import zone
 import ./archive
+import ./display { quoted }
+import ./disposal
+import ./journal { Journal }
 import ./proposing
-import ./records { BatchNumber, Proposal, Refusal }
+import ./recheck { Recheck }
+import ./records { Batch, BatchNumber, Closing, Proposal, Refusal }
 import ./register_folder
 import ./reports
 import ./schedule { Schedule }
@@ -62,5 +66,44 @@ pub fn approve(places: Places, number: BatchNumber, by: Str) -> Text {
 }
 
 pub fn show(places: Places, number: BatchNumber) -> Text {
-  reports.proposal(records.load_batch(places.records, number), lists_files: true)
+  batch = records.load_batch(places.records, number)
+  closing = batch.closing else return reports.proposal(batch, lists_files: true)
+  reports.record(batch, closing, Journal.open(batch).destructions())
+}
+
+// Another register wouldn't have the holds, and another archive isn't what was approved.
+fn refuse_other_place(given: Path, proposed: Str) {
+  if io.real_path(given) != proposed {
+    fail Refusal {
+      message: "the batch was proposed for {quoted(proposed)}, and not {quoted(given.display())}",
+    }
+  }
+}
+
+// The disposal record, and whether all of its batch was destroyed.
+pub data Record { text: Text, is_complete: Bool }
+
+// A closed batch only has its record written again, in case a crash came before that.
+pub fn run(places: Places, number: BatchNumber) -> Record {
+  refuse_nesting(places)
+  _lock = records.lock(places.records)
+  var batch = records.load_batch(places.records, number)
+  if batch.closing is none {
+    if batch.approval is none { fail Refusal { message: "batch {number} isn't approved" } }
+    refuse_other_place(places.register, batch.proposal.register)
+    refuse_other_place(places.archive, batch.proposal.archive)
+    _archive_lock = records.lock(places.archive)
+    top = io.Folder.open_to_edit(places.archive)
+    var recheck = Recheck.new(places.register, top, today())
+    batch.close(disposal.carry_out(batch, top, edit recheck))
+  }
+
+  write_record(batch)
+}
+
+fn write_record(batch: Batch) -> Record {
+  closing = batch.closing else panic("only a closed batch has a record")
+  text = reports.record(batch, closing, Journal.open(batch).destructions())
+  batch.save_record(text)
+  Record { text, is_complete: closing.stayed.is_empty() }
 }

@@ -14,6 +14,9 @@ pub data Plan { item: Item, started: Signature, read_only: List<ReadOnlyFolder> 
 // `item` has just the entries that were destroyed.
 pub data Destruction { item: Item, started: Signature, finished: Signature }
 
+// The folder itself is the last thing to go.
+pub fn Destruction.is_whole(self) -> Bool { @item.entries.first()?.path == @item.folder }
+
 type Removal = planned(Plan) | done(Destruction)
 Removal is Json { is_saved = true }
 

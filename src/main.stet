@@ -17,8 +17,9 @@ data Options {
 type Command =
   | review  // show each folder's disposal date, and why overdue-looking ones are kept
   | propose  // save the folders that are due as a batch, for approval
-  | show(batch: BatchNumber)  // print a batch, with every file in it
+  | show(batch: BatchNumber)  // print a batch or its record, with every file
   | approve(batch: BatchNumber, Approver)  // allow a batch to be destroyed
+  | run(batch: BatchNumber)  // check an approved batch again, destroy it and write its record
 
 data Approver { by: Name }
 type Name = Text where not it.is_blank(), "can't be blank"
@@ -39,14 +40,20 @@ fn run(options: Options) -> u8 {
     records: options.records?.path() else "records",
   }
 
+  var exit_code: u8 = 0
   io.write_stdout(match options.command {
     :review => commands.review(places)
     :propose => commands.propose(places)
     :show(batch) => commands.show(places, batch)
     :approve(batch, approver) => commands.approve(places, batch, approver.by)
+    :run(batch) => {
+      record = commands.run(places, batch)
+      if not record.is_complete { exit_code = 1 }
+      record.text
+    }
   })
 
-  0
+  exit_code
 }
 
 fn main() -> u8 {

@@ -1,7 +1,9 @@
 // These tests run the real main on a simulated machine.
 import file_details
-import server/scenarios { main_host, read_file, remove_file, write_file }
-import ./office { add_files, output_of, refusal_of, set_up }
+import server/scenarios { main_host, read_file, remove_file, run_command, write_file }
+import ./office {
+  add_files, add_row, approve_batch, destroyed_in, has_file, output_of, refusal_of, set_up,
+}
 
 fn with_tool(scene: fn()) { scenarios.run(main, autostart: false, scene) }
 
@@ -116,5 +118,99 @@ test "an approval is given once, by name, to one exact proposal" with scenarios 
     proposal = read_file("records/batch-1/proposal.json") else panic("it was saved")
     write_file("records/batch-1/proposal.json", proposal.replace("a/1", "a/2"))
     expect refusal_of("show 1").contains("has changed since it was approved")
+  })
+}
+
+// A master agreement with an order inside its folder, and an unrelated lease. All three are due.
+fn with_approved_batch(scene: fn()) {
+  with_tool(() => {
+    set_up("""
+      MSA,msa,sales,,,2010-01-31
+      ORDER,msa/order,sales,MSA,,2011-01-31
+      LEASE,lease,sales,,,2012-01-31
+      """)
+    add_files(["msa/1", "msa/order/1", "lease/1"])
+    approve_batch()
+    scene()
+  })
+}
+
+test "a run destroys the batch, and writes its record" with scenarios {
+  with_approved_batch(() => {
+    record = output_of("run 1")
+    expect destroyed_in(record) == ["lease", "lease/1", "msa", "msa/1", "msa/order", "msa/order/1"]
+    expect not has_file(each("msa/1", "msa/order/1", "lease/1"))
+    expect read_file("records/batch-1/record.txt") == record
+    expect output_of("show 1") == record and output_of("run 1") == record
+  })
+}
+
+test "nothing goes without approval, or by another register" with scenarios {
+  with_approved_batch(() => {
+    _ = output_of("propose")
+    expect refusal_of("run 2") == "dispose: batch 2 isn't approved\n"
+    write_file("other/holds.csv", "")
+    expect refusal_of("{each("--register", "--archive")} other run 1").contains("was proposed for")
+    expect has_file("lease/1")
+  })
+}
+
+// What can happen to the order between its approval and the run.
+table LateChange | reason: Str {
+  held           | `it's under hold "H1"`
+  renewed        | "it isn't due until 2037-01-02"
+  contradicted   | "it's listed as ending on both 2011-01-31 and 2011-02-28"
+  file_added     | `"msa/order/2" was added after the proposal`
+  file_edited    | `"msa/order/1" was changed after the proposal`
+}
+
+test "a change after approval keeps the folder and its parent" with scenarios {
+  change = each(LateChange.all)
+  with_approved_batch(() => {
+    match change {
+      :held => add_row("holds.csv", "H1,ORDER,,")
+      :renewed => add_row("amendments.csv", "ORDER,renewal,2011-01-01,2030-01-01")
+      :contradicted => add_row("contracts.csv", "ORDER,msa/order,sales,MSA,,2011-02-28")
+      :file_added => add_files(["msa/order/2"])
+      :file_edited => write_file("archive/msa/order/1", "msa/order/X")
+    }
+
+    result = run_command("run 1")
+    expect result.exit_code == 1 and destroyed_in(result.stdout) == ["lease", "lease/1"]
+    expect result.stdout.contains(`"ORDER" in "msa/order": ` + change.reason)
+    expect result.stdout.contains(`"MSA" in "msa": "ORDER" is under it`)
+    expect has_file("msa/1") and has_file("msa/order/1")
+  })
+}
+
+test "a mistyped hold stops the whole run" with scenarios {
+  with_approved_batch(() => {
+    add_row("holds.csv", "H1,LAESE,,")
+    expect refusal_of("run 1").contains(`"LAESE" isn't in contracts.csv`) and has_file("lease/1")
+  })
+}
+
+test "an approval doesn't outlast the hold that stopped it" with scenarios {
+  with_approved_batch(() => {
+    add_row("holds.csv", "H1,LEASE,,")
+    expect run_command("run 1").exit_code == 1
+    write_file("register/holds.csv", "hold,contract,released,reason\nH1,LEASE,2027-01-01,\n")
+    expect run_command("run 1").exit_code == 1 and has_file("lease/1")
+  })
+}
+
+test "the record accounts for folders that came or went after the proposal" with scenarios {
+  with_approved_batch(() => {
+    add_row("contracts.csv", "LATE,late,sales,,,2010-01-31")
+    add_files(["late/1"])
+    _ = output_of("propose")
+    add_row("contracts.csv", "LATER,later,sales,,,2010-01-31")
+    add_files(["later/1"])
+    _ = output_of("approve 2 --by Ann")
+    expect output_of("run 2").ends_with(`"LATER" in "later": it isn't in this batch` + "\n")
+
+    again = run_command("run 1")
+    expect again.exit_code == 1 and destroyed_in(again.stdout).is_empty()
+    expect again.stdout.contains(`"LEASE" in "lease": it's no longer in the archive`)
   })
 }

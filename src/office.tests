@@ -30,3 +30,22 @@ pub fn refusal_of(arguments: Str) -> Text {
   expect (result.exit_code, result.stdout) == (2, "")
   result.stderr
 }
+
+pub fn add_row(file_name: Str, row: Str) {
+  path = "register/{file_name}"
+  write_file(path, ((read_file(path) else panic("the register is set up")).bytes) + "\n{row}\n")
+}
+
+pub fn has_file(path: Str) -> Bool { read_file("archive/{path}") is not none }
+
+pub fn approve_batch() {
+  _ = output_of("propose")
+  _ = output_of("approve 1 --by Ann")
+}
+
+// Returns the paths that a disposal record calls destroyed.
+pub fn destroyed_in(record: Str) -> List<Text> {
+  record.lines()
+    .filter_map(line => Text(line.strip_prefix(`    "`)?.cut('"').0 else return none))
+    .sorted()
+}

@@ -32,6 +32,12 @@ pub data Approval { by: Text, signature: Signature, fingerprint: Text }
 
 Approval is Json { is_saved = true }
 
+// Ends a batch for good, so that an old approval can't outlast a dispute. `stayed` has the batch's
+// folders that weren't destroyed, and `kept` the other folders that look overdue.
+pub data Closing { signature: Signature, stayed: List<Kept>, kept: List<Kept> }
+
+Closing is Json { is_saved = true }
+
 pub type BatchNumber = Int where it >= 1
 
 // `fingerprint` is the SHA-256 of proposal.json.
@@ -41,6 +47,7 @@ pub type Batch {
   pub readonly proposal: Proposal,
   pub readonly fingerprint: Text,
   pub readonly approval: Approval? = none,
+  pub readonly closing: Closing? = none,
 }
   // An approval is only ever taken for the proposal that it was given to.
   claim if @approval is some(approval) { approval.fingerprint == @fingerprint }
@@ -105,7 +112,9 @@ pub fn load_batch(records: Path, number: BatchNumber) -> Batch {
     fail Refusal { message: "{path.display()} has changed since it was approved" }
   }
 
-  Batch { folder, number, proposal: decode<Proposal>(path, bytes), fingerprint: actual, approval }
+  proposal = decode<Proposal>(path, bytes)
+  closing = load_if_saved<Closing>("{folder}/closing.json")
+  Batch { folder, number, proposal, fingerprint: actual, approval, closing }
 }
 
 pub fn Batch.approve(edit self, by: Str) {
@@ -117,3 +126,10 @@ pub fn Batch.approve(edit self, by: Str) {
   io.save_new("{@folder}/approval.json", json.encode(approval))
   @approval = approval
 }
+
+pub fn Batch.close(edit self, take closing: Closing) {
+  io.save_new("{@folder}/closing.json", json.encode(closing))
+  @closing = closing
+}
+
+pub fn Batch.save_record(self, text: Str) { io.save("{@folder}/record.txt", text) }

@@ -1,7 +1,8 @@
 // A batch as people read it.
 import ./display { quoted }
 import ./inventory { Entry }
-import ./records { Batch, Signature }
+import ./journal { Destruction }
+import ./records { Batch, Closing, Signature }
 import ./survey { kept_section, section, title }
 
 fn signature_text(signature: Signature) -> Text { "{signature.at} (user {signature.user})" }
@@ -54,4 +55,27 @@ pub fn proposal(batch: Batch, lists_files: Bool) -> Text {
     + heading(batch)
     + section("To destroy", lines)
     + kept_section(batch.proposal.kept)
+}
+
+fn destruction_line(destruction: Destruction) -> Text {
+  item = destruction.item
+  "{title(item.contract, item.folder)}: {if destruction.is_whole() { "" } else { "IN PART, " }}"
+    + "{totals(item.entries)}, at {signature_text(destruction.finished)} ({item.basis})"
+    + entry_lines(item.entries)
+}
+
+fn destroyed_section(destructions: [Destruction]) -> Text {
+  section(
+    "Destroyed",
+    destructions.filter(one => not one.item.entries.is_empty()).map(destruction_line),
+  )
+}
+
+pub fn record(batch: Batch, closing: Closing, destructions: [Destruction]) -> Text {
+  "Disposal record of batch {batch.number}\n"
+    + heading(batch)
+    + "Closed:   {signature_text(closing.signature)}\n"
+    + destroyed_section(destructions)
+    + kept_section(closing.stayed, "In the batch, but not destroyed")
+    + kept_section(closing.kept)
 }

@@ -34,8 +34,8 @@ pub fn section(heading: Str, lines: [Text]) -> Text {
   text
 }
 
-pub fn kept_section(kept: [Kept]) -> Text {
-  section("Kept, though they look overdue", kept.map(one => {
+pub fn kept_section(kept: [Kept], heading: Str = "Kept, though they look overdue") -> Text {
+  section(heading, kept.map(one => {
     name = if one.contract is some(id) { title(id, one.folder) } else { quoted(one.folder) }
     "{name}: {one.reason}"
   }))

@@ -1,0 +1,78 @@
+// Carries out an approved batch, checking each folder again as its turn comes.
+import io
+import ./archive
+import ./explanations { basis }
+import ./inventory { Content, Found, Obstacle }
+import ./journal { Journal }
+import ./recheck { Recheck }
+import ./records { Batch, Closing, Item }
+import ./removal
+import ./schedule { Schedule }
+import ./survey { Kept }
+
+pub fn carry_out(batch: Batch, top: io.Folder, edit recheck: Recheck) -> Closing {
+  var journal = Journal.open(batch), stayed = List<Kept>()
+  for item in reverse unfinished_items(batch, journal) {
+    dispose_of(item, top, edit recheck, edit journal) catch Obstacle(obstacle) {
+      stayed.push(Kept { contract: item.contract, folder: item.folder, reason: obstacle.reason })
+    }
+  }
+
+  stayed.reverse()
+  Closing {
+    signature: records.sign(),
+    stayed,
+    kept: other_kept(batch, recheck.schedule, top, stayed),
+  }
+}
+
+// Leaves out the folders that an earlier run of this batch has destroyed.
+fn unfinished_items(batch: Batch, journal: Journal) -> List<Item> {
+  gone = Set.of(journal.destructions().filter(one => one.is_whole()).map(one => one.item.folder))
+  batch.proposal.items.filter(item => not gone.has(item.folder))
+}
+
+fn dispose_of(item: Item, top: io.Folder, edit recheck: Recheck, edit journal: Journal) {
+  if recheck.objection(top, item.contract, item.folder) is some(reason) { fail Obstacle { reason } }
+  at = recheck.position(item.contract) else panic("a contract that's cleared is in the register")
+  if not archive.has_folder(top, recheck.schedule.register.contracts[at]) {
+    fail Obstacle { reason: "it's no longer in the archive" }
+  }
+
+  found = inventory.list(top, item.folder, Set())
+  refuse_unapproved(item, found)
+  current = Item {
+    contract: item.contract,
+    folder: item.folder,
+    basis: basis(recheck.schedule, at),
+    entries: [],
+  }
+
+  removal.destroy(top, current, found, edit recheck, edit journal)
+}
+
+// An approved entry may be missing, as it is after an interrupted run, but none may be new.
+fn refuse_unapproved(item: Item, found: [Found]) {
+  var approved = Map<Text, Content>()
+  for entry in item.entries { approved[entry.path] = entry.content }
+  for one in found {
+    path = one.entry.path
+    content = approved.get(path) else fail Obstacle.at(path, "was added after the proposal")
+    if content != one.entry.content { fail Obstacle.at(path, "was changed after the proposal") }
+  }
+}
+
+// Accounts for the overdue-looking folders that aren't among those that `stayed`.
+fn other_kept(batch: Batch, schedule: Schedule, top: io.Folder, stayed: [Kept]) -> List<Kept> {
+  earlier = Map.of(batch.proposal.kept, one => (one.folder, one.reason))
+  explained = Set.of(stayed.map(one => one.folder))
+  approved = Set.of(batch.proposal.items.map(item => item.folder))
+  kept = survey.kept_folders(schedule, top, at => {
+    folder = schedule.register.contracts[at].folder
+    if approved.has(folder) { return "it has reappeared since it was destroyed" }
+    reason = earlier.get(folder) else return "it isn't in this batch"
+    "it was left out of this batch, because at that time {reason}"
+  })
+
+  kept.filter(one => not explained.has(one.folder))
+}
