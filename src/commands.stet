@@ -11,6 +11,7 @@ import ./proposing
 import ./recheck { Recheck }
 import ./records { Batch, BatchNumber, Closing, Proposal, Refusal }
 import ./register_folder
+import ./removal
 import ./reports
 import ./schedule { Schedule }
 import ./survey
@@ -80,6 +81,23 @@ fn refuse_other_place(given: Path, proposed: Str) {
   }
 }
 
+// Opens the batch's archive, and records what interrupted runs destroyed there. That covers other
+// batches too, or they might later take this one's removals for their own.
+fn open_recovered(places: Places, batch: Batch) -> io.Folder {
+  refuse_other_place(places.archive, batch.proposal.archive)
+  top = io.Folder.open_to_edit(places.archive)
+  removal.recover(top, Journal.open(batch))
+  for number in records.open_batches(places.records) {
+    if number == batch.number { continue }
+    other = records.load_batch(places.records, number)
+    if other.proposal.archive == batch.proposal.archive {
+      removal.recover(top, Journal.open(other))
+    }
+  }
+
+  top
+}
+
 // The disposal record, and whether all of its batch was destroyed.
 pub data Record { text: Text, is_complete: Bool }
 
@@ -91,9 +109,8 @@ pub fn run(places: Places, number: BatchNumber) -> Record {
   if batch.closing is none {
     if batch.approval is none { fail Refusal { message: "batch {number} isn't approved" } }
     refuse_other_place(places.register, batch.proposal.register)
-    refuse_other_place(places.archive, batch.proposal.archive)
     _archive_lock = records.lock(places.archive)
-    top = io.Folder.open_to_edit(places.archive)
+    top = open_recovered(places, batch)
     var recheck = Recheck.new(places.register, top, today())
     batch.close(disposal.carry_out(batch, top, edit recheck))
   }

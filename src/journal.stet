@@ -9,10 +9,16 @@ pub type Mode = Int where 0 <= it <= 0o7777
 // A folder that has to be made writable for a while. The archive itself has the path "".
 pub data ReadOnlyFolder { path: Text, mode: Mode }
 
-pub data Plan { item: Item, started: Signature, read_only: List<ReadOnlyFolder> }
+pub data Plan {
+  item: Item,
+  started: Signature,
+  archive_inode: Int,
+  read_only: List<ReadOnlyFolder>,
+}
 
-// `item` has just the entries that were destroyed.
-pub data Destruction { item: Item, started: Signature, finished: Signature }
+// `item` has just the entries that were destroyed. After a crash, those are the ones that a later
+// command found to be gone, and `was_interrupted` is true.
+pub data Destruction { item: Item, started: Signature, finished: Signature, was_interrupted: Bool }
 
 // The folder itself is the last thing to go.
 pub fn Destruction.is_whole(self) -> Bool { @item.entries.first()?.path == @item.folder }
@@ -34,6 +40,16 @@ fn Journal.path_of(self, number: Int) -> Path { "{@folder}/{number}.json" }
 fn Journal.load(self, number: Int) -> Removal {
   decode<Removal>(@path_of(number), io.read(@path_of(number)))
 }
+
+// Returns the plan that a crash or a failing disk left without its outcome. Only the last can be.
+pub fn Journal.unfinished(self) -> Plan? {
+  if @count == 0 { return none }
+  :planned(plan) = take @load(@count) else return none
+  plan
+}
+
+// Whoever saved the last outcome may have been killed before it was durable.
+pub fn Journal.sync(self) { io.sync(@folder) }
 
 pub fn Journal.begin(edit self, plan: Plan) {
   claim if succeeds { io.save_new returned _ }

@@ -56,7 +56,7 @@ fn run(options: Options) -> u8 {
   exit_code
 }
 
-fn main() -> u8 {
+pub fn main() -> u8 {
   options = cli.read<Options>("dispose") catch e { return cli.report(e) }
   run(options) catch failure {
     io.print_error(

@@ -90,6 +90,14 @@ fn batch_numbers(records: Path) -> List<BatchNumber> {
   numbers.sorted()
 }
 
+// The batches that may have begun to be destroyed, and aren't closed.
+pub fn open_batches(records: Path) -> List<BatchNumber> {
+  batch_numbers(records).filter(number => {
+    folder = batch_folder(records, number)
+    io.exists("{folder}/approval.json") and not io.exists("{folder}/closing.json")
+  })
+}
+
 pub fn add_batch(records: Path, take proposal: Proposal) -> Batch {
   number = (batch_numbers(records).last() else 0) + 1
   folder = batch_folder(records, number)

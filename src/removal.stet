@@ -6,7 +6,7 @@ import unix { FileControl }
 import ./inventory { Entry, Found, Obstacle, is_untouched }
 import ./journal { Destruction, Journal, Plan, ReadOnlyFolder }
 import ./recheck { Recheck }
-import ./records { Item }
+import ./records { Item, Refusal }
 
 const owner_may_write = 0o200
 
@@ -23,11 +23,26 @@ pub fn destroy(
   journal.begin(plan)
   var removed: Size = 0
   remove_all(top, plan, found, edit recheck, edit removed) catch e {
-    finish(top, plan, copy plan.item.entries.last_items(removed), journal)
+    finish(top, plan, copy plan.item.entries.last_items(removed), journal, was_interrupted: false)
     fail e
   }
 
-  finish(top, plan, plan.item.entries, journal)
+  finish(top, plan, plan.item.entries, journal, was_interrupted: false)
+}
+
+// Records a removal that was cut off, if there is one. It removes nothing more.
+pub fn recover(top: io.Folder, journal: Journal) {
+  plan = journal.unfinished() else return journal.sync()
+
+  // Everything would seem destroyed if the archive's disk weren't mounted.
+  if file_details.metadata_of(top).inode != plan.archive_inode and top.list_names().is_empty() {
+    fail Refusal {
+      message: "a removal was interrupted, and the archive isn't there: is it mounted?",
+    }
+  }
+
+  gone = plan.item.entries.filter(entry => not top.exists(entry.path))
+  finish(top, plan, gone, journal, was_interrupted: true)
 }
 
 // The folders whose contents change: the one that holds the item's folder, and all those in it.
@@ -49,7 +64,8 @@ fn make_plan(top: io.Folder, item: Item, found: [Found]) -> Plan {
     if mode & owner_may_write == 0 { read_only.push(ReadOnlyFolder { path, mode }) }
   }
 
-  Plan { item: present, started: records.sign(), read_only }
+  archive_inode = file_details.metadata_of(top).inode
+  Plan { item: present, started: records.sign(), archive_inode, read_only }
 }
 
 // Returns none if there's no folder there any more.
@@ -128,7 +144,13 @@ fn unlink(parent: io.Folder, name: Str, entry: Entry) {
 
 // Makes what's left read-only again. The removals are synced before they're recorded, or a power
 // cut could bring back a file that the record calls destroyed.
-fn finish(top: io.Folder, plan: Plan, take destroyed: List<Entry>, journal: Journal) {
+fn finish(
+  top: io.Folder,
+  plan: Plan,
+  take destroyed: List<Entry>,
+  journal: Journal,
+  was_interrupted: Bool,
+) {
   for folder in plan.read_only {
     if folder_mode(top, folder.path) == folder.mode | owner_may_write {
       file_details.set_metadata(top, folder.path, mode: folder.mode)
@@ -140,5 +162,10 @@ fn finish(top: io.Folder, plan: Plan, take destroyed: List<Entry>, journal: Jour
   }
 
   item = Item { ..plan.item, entries: destroyed }
-  journal.finish(Destruction { item, started: plan.started, finished: records.sign() })
+  journal.finish(Destruction {
+    item,
+    started: plan.started,
+    finished: records.sign(),
+    was_interrupted,
+  })
 }

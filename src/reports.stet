@@ -59,8 +59,14 @@ pub fn proposal(batch: Batch, lists_files: Bool) -> Text {
 
 fn destruction_line(destruction: Destruction) -> Text {
   item = destruction.item
-  "{title(item.contract, item.folder)}: {if destruction.is_whole() { "" } else { "IN PART, " }}"
-    + "{totals(item.entries)}, at {signature_text(destruction.finished)} ({item.basis})"
+  extent = if destruction.is_whole() { "" } else { "IN PART, " }
+  when = if destruction.was_interrupted {
+    "begun at {signature_text(destruction.started)}, interrupted, and found gone at {destruction.finished.at}"
+  } else {
+    "at {signature_text(destruction.finished)}"
+  }
+
+  "{title(item.contract, item.folder)}: {extent}{totals(item.entries)}, {when} ({item.basis})"
     + entry_lines(item.entries)
 }
 

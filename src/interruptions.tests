@@ -1,0 +1,97 @@
+// What a run does when something happens in the middle of it.
+import file_details
+import io
+import sim
+import server/scenarios { check_concurrent, kill, main_host, power_loss, run_command }
+import ./main
+import ./office {
+  add_files, add_row, approve_batch, destroyed_in, has_file, output_of, refusal_of, set_up,
+}
+
+const files: List<Text> = ["lease/1", "msa/1", "msa/order/1", "msa/order/2"]
+const folders: List<Text> = ["lease", "msa", "msa/order"]
+
+fn make_read_only() {
+  top = io.Folder.open_to_edit("archive")
+  for path in folders { file_details.set_metadata(top, path, mode: 0o555) }
+  top.sync_tree()
+}
+
+fn with_read_only_batch(scene: fn()) {
+  scenarios.run(main.main, autostart: false, () => {
+    set_up("""
+      MSA,msa,sales,,,2010-01-31
+      ORDER,msa/order,sales,MSA,,2011-01-31
+      LEASE,lease,sales,,,2012-01-31
+      """)
+    add_files(files.map(path => path[..]))
+    main_host().run_function(() => make_read_only() catch e { panic("{e}") })
+
+    approve_batch()
+    scene()
+  })
+}
+
+fn mode_of(path: Str) -> Int? {
+  main_host().run_function(() => {
+    file_details.metadata_in(io.Folder.open_to_read("archive"), path)?.mode catch e { panic("{e}") }
+  })
+}
+
+fn gone() -> List<Text> {
+  (files + folders).filter(path => mode_of(path) is none).sorted()
+}
+
+// The record names each thing that's gone, once, and what's left is read-only as it was.
+fn expect_exact(record: Str) {
+  expect destroyed_in(record) == gone()
+  expect folders.all(path => mode_of(path) is none | some(0o555))
+}
+
+const last_operation = 500
+
+// Runs the batch, and calls `meanwhile` just before one of the run's file operations, each in turn.
+fn run_with(meanwhile: concurrent fn()) -> scenarios.CommandResult {
+  operation = each(1..=last_operation)
+  (result, happened) =
+    sim.pause_at_file_operation(operation, 1m, () => run_command("run 1"), _ => meanwhile())
+  if operation == last_operation { expect happened is none }  // So no operation is left out.
+  result
+}
+
+test "whatever fails, running again finishes the batch, and the record is exact" with scenarios {
+  set_time_limit(300s)
+  with_read_only_batch(() => {
+    simulate(() => { _ = run_command("run 1") })
+    result = run_command("run 1")
+    power_loss()
+    expect_exact(result.stdout)
+    expect output_of("show 1") == result.stdout
+
+    // A disk that failed may have kept a folder, and then the record says so.
+    expect result.exit_code == if gone().size == files.size + folders.size { 0 } else { 1 }
+  })
+}
+
+test "a hold that's placed after a crash keeps what's left" with scenarios {
+  set_time_limit(300s)
+  with_read_only_batch(() => {
+    _ = run_with(kill)
+    before = gone()
+    add_row("holds.csv", "H1,MSA,,\nH2,LEASE,,")
+    expect_exact(run_command("run 1").stdout)
+    expect gone() == before
+  })
+}
+
+test "a later batch doesn't share an interrupted one's removals" with scenarios {
+  set_time_limit(300s)
+  with_read_only_batch(() => {
+    _ = output_of("propose")
+    _ = output_of("approve 2 --by Ann")
+    _ = run_with(kill)
+    second = run_command("run 2").stdout
+    expect_exact(second + run_command("run 1").stdout)
+    expect not files.any(path => has_file(path))
+  })
+}
