@@ -68,8 +68,13 @@ pub fn approve(places: Places, number: BatchNumber, by: Str) -> Text {
 
 pub fn show(places: Places, number: BatchNumber) -> Text {
   batch = records.load_batch(places.records, number)
-  closing = batch.closing else return reports.proposal(batch, lists_files: true)
-  reports.record(batch, closing, Journal.open(batch).destructions())
+  journal = Journal.open(batch)
+  if batch.closing is some(closing) {
+    return reports.record(batch, closing, journal.destructions())
+  }
+
+  if journal.is_empty() { return reports.proposal(batch, lists_files: true) }
+  reports.progress(batch, journal.destructions(), journal.unfinished())
 }
 
 // Another register wouldn't have the holds, and another archive isn't what was approved.
@@ -116,6 +121,19 @@ pub fn run(places: Places, number: BatchNumber) -> Record {
   }
 
   write_record(batch)
+}
+
+pub fn cancel(places: Places, number: BatchNumber) -> Text {
+  _lock = records.lock(places.records)
+  var batch = records.load_batch(places.records, number)
+  batch.refuse_closed()
+  if Journal.open(batch).unfinished() is not none {
+    _archive_lock = records.lock(places.archive)
+    _ = open_recovered(places, batch)
+  }
+
+  batch.close(disposal.cancel(batch))
+  write_record(batch).text
 }
 
 fn write_record(batch: Batch) -> Record {

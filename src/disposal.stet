@@ -26,6 +26,17 @@ pub fn carry_out(batch: Batch, top: io.Folder, edit recheck: Recheck) -> Closing
   }
 }
 
+// Gives up on what's left of the batch. It needs no register, so that a mistake there can't stop
+// it.
+pub fn cancel(batch: Batch) -> Closing {
+  stayed = unfinished_items(batch, Journal.open(batch)).map(item => {
+    Kept { contract: item.contract, folder: item.folder, reason: "the batch was canceled" }
+  })
+
+  kept = batch.proposal.kept.map(one => Kept { ..one, reason: left_out(one.reason) })
+  Closing { signature: records.sign(), stayed, kept, was_canceled: true }
+}
+
 // Leaves out the folders that an earlier run of this batch has destroyed.
 fn unfinished_items(batch: Batch, journal: Journal) -> List<Item> {
   gone = Set.of(journal.destructions().filter(one => one.is_whole()).map(one => one.item.folder))
@@ -62,6 +73,10 @@ fn refuse_unapproved(item: Item, found: [Found]) {
   }
 }
 
+fn left_out(reason: Str) -> Text {
+  "it was left out of this batch, because at that time {reason}"
+}
+
 // Accounts for the overdue-looking folders that aren't among those that `stayed`.
 fn other_kept(batch: Batch, schedule: Schedule, top: io.Folder, stayed: [Kept]) -> List<Kept> {
   earlier = Map.of(batch.proposal.kept, one => (one.folder, one.reason))
@@ -71,7 +86,7 @@ fn other_kept(batch: Batch, schedule: Schedule, top: io.Folder, stayed: [Kept]) 
     folder = schedule.register.contracts[at].folder
     if approved.has(folder) { return "it has reappeared since it was destroyed" }
     reason = earlier.get(folder) else return "it isn't in this batch"
-    "it was left out of this batch, because at that time {reason}"
+    left_out(reason)
   })
 
   kept.filter(one => not explained.has(one.folder))

@@ -95,3 +95,33 @@ test "a later batch doesn't share an interrupted one's removals" with scenarios 
     expect not files.any(path => has_file(path))
   })
 }
+
+test "canceling after a crash records what went, and removes no more" with scenarios {
+  set_time_limit(300s)
+  with_read_only_batch(() => {
+    _ = run_with(kill)
+    before = gone()
+    shown = output_of("show 1")
+    if not shown.starts_with("Disposal record") {
+      expect before.is_empty() or shown.starts_with("Batch 1 has begun.")
+      _ = output_of("cancel 1")
+    }
+
+    expect_exact(output_of("show 1"))
+    expect gone() == before
+  })
+}
+
+fn put_empty_folder_for_archive() {
+  io.rename("archive", "unmounted")
+  io.make_folders("archive")
+}
+
+test "an archive that isn't mounted isn't recorded as destroyed" with scenarios {
+  with_read_only_batch(() => {
+    _ = sim.pause_at_file_operation(150, 1m, () => run_command("run 1"), _ => kill())
+    expect output_of("show 1").contains("perhaps partly destroyed (1)")
+    main_host().run_function(() => put_empty_folder_for_archive() catch e { panic("{e}") })
+    expect refusal_of(each("run 1", "cancel 1")).contains("is it mounted?")
+  })
+}

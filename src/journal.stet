@@ -35,6 +35,8 @@ pub fn Journal.open(batch: Batch) -> Journal {
   Journal { folder, count: numbers.max() else 0 }
 }
 
+pub fn Journal.is_empty(self) -> Bool { @count == 0 }
+
 fn Journal.path_of(self, number: Int) -> Path { "{@folder}/{number}.json" }
 
 fn Journal.load(self, number: Int) -> Removal {
@@ -43,7 +45,7 @@ fn Journal.load(self, number: Int) -> Removal {
 
 // Returns the plan that a crash or a failing disk left without its outcome. Only the last can be.
 pub fn Journal.unfinished(self) -> Plan? {
-  if @count == 0 { return none }
+  if @is_empty() { return none }
   :planned(plan) = take @load(@count) else return none
   plan
 }
@@ -54,7 +56,7 @@ pub fn Journal.sync(self) { io.sync(@folder) }
 pub fn Journal.begin(edit self, plan: Plan) {
   claim if succeeds { io.save_new returned _ }
 
-  if @count == 0 { io.make_folders(@folder) }
+  if @is_empty() { io.make_folders(@folder) }
   io.save_new(@path_of(@count + 1), json.encode(Removal.planned(plan)))
   @count += 1
 }

@@ -20,6 +20,7 @@ type Command =
   | show(batch: BatchNumber)  // print a batch or its record, with every file
   | approve(batch: BatchNumber, Approver)  // allow a batch to be destroyed
   | run(batch: BatchNumber)  // check an approved batch again, destroy it and write its record
+  | cancel(batch: BatchNumber)  // close a batch without destroying any more of it
 
 data Approver { by: Name }
 type Name = Text where not it.is_blank(), "can't be blank"
@@ -46,6 +47,7 @@ fn run(options: Options) -> u8 {
     :propose => commands.propose(places)
     :show(batch) => commands.show(places, batch)
     :approve(batch, approver) => commands.approve(places, batch, approver.by)
+    :cancel(batch) => commands.cancel(places, batch)
     :run(batch) => {
       record = commands.run(places, batch)
       if not record.is_complete { exit_code = 1 }

@@ -214,3 +214,12 @@ test "the record accounts for folders that came or went after the proposal" with
     expect again.stdout.contains(`"LEASE" in "lease": it's no longer in the archive`)
   })
 }
+
+test "a batch that's canceled can't be approved or run" with scenarios {
+  with_approved_batch(() => {
+    expect output_of("cancel 1").contains(`"LEASE" in "lease": the batch was canceled`)
+    expect run_command("run 1").exit_code == 1 and has_file("lease/1")
+    expect refusal_of(each("cancel 1", "approve 1 --by Bo"))
+      == "dispose: batch 1 is already closed\n"
+  })
+}

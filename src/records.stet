@@ -34,7 +34,12 @@ Approval is Json { is_saved = true }
 
 // Ends a batch for good, so that an old approval can't outlast a dispute. `stayed` has the batch's
 // folders that weren't destroyed, and `kept` the other folders that look overdue.
-pub data Closing { signature: Signature, stayed: List<Kept>, kept: List<Kept> }
+pub data Closing {
+  signature: Signature,
+  stayed: List<Kept>,
+  kept: List<Kept>,
+  was_canceled: Bool = false,
+}
 
 Closing is Json { is_saved = true }
 
@@ -125,7 +130,14 @@ pub fn load_batch(records: Path, number: BatchNumber) -> Batch {
   Batch { folder, number, proposal, fingerprint: actual, approval, closing }
 }
 
+pub fn Batch.refuse_closed(self) {
+  if @closing is not none {
+    fail Refusal { message: "batch {@number} is already closed" }
+  }
+}
+
 pub fn Batch.approve(edit self, by: Str) {
+  @refuse_closed()
   if @approval is not none {
     fail Refusal { message: "batch {@number} is already approved" }
   }

@@ -1,7 +1,7 @@
 // A batch as people read it.
 import ./display { quoted }
 import ./inventory { Entry }
-import ./journal { Destruction }
+import ./journal { Destruction, Plan }
 import ./records { Batch, Closing, Signature }
 import ./survey { kept_section, section, title }
 
@@ -77,10 +77,19 @@ fn destroyed_section(destructions: [Destruction]) -> Text {
   )
 }
 
+pub fn progress(batch: Batch, destructions: [Destruction], unfinished: Plan?) -> Text {
+  var under_way = List<Text>()
+  if unfinished is some(plan) { under_way.push(title(plan.item.contract, plan.item.folder)) }
+  "Batch {batch.number} has begun. If it isn't running now, run it again or cancel it.\n"
+    + heading(batch)
+    + destroyed_section(destructions)
+    + section("Begun, and perhaps partly destroyed", under_way)
+}
+
 pub fn record(batch: Batch, closing: Closing, destructions: [Destruction]) -> Text {
   "Disposal record of batch {batch.number}\n"
     + heading(batch)
-    + "Closed:   {signature_text(closing.signature)}\n"
+    + "{if closing.was_canceled { "Canceled:" } else { "Closed:  " }} {signature_text(closing.signature)}\n"
     + destroyed_section(destructions)
     + kept_section(closing.stayed, "In the batch, but not destroyed")
     + kept_section(closing.kept)
