@@ -127,7 +127,9 @@ pub fn cancel(places: Places, number: BatchNumber) -> Text {
   _lock = records.lock(places.records)
   var batch = records.load_batch(places.records, number)
   batch.refuse_closed()
-  if Journal.open(batch).unfinished() is not none {
+  journal = Journal.open(batch)
+  journal.sync()
+  if journal.unfinished() is not none {
     _archive_lock = records.lock(places.archive)
     _ = open_recovered(places, batch)
   }

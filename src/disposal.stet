@@ -14,6 +14,7 @@ pub fn carry_out(batch: Batch, top: io.Folder, edit recheck: Recheck) -> Closing
   var journal = Journal.open(batch), stayed = List<Kept>()
   for item in reverse unfinished_items(batch, journal) {
     dispose_of(item, top, edit recheck, edit journal) catch Obstacle(obstacle) {
+      removal.stop_if_signaled()  // A read that was cut short is no reason to keep a folder.
       stayed.push(Kept { contract: item.contract, folder: item.folder, reason: obstacle.reason })
     }
   }

@@ -2,7 +2,9 @@
 import file_details
 import io
 import sim
-import server/scenarios { check_concurrent, kill, main_host, power_loss, run_command }
+import server/scenarios {
+  check_concurrent, kill, main_host, start_command, power_loss, run_command,
+}
 import ./main
 import ./office {
   add_files, add_row, approve_batch, destroyed_in, has_file, output_of, refusal_of, set_up,
@@ -123,5 +125,28 @@ test "an archive that isn't mounted isn't recorded as destroyed" with scenarios 
     expect output_of("show 1").contains("perhaps partly destroyed (1)")
     main_host().run_function(() => put_empty_folder_for_archive() catch e { panic("{e}") })
     expect refusal_of(each("run 1", "cancel 1")).contains("is it mounted?")
+  })
+}
+
+test "a signal stops the run with its record up to date" with scenarios {
+  set_time_limit(300s)
+  with_read_only_batch(() => {
+    process = start_command("run 1")
+    (exit_code, _) = sim.pause_at_file_operation(
+      each(1..=last_operation),
+      1m,
+      () => process.wait_for_exit(5m),
+      _ => process.signal(:term),
+    )
+
+    shown = output_of("show 1")
+    expect exit_code is 0 | 143 and not shown.contains("perhaps partly destroyed (1)")
+    if shown.starts_with("Batch 1 is approved.") {
+      expect gone() == []
+    } else {
+      expect_exact(shown)
+    }
+
+    expect_exact(output_of("run 1"))
   })
 }

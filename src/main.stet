@@ -1,6 +1,7 @@
 // dispose: deletes contract folders when their retention periods end.
 import cli
 import io
+import sockets
 import zone
 import ./commands { Places }
 import ./records { BatchNumber, Refusal }
@@ -49,7 +50,8 @@ fn run(options: Options) -> u8 {
     :approve(batch, approver) => commands.approve(places, batch, approver.by)
     :cancel(batch) => commands.cancel(places, batch)
     :run(batch) => {
-      record = commands.run(places, batch)
+      // A signal stops the run between two files, and what has gone by then is recorded.
+      (record, _) = sockets.until_signal([:int, :term, :hup], 1m, () => commands.run(places, batch))
       if not record.is_complete { exit_code = 1 }
       record.text
     }

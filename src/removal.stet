@@ -1,7 +1,7 @@
 // The only code that changes the archive.
 import file_details
 import io
-import system
+import tasks
 import unix { FileControl }
 import ./inventory { Entry, Found, Obstacle, is_untouched }
 import ./journal { Destruction, Journal, Plan, ReadOnlyFolder }
@@ -23,11 +23,23 @@ pub fn destroy(
   journal.begin(plan)
   var removed: Size = 0
   remove_all(top, plan, found, edit recheck, edit removed) catch e {
-    finish(top, plan, copy plan.item.entries.last_items(removed), journal, was_interrupted: false)
+    record_removed(top, plan, removed, journal)
     fail e
   }
 
-  finish(top, plan, plan.item.entries, journal, was_interrupted: false)
+  record_removed(top, plan, removed, journal)
+}
+
+fn record_removed(top: io.Folder, plan: Plan, removed: Size, journal: Journal) {
+  destroyed = copy plan.item.entries.last_items(removed)
+  as_cleanup(() => finish(top, plan, destroyed, journal, was_interrupted: false))
+}
+
+// Fails once a signal has asked the program to stop.
+pub fn stop_if_signaled() {
+  if not tasks.yield_now() {
+    fail Refusal { message: "stopped: run the batch again, or cancel it" }
+  }
 }
 
 // Records a removal that was cut off, if there is one. It removes nothing more.
@@ -83,6 +95,7 @@ fn remove_all(
 ) {
   make_writable(top, plan)
   for one in reverse found {
+    stop_if_signaled()
     if recheck.objection(top, plan.item.contract, plan.item.folder) is some(reason) {
       fail Obstacle { reason }
     }
