@@ -150,3 +150,42 @@ test "a signal stops the run with its record up to date" with scenarios {
     expect_exact(output_of("run 1"))
   })
 }
+
+fn place_hold_on_order() -> List<Text> {
+  add_row("holds.csv", "H1,ORDER,,")
+  files.filter(path => path.starts_with("msa/") and has_file(path))
+}
+
+test "a hold that arrives during the run stops it at the next file" with scenarios {
+  set_time_limit(300s)
+  with_read_only_batch(() => {
+    (result, held) = sim.pause_at_file_operation(
+      each(1..=last_operation),
+      1m,
+      () => run_command("run 1"),
+      _ => place_hold_on_order(),
+    )
+
+    // Only a removal that had already passed its check can still happen.
+    there = held else []
+    expect there.count(path => not has_file(path)) <= 1
+    if there.size > 1 { expect result.exit_code == 1 and has_file("msa/1") }
+    expect not has_file("lease/1")
+    expect_exact(result.stdout)
+  })
+}
+
+test "two runs at once destroy and record each thing once" with scenarios {
+  set_time_limit(300s)
+  with_read_only_batch(() => {
+    _ = output_of("propose")
+    _ = output_of("approve 2 --by Ann")
+    _ = run_with(() => {
+      other = run_command("run 2")
+      expect other.exit_code is 0 | 1 or other.stderr.contains("it's busy")
+    })
+
+    expect_exact(run_command("run 1").stdout + run_command("run 2").stdout)
+    expect not files.any(path => has_file(path))
+  })
+}

@@ -31,7 +31,7 @@ pub fn destroy(
 }
 
 fn record_removed(top: io.Folder, plan: Plan, removed: Size, journal: Journal) {
-  destroyed = copy plan.item.entries.last_items(removed)
+  destroyed = plan.item.entries.last_items(removed)
   as_cleanup(() => finish(top, plan, destroyed, journal, was_interrupted: false))
 }
 
@@ -157,13 +157,7 @@ fn unlink(parent: io.Folder, name: Str, entry: Entry) {
 
 // Makes what's left read-only again. The removals are synced before they're recorded, or a power
 // cut could bring back a file that the record calls destroyed.
-fn finish(
-  top: io.Folder,
-  plan: Plan,
-  take destroyed: List<Entry>,
-  journal: Journal,
-  was_interrupted: Bool,
-) {
+fn finish(top: io.Folder, plan: Plan, destroyed: [Entry], journal: Journal, was_interrupted: Bool) {
   for folder in plan.read_only {
     if folder_mode(top, folder.path) == folder.mode | owner_may_write {
       file_details.set_metadata(top, folder.path, mode: folder.mode)

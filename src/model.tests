@@ -1,0 +1,89 @@
+// Compares whole runs on generated registers with a plain model of SPEC.md's rules.
+import server/scenarios { run_command }
+import ./main
+import ./office { add_files, add_row, destroyed_in, has_file, output_of, set_up }
+
+// What the register says about a contract. `is_over` says whether its own period has ended.
+table Case     | ends: Str    | amendment: Str                    | is_over: Bool | looks_overdue: Bool {
+  expired      | "2010-01-01" | ""                                | true          | true
+  due_today    | "2020-01-06" | ""                                | true          | true
+  due_tomorrow | "2020-01-07" | ""                                | false         | false
+  cut_short    | "2040-01-01" | "amendment,2011-01-01,2012-01-01" | true          | true
+  renewed      | "2010-01-01" | "renewal,2009-01-01,2025-01-01"   | false         | true
+  undated      | ""           | ""                                | false         | true
+  contradicted | "2012-01-01" | "renewal,2009-01-01,2010-01-01"   | false         | true
+}
+
+type Hold = no_hold | released | before_proposal | after_approval
+
+// `parent` picks an earlier contract. Only a low `rarity` lets `case` and `hold` count, since
+// otherwise hardly any parent would be due.
+data Drawn { case: Case, hold: Hold, parent: u8?, rarity: u8 }
+type Draws = List<Drawn> where it.size <= 8
+data Modeled { case: Case, hold: Hold, parent: Int? }
+
+fn contracts_of(draws: Draws) -> List<Modeled> {
+  List.filled_by(draws.size, at => Modeled {
+    case: if draws[at].rarity % 2 == 0 { draws[at].case } else { :expired },
+    hold: if draws[at].rarity % 3 == 0 { draws[at].hold } else { :no_hold },
+    parent: if at > 0 and draws[at].parent is some(pick) { Int(pick) % at } else { none },
+  })
+}
+
+fn is_held(contracts: [Modeled], at: Int) -> Bool {
+  contracts[at].hold is :before_proposal | :after_approval
+    or (contracts[at].parent is some(parent) and is_held(contracts, parent))
+}
+
+fn must_stay(contracts: [Modeled], at: Int) -> Bool {
+  if is_held(contracts, at) or not contracts[at].case.is_over { return true }
+  for child, contract in contracts {
+    if contract.parent == at and must_stay(contracts, child) { return true }
+  }
+
+  false
+}
+
+fn write_register(contracts: [Modeled]) {
+  set_up("SPARE,spare,sales,,,2010-01-01")  // So that there's always a batch.
+  add_files(["spare/1"])
+  for at, contract in reverse contracts {
+    parent = if contract.parent is some(above) { "C{above}" } else { "" }
+    add_row("contracts.csv", "C{at},c{at},sales,{parent},,{contract.case.ends}")
+    if contract.case.amendment != "" {
+      add_row("amendments.csv", "C{at},{contract.case.amendment}")
+    }
+
+    if contract.hold is :released { add_row("holds.csv", "H,C{at},2027-01-06,") }
+    if contract.hold is :before_proposal { add_row("holds.csv", "H,C{at},,") }
+    add_files(["c{at}/1"])
+  }
+}
+
+test "exactly the right folders go, and each overdue-looking one that stays is explained" (
+  draws: Draws,
+) with scenarios {
+  contracts = contracts_of(draws)
+  scenarios.run(main.main, autostart: false, () => {
+    write_register(contracts)
+    _ = output_of("propose")
+    _ = output_of("approve 1 --by Ann")
+    for at, contract in contracts {
+      if contract.hold is :after_approval { add_row("holds.csv", "H,C{at},,") }
+    }
+
+    record = run_command("run 1").stdout
+    explanations =
+      record.cut_text("In the batch, but not destroyed").1 else panic("a record has that")
+    var destroyed: List<Text> = ["spare", "spare/1"]
+    for at, contract in contracts {
+      stays = must_stay(contracts, at)
+      expect has_file("c{at}/1") == stays
+      expect explanations.count("\"C{at}\" in ")
+        == if stays and contract.case.looks_overdue { 1 } else { 0 }
+      if not stays { destroyed.extend(["c{at}", "c{at}/1"]) }
+    }
+
+    expect destroyed_in(record) == destroyed.sorted()
+  })
+}
