@@ -11,6 +11,8 @@ import ./schedule { Schedule }
 import ./survey { Kept }
 
 pub fn carry_out(batch: Batch, top: io.Folder, edit recheck: Recheck) -> Closing {
+  proved require batch.approval is not none and batch.closing is none
+
   var journal = Journal.open(batch), stayed = List<Kept>()
   for item in reverse unfinished_items(batch, journal) {
     dispose_of(item, top, edit recheck, edit journal) catch Obstacle(obstacle) {
@@ -45,6 +47,13 @@ fn unfinished_items(batch: Batch, journal: Journal) -> List<Item> {
 }
 
 fn dispose_of(item: Item, top: io.Folder, edit recheck: Recheck, edit journal: Journal) {
+  // All that's destroyed was approved, with the same path and the same contents.
+  claim before removal.destroy(_, current, found, _, _) {
+    current.contract == item.contract
+      and current.folder == item.folder
+      and every one in found { is_approved(item, one) }
+  }
+
   if recheck.objection(top, item.contract, item.folder) is some(reason) { fail Obstacle { reason } }
   at = recheck.position(item.contract) else panic("a contract that's cleared is in the register")
   if not archive.has_folder(top, recheck.schedule.register.contracts[at]) {
@@ -63,8 +72,18 @@ fn dispose_of(item: Item, top: io.Folder, edit recheck: Recheck, edit journal: J
   removal.destroy(top, current, found, edit recheck, edit journal)
 }
 
+spec fn is_approved(item: Item, one: Found) -> Bool {
+  any entry in item.entries {
+    entry.path == one.entry.path and entry.content == one.entry.content
+  }
+}
+
 // An approved entry may be missing, as it is after an interrupted run, but none may be new.
 fn refuse_unapproved(item: Item, found: [Found]) {
+  claim if succeeds {
+    every one in found { is_approved(item, one) }
+  }
+
   var approved = Map<Text, Content>()
   for entry in item.entries { approved[entry.path] = entry.content }
   for one in found {

@@ -19,6 +19,17 @@ pub fn destroy(
   edit recheck: Recheck,
   edit journal: Journal,
 ) {
+  // Nothing goes until its plan is saved, and then only what was found, under this item's name.
+  claim before remove_if_cleared(_, named, one, _, _) {
+    Journal.begin returned _
+      and found.has(one)
+      and named.contract == item.contract
+      and named.folder == item.folder
+  }
+
+  claim never uses io.Folder.remove except [remove_if_cleared]
+  claim never uses io.Folder.remove_folder_if_empty except [remove_if_cleared]
+
   plan = make_plan(top, item, found)
   journal.begin(plan)
   var removed: Size = 0
@@ -44,6 +55,8 @@ pub fn stop_if_signaled() {
 
 // Records a removal that was cut off, if there is one. It removes nothing more.
 pub fn recover(top: io.Folder, journal: Journal) {
+  claim remove_entry never called
+
   plan = journal.unfinished() else return journal.sync()
 
   // Everything would seem destroyed if the archive's disk weren't mounted.
@@ -96,12 +109,26 @@ fn remove_all(
   make_writable(top, plan)
   for one in reverse found {
     stop_if_signaled()
-    if recheck.objection(top, plan.item.contract, plan.item.folder) is some(reason) {
-      fail Obstacle { reason }
-    }
-
-    remove_entry(top, one, edit removed)
+    remove_if_cleared(top, plan.item, one, edit recheck, edit removed)
   }
+}
+
+fn remove_if_cleared(
+  top: io.Folder,
+  item: Item,
+  found: Found,
+  edit recheck: Recheck,
+  edit removed: Size,
+) {
+  // Each entry needs its own answer from the register.
+  claim before remove_entry(_, _, _) {
+    last Recheck.objection(contract: item.contract, folder: item.folder) returned none
+  }
+
+  claim remove_entry.calls.size <= 1
+
+  if recheck.objection(top, item.contract, item.folder) is some(reason) { fail Obstacle { reason } }
+  remove_entry(top, found, edit removed)
 }
 
 // This comes first, so that a folder that this user can't empty is left whole. A file's mode
