@@ -116,8 +116,15 @@ pub fn run(places: Places, number: BatchNumber) -> Record {
     refuse_other_place(places.register, batch.proposal.register)
     _archive_lock = records.lock(places.archive)
     top = open_recovered(places, batch)
-    var recheck = Recheck.new(places.register, top, today())
-    batch.close(disposal.carry_out(batch, top, edit recheck))
+    {
+      var recheck = Recheck.new(places.register, top, today())
+      batch.close(disposal.carry_out(batch, top, edit recheck))
+    } catch e {
+      io.print_error(
+        "dispose: batch {number} stopped early, and `show {number}` lists what has gone"
+      )
+      fail e
+    }
   }
 
   write_record(batch)

@@ -186,7 +186,13 @@ test "a change after approval keeps the folder and its parent" with scenarios {
 test "a mistyped hold stops the whole run" with scenarios {
   with_approved_batch(() => {
     add_row("holds.csv", "H1,LAESE,,")
-    expect refusal_of("run 1").contains(`"LAESE" isn't in contracts.csv`) and has_file("lease/1")
+    expect refusal_of("run 1") == """
+      dispose: batch 1 stopped early, and `show 1` lists what has gone
+      dispose: the register has to be mended first:
+        holds.csv line 3: "LAESE" isn't in contracts.csv
+
+      """
+    expect has_file("lease/1")
   })
 }
 

@@ -48,9 +48,7 @@ fn record_removed(top: io.Folder, plan: Plan, removed: Size, journal: Journal) {
 
 // Fails once a signal has asked the program to stop.
 pub fn stop_if_signaled() {
-  if not tasks.yield_now() {
-    fail Refusal { message: "stopped: run the batch again, or cancel it" }
-  }
+  if not tasks.yield_now() { fail Refusal { message: "a signal arrived" } }
 }
 
 // Records a removal that was cut off, if there is one. It removes nothing more.
