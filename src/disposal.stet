@@ -12,6 +12,8 @@ import ./survey { Kept }
 
 pub fn carry_out(batch: Batch, top: io.Folder, edit recheck: Recheck) -> Closing {
   proved require batch.approval is not none and batch.closing is none
+  claim before dispose_of(item, _, _, _) { batch.proposal.items.has(item) }
+  claim never uses removal.destroy except [dispose_of]
 
   var journal = Journal.open(batch), stayed = List<Kept>()
   for item in reverse unfinished_items(batch, journal) {
