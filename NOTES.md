@@ -20,3 +20,48 @@ Where SPEC.md is silent, the program takes the choice that destroys less.
 5. Only what was approved is removed: nothing added or changed since, and nothing outside the folder.
 6. The record says exactly what was destroyed, even after a crash or a power cut.
 7. Every folder that looks overdue and was kept has its reason given.
+
+## Other rules
+Dates
+- A folder is kept through the last day of its period, and is due the day after. If that month is
+  too short, the period ends on its last day. Today is the machine's local date when a command starts.
+- A hold counts from the moment it's listed, through the day of its release.
+- An end date is contradictory if two rows for the contract differ, if it's before the start, if two
+  changes signed on one day differ, if a renewal moves it back, or if a change is signed in the
+  future or after the end date that it gives.
+- A blank original end date keeps the folder even if an amendment gives one.
+- A category that has no period keeps the folder. A period that runs past 9999 never ends.
+- A folder looks overdue if its period has run from any end date that it has had, if it has no
+  disposal date, or if it isn't in the register.
+
+Parents
+- A contract needn't wait for its parent, unless the parent is on hold.
+- A parent also waits until every folder under it has really gone.
+- A contract that must stay keeps its parent even if its own folder is missing.
+
+The register
+- All four files and their headers have to be there. Names are compared exactly, apart from spaces
+  around them.
+- It's refused for a circle of parents, for two contracts with one folder, for a folder inside that
+  of a contract that it isn't under, and for a folder that's reached by a symbolic link.
+- A run reads it only once it has been unchanged for 2 s and no program has it open for writing
+  (where Linux can tell), and gives up after a minute.
+
+The archive
+- A folder is kept whole if it has a mount, a pipe, a socket or a device in it, or a file that can't
+  be read or is open for writing, or if this user can't empty its folders.
+- A symbolic link is removed, and never followed. So a link in a held folder doesn't extend the hold
+  to what it leads to.
+- A file with other hard links loses only this name, and the record says that it had others.
+- Files are unlinked. They aren't overwritten, and backups and snapshots aren't touched.
+- If a removal stops partway, the rest stays in place with its modes as they were, and the record
+  says IN PART.
+
+Batches
+- A batch is only run with the register and the archive that it was proposed for.
+- An approval lasts until the batch is closed, by a run that reaches its end or by `cancel`. A folder
+  that stayed then needs a new batch.
+- An approved file that's missing doesn't keep its folder, and isn't recorded as destroyed.
+- After a crash, the next `run` or `cancel` records the interrupted folder's missing files as
+  destroyed, and marks them as found gone, since it can't know who removed them.
+- Commands that change anything don't wait for each other: the second one fails as busy.
