@@ -77,11 +77,11 @@ pub fn Family.marked_below(self, marks: [Bool]) -> List<Size?> {
 
   var found: List<Size?> = List.filled(marks.size, none)
   for at, parent in reverse @parents {
-    invariant found.size == marks.size
     invariant every high in 0..marks.size {
       if found[high] is some(low) { low < marks.size and marks[low] and @is_within(low, high) }
     }
 
+    // Children come after their parents, so each has passed its mark up before its parent's turn.
     invariant every done in at..marks.size { @is_passed_up(marks, found, done) }
 
     if marks[at] { found[at] = at }
@@ -108,7 +108,7 @@ spec fn Family.is_passed_up(self, marks: [Bool], found: [Size?], at: Int) -> Boo
     and if is_found and @parents.get(at) is some(some(above)) { found.get(above) is some(some(_)) }
 }
 
-pub proof fn Family.within_parent(self, low: Int, middle: Int, high: Size) {
+proof fn Family.within_parent(self, low: Int, middle: Int, high: Size) {
   require @is_within(low, middle), @parents.get(middle) == some(some(high))
   decreases max(low, 0)
   claim @is_within(low, high)

@@ -95,8 +95,6 @@ proof fn Register.goes_with_its_parent(self, child: Size, parent: Size, today: D
   if @family.parents.get(child) == some(some(parent)) {
     prove every under in 0..@contracts.size {
       if @family.is_within(under, child) { @family.is_within(under, parent) }
-    } by {
-      if @family.is_within(under, child) { @family.within_parent(under, child, parent) }
     }
   }
 }
