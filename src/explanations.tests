@@ -35,3 +35,20 @@ test "a doubt says what to mend" {
     "the renewal signed on 2009-12-01 moves its end back to 2011-01-01",
   ]
 }
+
+test "each contradiction is named, with its dates" {
+  (amendments, reason) = each(
+    ("A,amendment,2000-01-01,2004-12-31", "its end date of 2004-12-31 is before its start"),
+    ("A,renewal,2027-01-08,2030-01-01", "the renewal signed on 2027-01-08 is dated in the future"),
+    (
+      "A,amendment,2009-01-01,2008-12-31",
+      "the amendment signed on 2009-01-01 ends it before that, on 2008-12-31",
+    ),
+    (
+      "A,renewal,2009-01-01,2011-01-01\nA,renewal,2009-01-01,2012-01-01",
+      "changes signed on 2009-01-01 give different end dates",
+    ),
+  )
+
+  expect reasons("A,a,sales,,2005-01-01,2010-01-01", amendments) == [reason]
+}

@@ -65,6 +65,7 @@ fn reason(held_by: Size?, is_expired: Bool, needed_by: Size?) -> Reason? {
 
 pub fn Schedule.is_due(self, at: Size) -> Bool {
   require at < @reasons.size
+  claim result == @register.may_go(at, @today)
 
   // Nothing under a hold is due.
   claim if result {

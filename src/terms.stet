@@ -43,12 +43,24 @@ pub fn Terms.end_date(self) -> Date? {
 
 // Whether this is a renewal that ends earlier than the contract did when it was signed.
 fn Terms.is_shortened_by(self, renewal: Amendment, original_end: Date) -> Bool {
+  claim if result {
+    renewal.kind is :renewal and @moves_end_back(renewal, original_end)
+  }
+
+  claim if @has_one_end_a_day() and renewal.kind is :renewal {
+    if @moves_end_back(renewal, original_end) { result }
+  }
+
   if renewal.kind is not :renewal { return false }
   earlier = @amendments.filter(amendment => amendment.signed < renewal.signed)
   renewal.ends < (earlier.max_by(amendment => amendment.signed)?.ends else original_end)
 }
 
 fn Terms.doubt_about(self, amendment: Amendment, original_end: Date, today: Date) -> Doubt? {
+  claim if @is_credible(amendment, original_end, today) { result is none }
+  claim if result is none { @agrees_with_its_day(amendment) }
+  claim if result is none and @has_one_end_a_day() { @is_credible(amendment, original_end, today) }
+
   if amendment.signed > today { return :signed_in_future(amendment) }
   if amendment.ends < amendment.signed { return :ends_before_signed(amendment) }
   if @starts is some(start) and amendment.ends < start { return :ends_before_start(amendment.ends) }
@@ -61,6 +73,8 @@ fn Terms.doubt_about(self, amendment: Amendment, original_end: Date, today: Date
 
 // Returns the first thing that's missing or contradictory about the end date.
 fn Terms.doubt(self, today: Date) -> Doubt? {
+  claim (result is none) == @is_consistent(today)
+
   if @missing_dates.first() is some(place) { return :missing_date(place) }
   original_end = @ends.first() else return :no_end_date
   if @ends.first_where(end => end != original_end) is some(other) {
@@ -78,6 +92,9 @@ fn Terms.doubt(self, today: Date) -> Doubt? {
 // A folder is kept through the last day of its period. A period that runs past the year 9999, as
 // one does from the common placeholder 9999-12-31, never ends.
 fn disposal_after(end: Date, retention: Retention) -> Disposal {
+  claim result is not :unknown(_)
+  claim every today: Date { result.has_come(today) == has_run(retention, end, today) }
+
   :months(months) = retention else return :permanent
   last_day = end.plus_months(months) else return :permanent
   :from(last_day.plus_days(1) else return :permanent)
@@ -93,35 +110,100 @@ pub fn Disposal.has_come(self, today: Date) -> Bool { self is :from(date) and da
 
 pub fn Terms.is_expired(self, today: Date) -> Bool {
   // A date that's missing keeps the folder, and so do dates that disagree.
-  claim if result { @missing_dates.is_empty() and not @ends.is_empty() }
-  claim if result {
-    every a in @ends {
-      every b in @ends { a == b }
-    }
-  }
-
-  claim if result {
-    every a in @amendments {
-      a.signed <= today and a.signed <= a.ends and every b in @amendments {
-        if a.signed == b.signed { a.ends == b.ends }
-      }
-    }
-  }
+  claim if result { @is_consistent(today) }
 
   // The whole period has run from the end date as last amended.
-  claim if result and @amendments.is_empty() {
+  claim if result { @is_period_over(today) }
+
+  // Nothing else holds it back.
+  claim if @is_consistent(today) and @is_period_over(today) { result }
+
+  // Renewals never bring a disposal forward, in whatever order they're signed or listed.
+  claim if result and @has_only_renewals() {
     every end in @ends { has_run(@retention, end, today) }
   }
 
-  claim if result {
-    every last in @amendments {
-      if @amendments.all(other => other.signed <= last.signed) {
-        has_run(@retention, last.ends, today)
-      }
+  prove every renewal in @amendments {
+    if @is_consistent(today) and @has_only_renewals() {
+      every end in @ends { end <= renewal.ends }
     }
+  } by {
+    @renewals_extend_original(renewal, today)
   }
 
   @disposal(today).has_come(today)
+}
+
+spec fn Terms.has_only_renewals(self) -> Bool {
+  every change in @amendments { change.kind is :renewal }
+}
+
+proof fn Terms.renewals_extend_original(self, renewal: Amendment, today: Date) {
+  require @amendments.has(renewal)
+  decreases (renewal.signed.year * 12 + renewal.signed.month) * 31 + renewal.signed.day
+  claim if @is_consistent(today) and @has_only_renewals() {
+    every end in @ends { end <= renewal.ends }
+  }
+
+  earlier = @amendments.filter(other => other.signed < renewal.signed)
+  if earlier.max_by(other => other.signed) is some(previous) {
+    @renewals_extend_original(previous, today)
+  }
+}
+
+// No date is missing, and there's none of the contradictions that NOTES.md lists.
+spec fn Terms.is_consistent(self, today: Date) -> Bool {
+  original_end = @ends.first() else return false
+  @missing_dates.is_empty()
+    and @ends.all(end => end == original_end)
+    and not @is_before_start(original_end)
+    and every change in @amendments { @is_credible(change, original_end, today) }
+}
+
+spec fn Terms.is_before_start(self, end: Date) -> Bool { @starts is some(start) and end < start }
+
+spec fn Terms.is_credible(self, change: Amendment, original_end: Date, today: Date) -> Bool {
+  change.signed <= today
+    and change.signed <= change.ends
+    and not @is_before_start(change.ends)
+    and not (change.kind is :renewal and @moves_end_back(change, original_end))
+    and @agrees_with_its_day(change)
+}
+
+spec fn Terms.agrees_with_its_day(self, change: Amendment) -> Bool {
+  every other in @amendments {
+    if other.signed == change.signed { other.ends == change.ends }
+  }
+}
+
+spec fn Terms.has_one_end_a_day(self) -> Bool {
+  every change in @amendments { @agrees_with_its_day(change) }
+}
+
+// A change is compared with the last one before it, or if there's none, with the original end.
+spec fn Terms.moves_end_back(self, change: Amendment, original_end: Date) -> Bool {
+  if @amendments.all(other => change.signed <= other.signed) { return change.ends < original_end }
+  any previous in @amendments {
+    @is_last_before(previous, change.signed) and change.ends < previous.ends
+  }
+}
+
+spec fn Terms.is_last_before(self, change: Amendment, day: Date) -> Bool {
+  change.signed < day and every other in @amendments {
+    if other.signed < day { other.signed <= change.signed }
+  }
+}
+
+spec fn Terms.is_period_over(self, today: Date) -> Bool {
+  if @amendments.is_empty() {
+    return every end in @ends { has_run(@retention, end, today) }
+  }
+
+  every last in @amendments {
+    if @amendments.all(other => other.signed <= last.signed) {
+      has_run(@retention, last.ends, today)
+    }
+  }
 }
 
 // Counts calendar months by itself, so that it shares no date arithmetic with the code.
@@ -134,6 +216,15 @@ spec fn has_run(retention: Retention?, end: Date, today: Date) -> Bool {
 // Whether someone could think that the folder should be gone: the period has run from one of the
 // end dates that it has ever had, or there's no telling.
 pub fn Terms.looks_overdue(self, today: Date) -> Bool {
+  claim result
+    == (not @is_consistent(today)
+      or @retention is none
+      or (any end in @ends { has_run(@retention, end, today) })
+      or any change in @amendments { has_run(@retention, change.ends, today) })
+
+  // So a folder that's due, and stays after all, is among those that are explained.
+  claim if @is_expired(today) { result }
+
   if @disposal(today) is :unknown(_) { return true }
   retention = @retention else return true
   ends = @ends + @amendments.map(amendment => amendment.ends)

@@ -81,3 +81,16 @@ test "amendments that contradict the contract give no disposal date" {
   not_started = Terms { ..ending("2015-12-31", [same_day]), starts: day("2012-01-01") }
   expect doubt_of(not_started) == :ends_before_start(same_day.ends)
 }
+
+test "dates that only touch aren't a contradiction" {
+  one_day = Terms { ..ending("2010-12-31"), starts: day("2010-12-31") }
+  expect doubt_of(one_day) is none
+  expect doubt_of(ending("2010-12-31", [change(:renewal, "2010-12-31", "2010-12-31")])) is none
+  expect doubt_of(ending("2030-12-31", [change(:amendment, "2027-01-07", "2027-01-07")])) is none
+}
+
+test "a renewal is compared with the end as amended, and not with an earlier one" {
+  cut = change(:amendment, "2005-01-01", "2008-12-31")
+  renewal = change(:renewal, "2008-06-01", "2009-12-31")
+  expect ending("2030-12-31", [renewal, cut]).disposal(today()) == :from(day("2015-01-01"))
+}
