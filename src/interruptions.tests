@@ -3,7 +3,7 @@ import file_details
 import io
 import sim
 import server/scenarios {
-  check_concurrent, kill, main_host, start_command, power_loss, run_command,
+  check_concurrent, kill, main_host, start_command, power_loss, run_command, write_file,
 }
 import ./main
 import ./office {
@@ -24,7 +24,7 @@ fn with_read_only_batch(scene: fn()) {
     set_up("""
       MSA,msa,sales,,,2010-01-31
       ORDER,msa/order,sales,MSA,,2011-01-31
-      LEASE,lease,sales,,,2012-01-31
+      LEASE,lease,sales,,,2009-01-31
       """)
     add_files(files.map(path => path[..]))
     main_host().run_function(() => make_read_only() catch e { panic("{e}") })
@@ -151,19 +151,30 @@ test "a signal stops the run with its record up to date" with scenarios {
   })
 }
 
-fn place_hold_on_order() -> List<Text> {
-  add_row("holds.csv", "H1,ORDER,,")
+// Each of these is in another of the register's four files.
+type LateEdit = hold | renewal | second_end_date | longer_period
+
+// Keeps the order, and so its parent. Returns the files that have to stay from now on.
+fn keep_order(late: LateEdit) -> List<Text> {
+  match late {
+    :hold => add_row("holds.csv", "H1,ORDER,,")
+    :renewal => add_row("amendments.csv", "ORDER,renewal,2011-01-01,2030-01-01")
+    :second_end_date => add_row("contracts.csv", "ORDER,msa/order,sales,MSA,,2011-02-28")
+    :longer_period => write_file("register/retention.csv", "category,keep\nsales,16 years\n")
+  }
+
   files.filter(path => path.starts_with("msa/") and has_file(path))
 }
 
-test "a hold that arrives during the run stops it at the next file" with scenarios {
+test "a hold or another edit that arrives during the run stops it at the next file" with scenarios {
   set_time_limit(300s)
+  late = each(LateEdit.all)
   with_read_only_batch(() => {
     (result, held) = sim.pause_at_file_operation(
       each(1..=last_operation),
       1m,
       () => run_command("run 1"),
-      _ => place_hold_on_order(),
+      _ => keep_order(late),
     )
 
     // Only a removal that had already passed its check can still happen.

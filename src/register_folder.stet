@@ -32,7 +32,8 @@ fn read_sheets(folder: Path) -> Sheets {
 pub fn read(folder: Path) -> Register { register.parse(read_sheets(folder)) }
 
 // This opens the file, since on NFS a stat by name may be answered from a stale cache.
-fn stamp(path: Path) -> Stamp? {
+fn stamp(folder: Path, sheet: Sheet) -> Stamp? {
+  path = path_of(folder, sheet)
   file = file_details.open_regular_file(path) catch io.Error { reason: :missing, .. } {
     return none
   }
@@ -48,14 +49,34 @@ fn stamp(path: Path) -> Stamp? {
 }
 
 fn version_of(folder: Path) -> Version {
-  Version { stamps: Sheet.all.map(sheet => stamp(path_of(folder, sheet))) }
+  // None of the four files is left out.
+  claim if succeeds {
+    result.stamps.size == Sheet.all.size and every sheet: Sheet {
+      any stamp(_, stamped) returned now { stamped == sheet and result.stamps[Int(sheet)] == now }
+    }
+  }
+
+  Version { stamps: Sheet.all.map(sheet => stamp(folder, sheet)) }
 }
 
-pub fn Version.is_current(self, folder: Path) -> Bool { self == version_of(folder) }
+pub fn Version.is_current(self, folder: Path) -> Bool {
+  claim if succeeds { last version_of(_) returned now and result == (now == self) }
+
+  self == version_of(folder)
+}
 
 // Reads the register once nobody is changing it. A half-written list of holds may look like a whole
 // one that's shorter, so it mustn't be acted on.
 pub fn read_settled(folder: Path) -> (Register, Version) {
+  // The version that's returned was found to be current after the files were last read.
+  claim if succeeds {
+    last Version.is_current(version, _) returned true and version == result.1
+  }
+
+  claim before register.parse(_) {
+    after read_sheets(_) returned _ { Version.is_current called }
+  }
+
   for _ in 0..max_waits {
     version = version_of(folder)
     if tasks.sleep(quiet_time) is not :woke { fail io.error(folder, :canceled) }
