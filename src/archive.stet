@@ -13,11 +13,22 @@ pub fn has_folder(archive: io.Folder, contract: Contract) -> Bool {
 // A link could lead a held contract into the folder of one that's due, and the register wouldn't
 // show it. So a register that reaches a folder by a link is refused.
 pub fn refuse_links(archive: io.Folder, register: Register) {
-  lines = register.contracts
-    .filter(contract => is_linked(archive, contract.folder))
-    .map(contract => {
-      "{quoted(contract.id)} reaches its folder by a symbolic link: list the real folder"
-    })
+  claim if succeeds {
+    every contract in register.contracts { is_linked(folder: contract.folder) returned false }
+  }
+
+  var lines = List<Text>()
+  for at, contract in register.contracts {
+    invariant if lines.is_empty() {
+      every seen in register.contracts[..at] { is_linked(folder: seen.folder) returned false }
+    }
+
+    if is_linked(archive, contract.folder) {
+      lines.push(
+        "{quoted(contract.id)} reaches its folder by a symbolic link: list the real folder"
+      )
+    }
+  }
 
   if not lines.is_empty() { fail Mistakes { lines } }
 }

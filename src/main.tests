@@ -196,6 +196,17 @@ test "a mistyped hold stops the whole run" with scenarios {
   })
 }
 
+test "a link that's made after approval can't lead a held contract into the batch" with scenarios {
+  with_approved_batch(() => {
+    add_row("contracts.csv", "HELD,{each("held", "held/order")},sales,,,2010-01-31")
+    add_row("holds.csv", "H1,HELD,,")
+    main_host()
+      .run_function(() => file_details.make_symlink("msa", "archive/held") catch e { panic("{e}") })
+    expect refusal_of("run 1").contains(`"HELD" reaches its folder by a symbolic link`)
+    expect has_file("msa/1") and has_file("msa/order/1") and has_file("lease/1")
+  })
+}
+
 test "an approval doesn't outlast the hold that stopped it" with scenarios {
   with_approved_batch(() => {
     add_row("holds.csv", "H1,LEASE,,")

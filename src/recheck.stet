@@ -17,6 +17,22 @@ pub type Recheck {
 }
 
 pub fn Recheck.new(folder: Path, top: io.Folder, today: Date) -> Recheck {
+  claim if succeeds {
+    result.schedule.today == today and identical(result.folder, folder)
+  }
+
+  // Its schedule and its version are from one reading of the register, which had no linked folder.
+  claim if succeeds {
+    last register_folder.read_settled(from) returned reading
+      and identical(from, folder)
+      and result.schedule.register == reading.0
+      and result.version == reading.1
+  }
+
+  claim if succeeds {
+    last archive.refuse_links(_, checked) returned _ and checked == result.schedule.register
+  }
+
   (register, version) = take register_folder.read_settled(folder)
   archive.refuse_links(top, register)
   var positions = Map<Text, Size>(), children = List.filled(register.contracts.size, List<Size>())
@@ -40,8 +56,19 @@ pub fn Recheck.objection(edit self, top: io.Folder, contract: Str, folder: Str) 
   }
 
   claim if succeeds {
-    last Version.is_current(version, _) returned true and version == @version
+    last Version.is_current(version, asked) returned true
+      and version == @version
+      and identical(asked, @folder)
   }
+
+  // However often it's read again, it's the same register on the same day.
+  claim @schedule.today == old @schedule.today and identical(@folder, old @folder)
+
+  // A new version always comes with its own schedule.
+  claim (@version == old @version and @schedule == old @schedule)
+    or any Recheck.new(_, _, _) returned fresh {
+      @version == fresh.version and @schedule == fresh.schedule
+    }
 
   // The files are looked at last, so that no slow work comes between that and the removal.
   loop {

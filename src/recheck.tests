@@ -1,3 +1,4 @@
+import file_details
 import system { FakeDisk }
 import tasks
 import ./helpers { day, disk_with_register, sheets }
@@ -41,4 +42,24 @@ test "a list of holds that's half written isn't acted on" {
   file.add("H1,C,,\n")
   _ = take file
   expect asked.objection(top(), "C", "c") == `it's under hold "H1"`
+}
+
+test "the day stays the same, however often the register is read again" {
+  io.save("register/contracts.csv", sheets("C,c,sales,,,2020-01-07").contracts)
+  var asked = recheck()
+  for _ in 0..3 {
+    io.append_lines("register/holds.csv", "H0,C,2020-01-01,\n")
+    expect asked.objection(top(), "C", "c")
+      == "it isn't due until 2027-01-08 (end date 2020-01-07, retention 7 years)"
+  }
+}
+
+test "links are looked for again whenever the register is read" {
+  var asked = recheck()
+  file_details.make_symlink("c", "archive/d")
+  io.append_lines("register/contracts.csv", "D,d,sales,,,2010-01-31\n")
+  io.append_lines("register/holds.csv", "H1,D,,\n")
+  expect asked.objection(top(), "C", "c") fails Mistakes {
+    lines: [`"D" reaches its folder by a symbolic link: list the real folder`],
+  }
 }
