@@ -18,7 +18,16 @@ import ./survey
 
 pub data Places { register: Path, archive: Path, records: Path }
 
-fn today() -> Date { zone.local(system.time_zone()).to_local(Clock.now()).date }
+fn today() -> Date {
+  // It's the date that the machine's clock shows in the machine's zone.
+  claim if succeeds {
+    last Clock.now returned now
+      and last zone.local(_) returned here
+      and result == here.to_local(now).date
+  }
+
+  zone.local(system.time_zone()).to_local(Clock.now()).date
+}
 
 fn read_schedule(places: Places, top: io.Folder) -> Schedule {
   register = register_folder.read(places.register)

@@ -6,6 +6,10 @@ import zone
 import ./commands { Places }
 import ./records { BatchNumber, Refusal }
 import ./register { Mistakes }
+import ./schedule
+
+// Every schedule, even one that's made again in the middle of a run, is for the local date.
+claim before schedule.Schedule.new(_, day) { commands.today returned day }
 
 // Deletes contract folders when their retention periods end.
 data Options {

@@ -1,6 +1,7 @@
 // These tests run the real main on a simulated machine.
 import file_details
-import server/scenarios { main_host, read_file, remove_file, run_command, write_file }
+import server/scenarios { main_host, move_clock, read_file, remove_file, run_command, write_file }
+import ./helpers { day }
 import ./office {
   add_files, add_row, approve_batch, destroyed_in, has_file, output_of, refusal_of, set_up,
 }
@@ -238,5 +239,49 @@ test "a batch that's canceled can't be approved or run" with scenarios {
     expect run_command("run 1").exit_code == 1 and has_file("lease/1")
     expect refusal_of(each("cancel 1", "approve 1 --by Bo"))
       == "dispose: batch 1 is already closed\n"
+  })
+}
+
+// Each zone, and how far its clocks are ahead of UTC in January.
+fn each_zone() -> (Str, Duration) {
+  each(("UTC", 0h), ("EST5EDT,M3.2.0,M11.1.0", -5h), ("IST-5:30", 5h + 30m), ("LINT-14", 14h))
+}
+
+fn set_local_time(ahead: Duration, date: Str, time_of_day: Duration) {
+  move_clock(day(date).start_of_day() + time_of_day - ahead - Clock.now())
+}
+
+test "a folder stays until local midnight at the end of its period" with scenarios {
+  (zone, ahead) = each_zone()
+  scenarios.run(main, autostart: false, settings: ["TZ={zone}"], () => {
+    set_up("A,a,sales,,,2020-01-07")
+    add_files(["a/1"])
+    set_local_time(ahead, "2027-01-07", 24h - 1s)
+    expect output_of("review").starts_with("Review of 2027-01-07\n\nDue (0):")
+    expect output_of("propose").starts_with("There's nothing to propose.")
+
+    set_local_time(ahead, "2027-01-08", 0s)
+    approve_batch()
+    expect destroyed_in(output_of("run 1")) == ["a", "a/1"]
+  })
+}
+
+test "a run on the last evening of a hold keeps the folder, even past midnight" with scenarios {
+  (zone, ahead) = each_zone()
+  scenarios.run(main, autostart: false, settings: ["TZ={zone}"], () => {
+    set_up("A,a,sales,,,2010-01-31")
+    add_files(["a/1"])
+    approve_batch()
+    add_row("holds.csv", "H1,A,2027-01-08,")
+    set_local_time(ahead, "2027-01-08", 24h - 1s)
+    expect run_command("run 1").exit_code == 1 and has_file("a/1")
+  })
+}
+
+test "an unknown time zone isn't taken for UTC" with scenarios {
+  scenarios.run(main, autostart: false, settings: ["TZ=Nowhere/Town"], () => {
+    set_up("A,a,sales,,,2010-01-31")
+    add_files(["a/1"])
+    expect refusal_of("propose").contains("Nowhere/Town")
   })
 }
