@@ -2,7 +2,7 @@
 import io
 import ./archive
 import ./explanations { basis }
-import ./inventory { Content, Found, Obstacle }
+import ./inventory { Content, Entry, Found, Obstacle }
 import ./journal { Journal }
 import ./recheck { Recheck }
 import ./records { Batch, Closing, Item }
@@ -14,6 +14,20 @@ pub fn carry_out(batch: Batch, top: io.Folder, edit recheck: Recheck) -> Closing
   proved require batch.approval is not none and batch.closing is none
   claim before dispose_of(item, _, _, _) { batch.proposal.items.has(item) }
   claim never uses removal.destroy except [dispose_of]
+
+  // Each name that's unlinked is that of an entry in the batch, inside the folder that the register
+  // has just cleared.
+  claim before removal.unlink(parent, name, entry) {
+    removal.is_place_of(top, entry.path, parent, name)
+  }
+
+  claim before removal.unlink(_, _, entry) {
+    last Recheck.objection(_, _, contract, folder) returned none
+      and inventory.is_inside(folder, entry.path)
+      and any item in batch.proposal.items {
+        item.contract == contract and item.folder == folder and is_approved(item, entry)
+      }
+  }
 
   var journal = Journal.open(batch), stayed = List<Kept>()
   for item in reverse unfinished_items(batch, journal) {
@@ -53,7 +67,11 @@ fn dispose_of(item: Item, top: io.Folder, edit recheck: Recheck, edit journal: J
   claim before removal.destroy(_, current, found, _, _) {
     current.contract == item.contract
       and current.folder == item.folder
-      and every one in found { is_approved(item, one) }
+      and every one in found { is_approved(item, one.entry) }
+  }
+
+  claim before removal.unlink(parent, name, entry) {
+    may_unlink(item, entry) and removal.is_place_of(top, entry.path, parent, name)
   }
 
   if recheck.objection(top, item.contract, item.folder) is some(reason) { fail Obstacle { reason } }
@@ -74,16 +92,22 @@ fn dispose_of(item: Item, top: io.Folder, edit recheck: Recheck, edit journal: J
   removal.destroy(top, current, found, edit recheck, edit journal)
 }
 
-spec fn is_approved(item: Item, one: Found) -> Bool {
-  any entry in item.entries {
-    entry.path == one.entry.path and entry.content == one.entry.content
+spec fn is_approved(item: Item, entry: Entry) -> Bool {
+  any listed in item.entries {
+    listed.path == entry.path and listed.content == entry.content
   }
+}
+
+spec fn may_unlink(item: Item, entry: Entry) -> Bool {
+  is_approved(item, entry)
+    and inventory.is_inside(item.folder, entry.path)
+    and removal.is_cleared(item)
 }
 
 // An approved entry may be missing, as it is after an interrupted run, but none may be new.
 fn refuse_unapproved(item: Item, found: [Found]) {
   claim if succeeds {
-    every one in found { is_approved(item, one) }
+    every one in found { is_approved(item, one.entry) }
   }
 
   var approved = Map<Text, Content>()

@@ -33,15 +33,28 @@ pub fn is_untouched(before: Metadata, now: Metadata) -> Bool {
     and (now.changed == before.changed or before.links > 1)
 }
 
+pub spec fn is_inside(folder: Str, path: Str) -> Bool {
+  path.starts_with(folder) and path.bytes.get(folder.size) is none | some('/')
+}
+
 // Lists `folder` and all that's in it, with each folder before its contents. It leaves out any of
 // the `registered` folders that are inside it, since they belong to other contracts.
 pub fn list(top: io.Folder, folder: Str, registered: Set<Text>) -> List<Found> {
+  claim if succeeds {
+    every one in result { is_inside(folder, one.entry.path) }
+  }
+
   var found = List<Found>(), pending: List<Text> = [folder]
   while pending.pop() is some(path) {
+    invariant every waiting in pending { is_inside(folder, waiting) }
+    invariant every one in found { is_inside(folder, one.entry.path) }
+
     {
       one = examine(top, path)
       if one.entry.content is :folder {
         for name in reverse top.list_names(path) {
+          invariant every waiting in pending { is_inside(folder, waiting) }
+
           inner = "{path}/{name}"
           if not registered.has(inner) { pending.push(inner) }
         }
@@ -59,6 +72,8 @@ pub fn list(top: io.Folder, folder: Str, registered: Set<Text>) -> List<Found> {
 }
 
 fn examine(top: io.Folder, path: Str) -> Found {
+  claim if succeeds { result.entry.path == path }
+
   metadata = file_details.metadata_in(top, path) else fail top.error(path, :missing)
   content: Content = match metadata.kind {
     :folder => {

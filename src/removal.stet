@@ -20,15 +20,17 @@ pub fn destroy(
   edit journal: Journal,
 ) {
   // Nothing goes until its plan is saved, and then only what was found, under this item's name.
-  claim before remove_if_cleared(_, named, one, _, _) {
+  claim before unlink(parent, name, entry) {
     Journal.begin returned _
-      and found.has(one)
-      and named.contract == item.contract
-      and named.folder == item.folder
+      and (any one in found { one.entry == entry })
+      and is_place_of(top, entry.path, parent, name)
+      and is_cleared(item)
   }
 
-  claim never uses io.Folder.remove except [remove_if_cleared]
-  claim never uses io.Folder.remove_folder_if_empty except [remove_if_cleared]
+  claim never uses io.Folder.remove except [unlink]
+  claim never uses io.Folder.remove_folder_if_empty except [unlink]
+  claim never uses unlink except [remove_entry]
+  claim never uses remove_entry except [remove_if_cleared]
 
   plan = make_plan(top, item, found)
   journal.begin(plan)
@@ -39,6 +41,11 @@ pub fn destroy(
   }
 
   record_removed(top, plan, removed, journal)
+}
+
+// Whether the register's latest answer about this item was that it may go.
+pub spec fn is_cleared(item: Item) -> Bool {
+  last Recheck.objection(contract: item.contract, folder: item.folder) returned none
 }
 
 fn record_removed(top: io.Folder, plan: Plan, removed: Size, journal: Journal) {
@@ -118,12 +125,12 @@ fn remove_if_cleared(
   edit recheck: Recheck,
   edit removed: Size,
 ) {
-  // Each entry needs its own answer from the register.
-  claim before remove_entry(_, _, _) {
-    last Recheck.objection(contract: item.contract, folder: item.folder) returned none
+  // Each entry needs its own answer from the register, and no other entry goes on that answer.
+  claim before unlink(parent, name, entry) {
+    entry == found.entry and is_place_of(top, entry.path, parent, name) and is_cleared(item)
   }
 
-  claim remove_entry.calls.size <= 1
+  claim unlink.calls.size <= 1
 
   if recheck.objection(top, item.contract, item.folder) is some(reason) { fail Obstacle { reason } }
   remove_entry(top, found, edit removed)
@@ -156,6 +163,16 @@ fn make_writable(top: io.Folder, plan: Plan) {
 
 // Removes one entry if it's still the one that was read, and counts it if it's gone.
 fn remove_entry(top: io.Folder, found: Found, edit removed: Size) {
+  // What's unlinked is this entry, and it has just been looked at by that same name.
+  claim before unlink(parent, name, entry) {
+    entry == found.entry
+      and is_place_of(top, entry.path, parent, name)
+      and last file_details.metadata_in(looked_in, looked_at) returned some(now)
+      and identical(looked_in, parent)
+      and looked_at == name
+      and is_untouched(found.metadata, now)
+  }
+
   path = found.entry.path
   top.with_parent(path, (parent, name) => {
     now = file_details.metadata_in(parent, name) else fail Obstacle.at(path, "has been moved")
@@ -175,7 +192,20 @@ fn remove_entry(top: io.Folder, found: Found, edit removed: Size) {
   }
 }
 
+// Whether `name` in `parent` is what `path` leads to from `top`. Folders are known by their names.
+pub spec fn is_place_of(top: io.Folder, path: Str, parent: io.Folder, name: Str) -> Bool {
+  match path.cut_last('/') {
+    (outer, some(last)) => name == last and parent.name == top.name_of(outer)
+    (_, none) => name == path and parent.name == top.name
+  }
+}
+
 fn unlink(parent: io.Folder, name: Str, entry: Entry) {
+  claim before io.Folder.remove(from, gone, _) { identical(from, parent) and gone == name }
+  claim before io.Folder.remove_folder_if_empty(from, gone, _) {
+    identical(from, parent) and gone == name
+  }
+
   if entry.content is not :folder { return parent.remove(name, durable: false) }
   if not parent.remove_folder_if_empty(name, durable: false) { fail parent.error(name, :not_empty) }
 }

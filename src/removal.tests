@@ -77,3 +77,39 @@ test "a folder that this user can't empty is left whole" {
   outcome = destroy_after(() => FileControl.check_write_access_in.answer_next(:failed(:denied)))
   expect outcome == Outcome { obstacle: `"acme" can't be emptied: access is denied`, recorded: [] }
 }
+
+type Tampering = overwritten | overwritten_and_backdated | replaced
+
+// Changes the file without changing its size.
+fn tamper_with(path: Path, how: Tampering) {
+  before = file_details.metadata_of(io.open(path))
+  _ = tasks.sleep(1s)
+  if how is :replaced {
+    io.save(path, "X".repeat(before.size))
+  } else {
+    io.open_to_write(path).write_at(0, "X")
+  }
+
+  if how is not :overwritten {
+    file_details.set_times(path, before.modified, before.accessed)
+  }
+}
+
+test "a last-moment edit is seen even if it keeps the file's size and date" {
+  expect destroy_after(() => tamper_with("archive/acme/a/annex/2", each(Tampering.all)))
+    == Outcome { obstacle: `"acme/a/annex/2" changed during the removal`, recorded: [] }
+}
+
+test "a last-moment edit is seen in a file that has other names" {
+  file_details.make_hard_link("archive/acme/a/annex/2", "archive/acme/b/2")
+  expect destroy_after(() => tamper_with("archive/acme/a/annex/2", each(:overwritten, :replaced)))
+    == Outcome { obstacle: `"acme/a/annex/2" changed during the removal`, recorded: [] }
+}
+
+test "a file with two names in the folder loses both, and keeps the one outside" {
+  file_details.make_hard_link("archive/acme/a/1", "archive/acme/a/3")
+  file_details.make_hard_link("archive/acme/a/1", "archive/acme/b/3")
+  expect destroy_after(() => { _ = tasks.sleep(1s) })
+    == Outcome { recorded: ["acme/a", "acme/a/1", "acme/a/3", "acme/a/annex", "acme/a/annex/2"] }
+  expect io.read_text("archive/acme/b/3") == "acme/a/1"
+}
