@@ -1,15 +1,40 @@
 // dispose: deletes contract folders when their retention periods end.
 import cli
+import file_details
 import io
 import sockets
+import unix
 import zone
 import ./commands { Places }
+import ./disposal
+import ./removal
 import ./records { BatchNumber, Refusal }
 import ./register { Mistakes }
 import ./schedule
 
 // Every schedule, even one that's made again in the middle of a run, is for the local date.
 claim before schedule.Schedule.new(_, day) { commands.today returned day }
+
+// Apart from saving its records and changing modes, the program only changes a disk by unlinking
+// one name at a time in an approved run. So it never renames, empties a file or removes a tree.
+claim never uses files except [
+  files.read,
+  io.lock,
+  io.sync,
+  io.make_folders,
+  io.save,
+  io.save_new,
+  io.Folder.open_to_edit,
+  io.Folder.sync,
+  file_details.set_metadata,
+  unix.FileControl.check_write_access_in,
+  io.Folder.remove,
+  io.Folder.remove_folder_if_empty,
+]
+
+claim never uses io.Folder.remove except [removal.destroy]
+claim never uses io.Folder.remove_folder_if_empty except [removal.destroy]
+claim never uses removal.destroy except [disposal.carry_out]
 
 // Deletes contract folders when their retention periods end.
 data Options {
