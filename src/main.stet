@@ -6,10 +6,11 @@ import sockets
 import unix
 import zone
 import ./commands { Places }
+import ./display { quoted }
 import ./disposal
-import ./removal
 import ./records { BatchNumber, Refusal }
 import ./register { Mistakes }
+import ./removal
 import ./schedule
 
 // Every schedule, even one that's made again in the middle of a run, is for the local date.
@@ -97,6 +98,8 @@ pub fn main() -> u8 {
         Mistakes(mistakes) =>
           "the register has to be mended first:\n  " + mistakes.lines.join("\n  ")
         Refusal(refusal) => refusal.message
+        removal.UnknownOutcome(entry) =>
+          "the disk failed, and there's no telling yet whether {quoted(entry.path)} was removed"
         io.Error(error) => "{error}"
         zone.UnknownZone(error) => "{error}"
       }

@@ -10,6 +10,9 @@ import ./records { Item, Refusal }
 
 const owner_may_write = 0o200
 
+// The failure for a removal that may or may not have taken effect.
+pub data UnknownOutcome { path: Text }
+
 // Destroys what was found in the item's folder, from the bottom up, and records what went. Fails
 // with an Obstacle if the folder has to stay after all, which may be when part of it is gone.
 pub fn destroy(
@@ -36,7 +39,8 @@ pub fn destroy(
   journal.begin(plan)
   var removed: Size = 0
   remove_all(top, plan, found, edit recheck, edit removed) catch e {
-    record_removed(top, plan, removed, journal)
+    // An unfinished plan has the next command look at what has gone, as it does after a crash.
+    if e is not UnknownOutcome(_) { record_removed(top, plan, removed, journal) }
     fail e
   }
 
@@ -182,7 +186,8 @@ fn remove_entry(top: io.Folder, found: Found, edit removed: Size) {
 
     unlink(parent, name, found.entry) catch e {
       // A failing disk can report an error for a removal that took effect.
-      if not parent.exists(name) { removed += 1 }
+      is_there = parent.exists(name) catch _ { fail UnknownOutcome { path } }
+      if not is_there { removed += 1 }
       fail e
     }
 

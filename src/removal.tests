@@ -113,3 +113,38 @@ test "a file with two names in the folder loses both, and keeps the one outside"
     == Outcome { recorded: ["acme/a", "acme/a/1", "acme/a/3", "acme/a/annex", "acme/a/annex/2"] }
   expect io.read_text("archive/acme/b/3") == "acme/a/1"
 }
+
+// A file server that removes a file, but whose reply is lost. It may miss the next question too.
+type LostReply { misses_next_question: Bool }
+
+LostReply is FileControl {
+  fn remove_in(self, folder: system.OpenFile, name: [u8]) -> FileControl.remove_in {
+    _ = FileControl.remove_in(folder, name)
+    if @misses_next_question { FileInfo.stat.answer_next(:failed(:other)) }
+    :failed(:other)
+  }
+
+  forward reopen, check_write_access_in, open_append, append, set_crash_log, set_crash_file
+  forward make_pipe_in, remove_folder_in, rename_new_in, swap_in, link_in, symlink_in, any_link_in
+  forward chmod_in, chown_in, set_times_in, flock, sync_filesystem, send_to_drive, set_attribute
+  forward clone_file
+}
+
+test "a removal that's reported as failed is recorded if it took effect" {
+  with FileControl = LostReply { misses_next_question: false } {
+    expect destroy_after(() => {}).recorded == ["acme/a/annex/2"]
+  }
+}
+
+test "a removal whose outcome can't be learned is left for the next command to record" {
+  make_read_only()
+  with FileControl = LostReply { misses_next_question: true } {
+    expect destroy_after(() => {}) fails UnknownOutcome { path: "acme/a/annex/2" }
+  }
+
+  journal = Journal.open(records.load_batch("records", 1))
+  recover(io.Folder.open_to_edit("archive"), journal)
+  expect not io.exists("archive/acme/a/annex/2") and mode_of("acme/a") == 0o555
+  expect journal.destructions().flat_map(one => one.item.entries.map(entry => entry.path))
+    == ["acme/a/annex/2"]
+}
