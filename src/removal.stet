@@ -24,11 +24,20 @@ pub fn destroy(
 ) {
   // Nothing goes until its plan is saved, and then only what was found, under this item's name.
   claim before unlink(parent, name, entry) {
-    Journal.begin returned _
+    (any Journal.begin(_, plan) returned _ { plan.item.entries.has(entry) })
       and (any one in found { one.entry == entry })
       and is_place_of(top, entry.path, parent, name)
       and is_cleared(item)
   }
+
+  // The journal is told of all that was unlinked, and of nothing that was never tried.
+  claim before Journal.finish(_, destruction) {
+    destruction.item.contract == item.contract
+      and destruction.item.folder == item.folder
+      and are_unlinked(destruction.item.entries)
+  }
+
+  claim if succeeds { Journal.finish returned _ }
 
   claim never uses io.Folder.remove except [unlink]
   claim never uses io.Folder.remove_folder_if_empty except [unlink]
@@ -52,7 +61,18 @@ pub spec fn is_cleared(item: Item) -> Bool {
   last Recheck.objection(contract: item.contract, folder: item.folder) returned none
 }
 
+spec fn are_unlinked(entries: [Entry]) -> Bool {
+  (every unlink(_, _, gone) returned _ { entries.has(gone) })
+    and every listed in entries { unlink(entry: listed) called }
+}
+
 fn record_removed(top: io.Folder, plan: Plan, removed: Size, journal: Journal) {
+  claim before Journal.finish(_, destruction) {
+    destruction.item.contract == plan.item.contract
+      and destruction.item.folder == plan.item.folder
+      and destruction.item.entries == plan.item.entries.last_items(removed)
+  }
+
   destroyed = plan.item.entries.last_items(removed)
   as_cleanup(() => finish(top, plan, destroyed, journal, was_interrupted: false))
 }
@@ -91,6 +111,12 @@ fn folders_to_change(item: Item) -> List<Text> {
 }
 
 fn make_plan(top: io.Folder, item: Item, found: [Found]) -> Plan {
+  claim if succeeds {
+    result.item.contract == item.contract
+      and result.item.folder == item.folder
+      and result.item.entries == found.map(one => one.entry)
+  }
+
   present = Item { ..item, entries: found.map(one => one.entry) }
   var read_only = List<ReadOnlyFolder>()
   for path in folders_to_change(present) {
@@ -115,8 +141,24 @@ fn remove_all(
   edit recheck: Recheck,
   edit removed: Size,
 ) {
+  proved require removed == 0
+  claim removed <= found.size
+  claim every unlink(_, _, gone) returned _ {
+    any at in found.size - removed..found.size { found[at].entry == gone }
+  }
+
+  claim every at in found.size - removed..found.size { unlink(entry: found[at].entry) called }
+  claim if succeeds { removed == found.size }
+
   make_writable(top, plan)
-  for one in reverse found {
+  for next, one in reverse found {
+    invariant removed == found.size - next
+    invariant every unlink(_, _, gone) returned _ {
+      any at in next..found.size { found[at].entry == gone }
+    }
+
+    invariant every at in next..found.size { unlink(entry: found[at].entry) called }
+
     stop_if_signaled()
     remove_if_cleared(top, plan.item, one, edit recheck, edit removed)
   }
@@ -135,6 +177,8 @@ fn remove_if_cleared(
   }
 
   claim unlink.calls.size <= 1
+  claim is_counted(found.entry, removed - old removed)
+  claim if succeeds { removed == old removed + 1 }
 
   if recheck.objection(top, item.contract, item.folder) is some(reason) { fail Obstacle { reason } }
   remove_entry(top, found, edit removed)
@@ -177,6 +221,9 @@ fn remove_entry(top: io.Folder, found: Found, edit removed: Size) {
       and is_untouched(found.metadata, now)
   }
 
+  claim is_counted(found.entry, removed - old removed)
+  claim if succeeds { removed == old removed + 1 }
+
   path = found.entry.path
   top.with_parent(path, (parent, name) => {
     now = file_details.metadata_in(parent, name) else fail Obstacle.at(path, "has been moved")
@@ -195,6 +242,11 @@ fn remove_entry(top: io.Folder, found: Found, edit removed: Size) {
   }) catch io.Error(error) {
     fail Obstacle.at(path, "can't be removed: {error.reason}")
   }
+}
+
+spec fn is_counted(entry: Entry, count: Int) -> Bool {
+  (count == 0 or (count == 1 and unlink(entry: entry) called))
+    and every unlink(_, _, gone) returned _ { gone == entry and count == 1 }
 }
 
 // Whether `name` in `parent` is what `path` leads to from `top`. Folders are known by their names.
