@@ -33,8 +33,14 @@ pub fn refuse_links(archive: io.Folder, register: Register) {
   if not lines.is_empty() { fail Mistakes { lines } }
 }
 
+// A path that this user may not follow, or that's too long, is no reason to stop all disposal. A
+// failing disk is, since it could hide a link.
 fn is_linked(archive: io.Folder, folder: Str) -> Bool {
-  stat = archive.stat(folder) catch e { return e.reason is :link }
+  stat = archive.stat(folder) catch e {
+    if e.reason is not :link | :denied | :invalid { fail e }
+    return e.reason is :link
+  }
+
   stat?.kind == :link
 }
 

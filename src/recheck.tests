@@ -63,3 +63,24 @@ test "links are looked for again whenever the register is read" {
     lines: [`"D" reaches its folder by a symbolic link: list the real folder`],
   }
 }
+
+test "a failing disk can't hide a link" {
+  file_details.make_symlink("c", "archive/b")
+  archive = top()
+  failing_call = each(0..200)
+  Fs.failing_calls = [failing_call]
+  expect Recheck.new("register", archive, day("2027-01-07")) fails _
+  if failing_call == 199 { expect not Fs.failing_calls.is_empty() }  // So no call is left out.
+}
+
+test "a folder that this user can't look into keeps its parent, and stops nothing else" {
+  io.save(
+    "register/contracts.csv",
+    sheets("A,a,sales,,,2010-01-31\nB,c/b,sales,A,,2010-01-31\nD,d,sales,,,2010-01-31").contracts,
+  )
+
+  file_details.chmod("archive/c", 0)
+  var asked = recheck()
+  expect asked.objection(top(), "A", "a") == `"B" is under it, and its folder is still there`
+  expect asked.objection(top(), "D", "d") is none
+}
