@@ -41,22 +41,69 @@ type Reader {
   drafts: Map<Text, Draft> = Map(),
   mistakes: List<Text> = [],
 }
+  claim every id, draft in @drafts { draft.contract.id == id }
 
 pub fn parse(sheets: Sheets) -> Register {
+  // No row is lost or altered on the way from its sheet to its contract.
+  claim if succeeds {
+    any rows<ContractRow>(_, text) returned lines {
+      text == sheets.contracts and every line in lines {
+        is_listed(result, line.1.contract) and every at, contract in result.contracts {
+          if contract.id == line.1.contract {
+            has_details(contract, line.1)
+              and has_parent(result.contracts, result.family, at, line.1.parent)
+          }
+        }
+      }
+    }
+  }
+
+  claim if succeeds {
+    any rows<AmendmentRow>(_, text) returned lines {
+      text == sheets.amendments and every line in lines {
+        is_listed(result, line.1.contract) and every contract in result.contracts {
+          if contract.id == line.1.contract { has_amendment(contract, line.1) }
+        }
+      }
+    }
+  }
+
+  claim if succeeds {
+    any rows<HoldRow>(_, text) returned lines {
+      text == sheets.holds and every line in lines {
+        is_listed(result, line.1.contract) and every contract in result.contracts {
+          if contract.id == line.1.contract { has_hold(contract, line.1) }
+        }
+      }
+    }
+  }
+
   var reader = Reader {}
   for (place, row) in rows<RetentionRow>(:retention, sheets.retention) {
     reader.add_period(place, row)
   }
 
-  for (place, row) in rows<ContractRow>(:contracts, sheets.contracts) {
+  contracts = rows<ContractRow>(:contracts, sheets.contracts)
+  for at, (place, row) in contracts {
+    invariant reader.has_contracts(contracts[..at])
+
     reader.add_contract(place, row)
   }
 
-  for (place, row) in rows<AmendmentRow>(:amendments, sheets.amendments) {
+  amendments = rows<AmendmentRow>(:amendments, sheets.amendments)
+  for at, (place, row) in amendments {
+    invariant reader.has_contracts(contracts) and reader.has_amendments(amendments[..at])
+
     reader.add_amendment(place, row)
   }
 
-  for (place, row) in rows<HoldRow>(:holds, sheets.holds) { reader.add_hold(place, row) }
+  holds = rows<HoldRow>(:holds, sheets.holds)
+  for at, (place, row) in holds {
+    invariant reader.has_contracts(contracts) and reader.has_amendments(amendments)
+    invariant reader.has_holds(holds[..at])
+
+    reader.add_hold(place, row)
+  }
 
   mistakes = reader.mistakes + unknown_parents(reader.drafts)
   if not mistakes.is_empty() { fail Mistakes { lines: mistakes } }
@@ -64,6 +111,56 @@ pub fn parse(sheets: Sheets) -> Register {
   overlaps = overlapping_folders(register)
   if not overlaps.is_empty() { fail Mistakes { lines: overlaps } }
   register
+}
+
+spec fn is_listed(register: Register, id: Str) -> Bool {
+  any contract in register.contracts { contract.id == id }
+}
+
+// A date that can't be read counts as missing.
+spec fn has_details(contract: Contract, row: ContractRow) -> Bool {
+  contract.folder == row.folder.trim_suffix("/")
+    and contract.terms.starts == Date.parse(row.starts)
+    and match Date.parse(row.ends) {
+      some(end) => contract.terms.ends.has(end)
+      none => not contract.terms.missing_dates.is_empty()
+    }
+}
+
+spec fn has_parent(contracts: [Contract], family: Family, at: Int, parent: Str) -> Bool {
+  parent.is_empty()
+    or (family.parents.get(at) is some(some(above)) and contracts.get(above)?.id == parent)
+}
+
+spec fn has_amendment(contract: Contract, row: AmendmentRow) -> Bool {
+  (some(signed), some(ends)) = (Date.parse(row.signed), Date.parse(row.ends))
+    else return not contract.terms.missing_dates.is_empty()
+  any change in contract.terms.amendments { change.signed == signed and change.ends == ends }
+}
+
+spec fn has_hold(contract: Contract, row: HoldRow) -> Bool {
+  any hold in contract.holds { hold.released == Date.parse(row.released) }
+}
+
+// These three say that the reader has taken in each of the lines, unless it has found a mistake.
+spec fn Reader.has_contracts(self, lines: [(Text, ContractRow)]) -> Bool {
+  not @mistakes.is_empty() or every line in lines {
+    @drafts.get(line.1.contract) is some(draft)
+      and has_details(draft.contract, line.1)
+      and draft.parent == line.1.parent
+  }
+}
+
+spec fn Reader.has_amendments(self, lines: [(Text, AmendmentRow)]) -> Bool {
+  not @mistakes.is_empty() or every line in lines {
+    @drafts.get(line.1.contract) is some(draft) and has_amendment(draft.contract, line.1)
+  }
+}
+
+spec fn Reader.has_holds(self, lines: [(Text, HoldRow)]) -> Bool {
+  not @mistakes.is_empty() or every line in lines {
+    @drafts.get(line.1.contract) is some(draft) and has_hold(draft.contract, line.1)
+  }
 }
 
 // Returns each row with its place, such as "holds.csv line 2". The header is required even if there
@@ -175,6 +272,8 @@ fn Reader.add_hold(edit self, place: Str, row: HoldRow) {
 }
 
 fn unknown_parents(drafts: Map<Text, Draft>) -> List<Text> {
+  claim if result.is_empty() { are_parents_listed(drafts) }
+
   var mistakes = List<Text>()
   for _, draft in drafts {
     if not draft.parent.is_empty() and not drafts.has(draft.parent) {
@@ -185,12 +284,32 @@ fn unknown_parents(drafts: Map<Text, Draft>) -> List<Text> {
   mistakes
 }
 
+spec fn are_parents_listed(drafts: Map<Text, Draft>) -> Bool {
+  every _, draft in drafts { draft.parent.is_empty() or drafts.has(draft.parent) }
+}
+
 // Keeps the register's order, except that a parent is moved ahead of the contracts under it.
 fn parents_first(drafts: Map<Text, Draft>) -> Register {
+  proved require every id, draft in drafts { draft.contract.id == id }
+  proved require are_parents_listed(drafts)
+  claim if succeeds {
+    are_from(drafts, result.contracts, result.family)
+      and every id, _ in drafts { is_listed(result, id) }
+  }
+
   var contracts = List<Contract>(), family = Family.new(), positions = Map<Text, Size>()
   for id, draft in drafts {
+    invariant are_from(drafts, contracts, family) and leads_to(positions, contracts)
+    invariant every done, _ in drafts { _rest.has(done) or positions.has(done) }
+
     var chain = Set<Text>(), next = id
     while not positions.has(next) and drafts.get(next) is some(above) {
+      invariant next == id or chain.has(id)
+      invariant next.is_empty() or drafts.has(next)
+      invariant every step, link in chain.keys() {
+        drafts.get(link)?.parent == (chain.keys().get(step + 1) else next)
+      }
+
       if not chain.add(next) {
         fail Mistakes { lines: ["{draft.place}: its chain of parents runs in a circle"] }
       }
@@ -198,7 +317,13 @@ fn parents_first(drafts: Map<Text, Draft>) -> Register {
       next = above.parent
     }
 
-    for link in reverse chain.keys() {
+    links = chain.keys()
+    spec before = positions
+    for step, link in reverse links {
+      invariant are_from(drafts, contracts, family) and leads_to(positions, contracts)
+      invariant every known, _ in before { positions.has(known) }
+      invariant every added in links[step..] { positions.has(added) }
+
       linked = drafts.get(link) else panic("a chain has only listed contracts")
       family.add(positions.get(linked.parent))
       positions[link] = contracts.size
@@ -207,6 +332,19 @@ fn parents_first(drafts: Map<Text, Draft>) -> Register {
   }
 
   Register { contracts, family }
+}
+
+// Whether each contract is as it was drafted, and is under the parent that its draft names.
+spec fn are_from(drafts: Map<Text, Draft>, contracts: [Contract], family: Family) -> Bool {
+  family.parents.size == contracts.size and every at, contract in contracts {
+    drafts.get(contract.id) is some(draft)
+      and draft.contract == contract
+      and has_parent(contracts, family, at, draft.parent)
+  }
+}
+
+spec fn leads_to(positions: Map<Text, Size>, contracts: [Contract]) -> Bool {
+  every id, at in positions { contracts.get(at)?.id == id }
 }
 
 // Removing a folder removes what's inside it, so that may only hold the folders of contracts under
