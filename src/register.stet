@@ -78,29 +78,48 @@ pub fn parse(sheets: Sheets) -> Register {
     }
   }
 
+  // A contract has the period of every row of retention.csv that names its category.
+  claim if succeeds {
+    any rows<RetentionRow>(_, text) returned kept {
+      text == sheets.retention and every rows<ContractRow>(_, _) returned lines {
+        every line in lines {
+          every contract in result.contracts {
+            if contract.id == line.1.contract {
+              has_period(contract.terms.retention, line.1.category, kept)
+            }
+          }
+        }
+      }
+    }
+  }
+
   var reader = Reader {}
-  for (place, row) in rows<RetentionRow>(:retention, sheets.retention) {
+  periods = rows<RetentionRow>(:retention, sheets.retention)
+  for at, (place, row) in periods {
+    invariant reader.drafts.is_empty() and reader.has_periods(periods[..at])
+
     reader.add_period(place, row)
   }
 
   contracts = rows<ContractRow>(:contracts, sheets.contracts)
   for at, (place, row) in contracts {
-    invariant reader.has_contracts(contracts[..at])
+    invariant reader.has_periods(periods) and reader.has_contracts(contracts[..at])
 
     reader.add_contract(place, row)
   }
 
   amendments = rows<AmendmentRow>(:amendments, sheets.amendments)
   for at, (place, row) in amendments {
-    invariant reader.has_contracts(contracts) and reader.has_amendments(amendments[..at])
+    invariant reader.has_periods(periods) and reader.has_contracts(contracts)
+    invariant reader.has_amendments(amendments[..at])
 
     reader.add_amendment(place, row)
   }
 
   holds = rows<HoldRow>(:holds, sheets.holds)
   for at, (place, row) in holds {
-    invariant reader.has_contracts(contracts) and reader.has_amendments(amendments)
-    invariant reader.has_holds(holds[..at])
+    invariant reader.has_periods(periods) and reader.has_contracts(contracts)
+    invariant reader.has_amendments(amendments) and reader.has_holds(holds[..at])
 
     reader.add_hold(place, row)
   }
@@ -135,19 +154,39 @@ spec fn has_parent(contracts: [Contract], family: Family, at: Int, parent: Str) 
 spec fn has_amendment(contract: Contract, row: AmendmentRow) -> Bool {
   (some(signed), some(ends)) = (Date.parse(row.signed), Date.parse(row.ends))
     else return not contract.terms.missing_dates.is_empty()
-  any change in contract.terms.amendments { change.signed == signed and change.ends == ends }
+  any change in contract.terms.amendments {
+    change.signed == signed and change.ends == ends and change.kind == kind_of(row)
+  }
 }
 
 spec fn has_hold(contract: Contract, row: HoldRow) -> Bool {
   any hold in contract.holds { hold.released == Date.parse(row.released) }
 }
 
-// These three say that the reader has taken in each of the lines, unless it has found a mistake.
+spec fn has_period(retention: Retention?, category: Str, lines: [(Text, RetentionRow)]) -> Bool {
+  every line in lines {
+    if line.1.category == category { retention == period_of(line.1) }
+  }
+}
+
+// These four say that the reader has taken in each of the lines, unless it has found a mistake.
+spec fn Reader.has_periods(self, lines: [(Text, RetentionRow)]) -> Bool {
+  are_copied = every _, draft in @drafts {
+    draft.contract.terms.retention == @periods.get(draft.category)
+  }
+
+  are_copied
+    and (not @mistakes.is_empty() or every line in lines {
+      @periods.has(line.1.category) and @periods.get(line.1.category) == period_of(line.1)
+    })
+}
+
 spec fn Reader.has_contracts(self, lines: [(Text, ContractRow)]) -> Bool {
   not @mistakes.is_empty() or every line in lines {
     @drafts.get(line.1.contract) is some(draft)
       and has_details(draft.contract, line.1)
       and draft.parent == line.1.parent
+      and draft.category == line.1.category
   }
 }
 
@@ -205,8 +244,10 @@ fn parse_retention(text: Str) -> Retention? {
   :months(try Months.of(months))
 }
 
+fn period_of(row: RetentionRow) -> Retention? { parse_retention(row.keep.lower_ascii()) }
+
 fn Reader.add_period(edit self, place: Str, row: RetentionRow) {
-  period = parse_retention(row.keep.lower_ascii())
+  period = period_of(row)
     else return @refuse(place, "write a period as \"7 years\", \"18 months\" or \"permanent\"")
   if row.category.is_empty() { return @refuse(place, "the category is blank") }
   if @periods.get_or_insert(row.category, period) != period {
@@ -250,9 +291,10 @@ fn Reader.add_contract(edit self, place: Str, row: ContractRow) {
 
 fn not_listed(id: Str) -> Text { "{quoted(id)} isn't in contracts.csv" }
 
+fn kind_of(row: AmendmentRow) -> AmendmentKind? { AmendmentKind.from_name(row.kind.lower_ascii()) }
+
 fn Reader.add_amendment(edit self, place: Str, row: AmendmentRow) {
-  kind = AmendmentKind.from_name(row.kind.lower_ascii())
-    else return @refuse(place, "the kind is neither renewal nor amendment")
+  kind = kind_of(row) else return @refuse(place, "the kind is neither renewal nor amendment")
   edit draft = @drafts.get(row.contract) else return @refuse(place, not_listed(row.contract))
   match (Date.parse(row.signed), Date.parse(row.ends)) {
     (some(signed), some(ends)) =>
