@@ -1,9 +1,10 @@
 // Sets the schedule beside what's in the archive, and accounts for the folders that stay.
 import io
+import time { Date }
 import ./archive
 import ./display { quoted }
 import ./explanations { basis, disposal_text, why_kept }
-import ./schedule { Schedule }
+import ./schedule { Contract, Schedule }
 
 // A folder that looks overdue and stays. `contract` is none if the register doesn't list it.
 pub data Kept { contract: Text?, folder: Text, reason: Text }
@@ -13,19 +14,38 @@ pub fn title(contract: Str, folder: Str) -> Text { "{quoted(contract)} in {quote
 // Lists every folder that looks overdue and isn't going. For one that the register would let go,
 // `obstacle` says what else keeps it, if anything does.
 pub fn kept_folders(schedule: Schedule, top: io.Folder, obstacle: fn(Size) -> Text?) -> List<Kept> {
+  // Each overdue-looking contract that the register keeps is listed, unless its folder isn't there.
+  claim if succeeds {
+    every at, contract in schedule.register.contracts {
+      if schedule.reasons[at] is not none { is_accounted_for(contract, schedule.today, result) }
+    }
+  }
+
   var kept = List<Kept>()
   for at, contract in schedule.register.contracts {
+    invariant every done in 0..at {
+      if schedule.reasons[done] is not none {
+        is_accounted_for(schedule.register.contracts[done], schedule.today, kept)
+      }
+    }
+
     if not contract.terms.looks_overdue(schedule.today) { continue }
     if not archive.has_folder(top, contract) { continue }
     reason = why_kept(schedule, at) else obstacle(at) else continue
     kept.push(Kept { contract: contract.id, folder: contract.folder, reason })
   }
 
-  for folder in archive.unregistered(top, schedule.register) {
-    kept.push(Kept { contract: none, folder, reason: "it isn't in the register" })
-  }
+  kept + archive.unregistered(top, schedule.register).map(folder => {
+    Kept { contract: none, folder, reason: "it isn't in the register" }
+  })
+}
 
-  kept
+spec fn is_accounted_for(contract: Contract, today: Date, kept: [Kept]) -> Bool {
+  not contract.terms.looks_overdue(today)
+    or archive.has_folder(contract: contract) returned false
+    or any one in kept {
+      one.contract == contract.id and one.folder == contract.folder
+    }
 }
 
 pub fn section(heading: Str, lines: [Text]) -> Text {
