@@ -114,6 +114,24 @@ test "canceling after a crash records what went, and removes no more" with scena
   })
 }
 
+// Kills a run once it has saved the plan for its first folder.
+fn crash_in_a_folder() {
+  _ = sim.pause_at_file_operation(150, 1m, () => run_command("run 1"), _ => kill())
+  expect output_of("show 1").contains("perhaps partly destroyed (1)")
+}
+
+test "a canceled batch's record is still exact after a power cut" with scenarios {
+  set_time_limit(300s)
+  with_read_only_batch(() => {
+    _ = run_with(kill)
+    _ = run_command("cancel 1")
+    record = output_of("show 1")
+    power_loss()
+    expect output_of("show 1") == record
+    expect destroyed_in(record) == gone()
+  })
+}
+
 fn put_empty_folder_for_archive() {
   io.rename("archive", "unmounted")
   io.make_folders("archive")
@@ -121,8 +139,7 @@ fn put_empty_folder_for_archive() {
 
 test "an archive that isn't mounted isn't recorded as destroyed" with scenarios {
   with_read_only_batch(() => {
-    _ = sim.pause_at_file_operation(150, 1m, () => run_command("run 1"), _ => kill())
-    expect output_of("show 1").contains("perhaps partly destroyed (1)")
+    crash_in_a_folder()
     main_host().run_function(() => put_empty_folder_for_archive() catch e { panic("{e}") })
     expect refusal_of(each("run 1", "cancel 1")).contains("is it mounted?")
   })
@@ -183,6 +200,62 @@ test "a hold or another edit that arrives during the run stops it at the next fi
     if there.size > 1 { expect result.exit_code == 1 and has_file("msa/1") }
     expect not has_file("lease/1")
     expect_exact(result.stdout)
+  })
+}
+
+test "a cancel that arrives during the run is refused, or has the last word" with scenarios {
+  set_time_limit(300s)
+  with_read_only_batch(() => {
+    _ = run_with(() => {
+      cancel = run_command("cancel 1")
+      if cancel.exit_code == 0 { expect gone() == [] }
+    })
+
+    record = output_of("show 1")
+    expect_exact(record)
+    expect gone().size == if record.contains("Canceled:") { 0 } else { files.size + folders.size }
+  })
+}
+
+test "two offices with their own records don't destroy one archive at once" with scenarios {
+  set_time_limit(300s)
+  with_read_only_batch(() => {
+    _ = output_of("--records other propose")
+    _ = output_of("--records other approve 1 --by Bo")
+    _ = run_with(() => {
+      had_begun = 0 < gone().size < files.size + folders.size
+      other = run_command("--records other run 1")
+      if had_begun { expect other.stderr.contains("it's busy") }
+    })
+
+    expect_exact(run_command("run 1").stdout + run_command("--records other run 1").stdout)
+  })
+}
+
+test "a cancel doesn't take the removals of another office's run for its own" with scenarios {
+  with_read_only_batch(() => {
+    _ = output_of("--records other propose")
+    _ = output_of("--records other approve 1 --by Bo")
+    crash_in_a_folder()
+    (_, message) = sim.pause_at_file_operation(
+      150,
+      1m,
+      () => run_command("--records other run 1"),
+      _ => refusal_of("cancel 1"),
+    )
+
+    expect message == "dispose: it's busy: another command is at work in archive\n"
+  })
+}
+
+test "a run on one archive leaves another's interrupted removal alone" with scenarios {
+  with_read_only_batch(() => {
+    crash_in_a_folder()
+    write_file("annex/lease/2", "")
+    _ = output_of("--archive annex propose")
+    _ = output_of("approve 2 --by Ann")
+    expect destroyed_in(output_of("--archive annex run 2")) == ["lease", "lease/2"]
+    expect_exact(output_of("cancel 1"))
   })
 }
 

@@ -98,11 +98,12 @@ test "a parent isn't proposed while a folder under it can't be" with scenarios {
   })
 }
 
-test "the records can't be kept in the archive" with scenarios {
+test "the records and the register can't be kept in the archive" with scenarios {
   with_tool(() => {
     set_up("A,a,sales,,,2010-01-31")
     add_files(["a/1"])
-    expect refusal_of("--records archive/a/records propose").contains("outside the archive")
+    expect refusal_of("{each("--records", "--register")} archive/a/x {each("propose", "run 1")}")
+      .contains("outside the archive")
   })
 }
 

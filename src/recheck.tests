@@ -33,6 +33,22 @@ test "a parent waits for every folder under it to be gone" {
   expect asked.objection(top(), "A", "a") is none
 }
 
+test "any one folder in a branching tree keeps just those above it, however often it's asked" {
+  // Each contract's name is its parent's with one more letter.
+  ids: List<Text> = ["p", "pa", "pb", "paa", "pab", "pba", "pbb"]
+  rows = ids.map(id => "{id},{id},sales,{id[..id.size - 1]},,2010-01-31")
+  io.save("register/contracts.csv", sheets(rows.join("\n")).contracts)
+  remaining = each(ids)
+  io.make_folders("archive/{remaining}")
+  var asked = recheck()
+  for id in ids {
+    is_above = id != remaining and remaining.starts_with(id)
+    for _ in 0..2 {
+      expect (asked.objection(top(), id, id) is not none) == is_above
+    }
+  }
+}
+
 test "a list of holds that's half written isn't acted on" {
   var asked = recheck()
   file = io.open_to_write("register/holds.csv")

@@ -132,6 +132,8 @@ pub fn load_batch(records: Path, number: BatchNumber) -> Batch {
 
 pub fn Batch.refuse_closed(self) {
   if @closing is not none {
+    // Whoever closed it may have been killed before that was durable.
+    io.sync(@folder)
     fail Refusal { message: "batch {@number} is already closed" }
   }
 }
