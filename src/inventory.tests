@@ -53,3 +53,38 @@ test "what can't be recorded keeps the folder" {
   file_details.chmod("archive/a/deed", 0)
   expect entries("a") fails Obstacle { reason: `"a/deed" can't be read: access is denied` }
 }
+
+test "a large file is hashed to its last byte" {
+  io.save("archive/b/deed", "a".repeat(1_000_000))
+  expect entries("b")[1].content == :file(FileContent {
+    size: 1_000_000,
+    sha256: "cdc76e5c9914fb9281a1c7e284d73e67f1809a48a497200e046d39ccc7112cd0",  // from FIPS 180-2
+  })
+}
+
+test "a link's own target is listed, even if it leads nowhere" {
+  file_details.make_symlink("lost", "archive/b/other")
+  expect entries("b")[2] == Entry { path: "b/other", content: :link("lost") }
+}
+
+test "a file that's open for writing keeps the folder" {
+  _file = io.open_to_write("archive/b/deed")
+  expect entries("b") fails Obstacle { reason: `"b/deed" is open for writing` }
+}
+
+test "a file that's edited after it's first looked at has no hash" {
+  top = io.Folder.open_to_read("archive")
+  before = file_details.metadata_in(top, "b/deed") else panic("it's there")
+  io.open_to_write("archive/b/deed").add("d")
+  expect read_file(top, "b/deed", before) fails Obstacle {
+    reason: `"b/deed" changed while it was being read`,
+  }
+}
+
+test "a file that's bind-mounted keeps the folder" {
+  for mount in [1, 1, 2, 1] {
+    FileInfo.id_of.answer_next(:ok(unix.FileIdentity { mount, created: none }))
+  }
+
+  expect entries("b") fails Obstacle { reason: `"b/deed" is on another mount than the archive` }
+}

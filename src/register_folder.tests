@@ -1,4 +1,5 @@
 import system { FakeDisk }
+import unix
 import ./helpers { disk_with_register }
 
 with Fs, Disk, FileInfo, FileControl = disk_with_register("A,a,sales,,,2010-01-31\n", [])
@@ -52,4 +53,16 @@ test "a save that's made in several goes is waited out" {
   )
 
   expect read.contracts[0].holds.size == 5
+}
+
+test "a file that's swapped for one of the same size and times is noticed" {
+  (_, version) = read_settled("register")
+  first = file_details.metadata_of(io.open("register/retention.csv"))
+  other = each(
+    unix.Metadata { ..first, inode: first.inode + 1 },
+    unix.Metadata { ..first, device: first.device + 1 },
+  )
+
+  FileInfo.stat_of.answer_next(:ok(other))
+  expect not version.is_current("register")
 }

@@ -16,15 +16,19 @@ fn make_read_only() {
 
 fn mode_of(path: Str) -> Int? { folder_mode(io.Folder.open_to_read("archive"), path) }
 
+fn new_journal() -> Journal {
+  records.create("records")
+  proposal = Proposal { signature: records.sign(), register: "", archive: "", items: [], kept: [] }
+  Journal.open(records.add_batch("records", proposal))
+}
+
 data Outcome { obstacle: Text? = none, recorded: List<Text> }
 
 // Destroys the folder acme/a, and calls `meanwhile` between its inventory and its removal.
 fn destroy_after<E>(meanwhile: fn() fails E) -> Outcome {
   top = io.Folder.open_to_edit("archive")
   item = Item { contract: "A", folder: "acme/a", basis: "", entries: [] }
-  records.create("records")
-  proposal = Proposal { signature: records.sign(), register: "", archive: "", items: [], kept: [] }
-  var journal = Journal.open(records.add_batch("records", proposal))
+  var journal = new_journal()
   var recheck = Recheck.new("register", top, day("2027-01-07")), obstacle: Text? = none
   found = inventory.list(top, item.folder, Set())
   meanwhile()
@@ -147,4 +151,17 @@ test "a removal whose outcome can't be learned is left for the next command to r
   expect not io.exists("archive/acme/a/annex/2") and mode_of("acme/a") == 0o555
   expect journal.destructions().flat_map(one => one.item.entries.map(entry => entry.path))
     == ["acme/a/annex/2"]
+}
+
+test "a mode that someone else sets meanwhile isn't undone" {
+  make_read_only()
+  top = io.Folder.open_to_edit("archive")
+  item = Item { contract: "A", folder: "acme/a", basis: "", entries: [] }
+  plan = make_plan(top, item, inventory.list(top, item.folder, Set()))
+  var journal = new_journal()
+  journal.begin(plan)
+  make_writable(top, plan)
+  file_details.set_metadata(top, "acme/a", mode: 0o700)
+  recover(top, journal)
+  expect mode_of("acme/a") == 0o700 and mode_of("acme/a/annex") == 0o555
 }
