@@ -132,6 +132,20 @@ test "a canceled batch's record is still exact after a power cut" with scenarios
   })
 }
 
+test "a folder that's put back after it was destroyed stays, and is explained" with scenarios {
+  set_time_limit(300s)
+  with_read_only_batch(() => {
+    _ = run_with(kill)
+    if output_of("show 1").contains("Begun, and perhaps partly destroyed (0)")
+        and not has_file("lease/1") {
+      add_files(["lease/1"])
+      expect output_of("run 1")
+        .ends_with(`"lease": it has reappeared since it was destroyed` + "\n")
+      expect has_file("lease/1")
+    }
+  })
+}
+
 fn put_empty_folder_for_archive() {
   io.rename("archive", "unmounted")
   io.make_folders("archive")
@@ -200,6 +214,9 @@ test "a hold or another edit that arrives during the run stops it at the next fi
     if there.size > 1 { expect result.exit_code == 1 and has_file("msa/1") }
     expect not has_file("lease/1")
     expect_exact(result.stdout)
+
+    is_half_gone = not has_file("msa/order/2") and mode_of("msa/order") is not none
+    expect result.stdout.contains(`"ORDER" in "msa/order": IN PART`) == is_half_gone
   })
 }
 

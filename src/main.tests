@@ -243,6 +243,64 @@ test "a batch that's canceled can't be approved or run" with scenarios {
   })
 }
 
+test "what a proposal left out is still explained in its record" with scenarios {
+  with_tool(() => {
+    set_up("A,a,sales,,,2010-01-31\nB,b,sales,,,2010-01-31", holds: "H1,B,,")
+    add_files(["a/1", "b/1"])
+    approve_batch()
+    write_file("register/holds.csv", "hold,contract,released,reason\n")
+    expect output_of(each("run 1", "cancel 1")).ends_with("""
+      Kept, though they look overdue (1):
+        "B" in "b": it was left out of this batch, because at that time it's under hold "H1"
+
+      """)
+  })
+}
+
+test "a record says who approved, and when each step was taken" with scenarios {
+  with_tool(() => {
+    set_up("A,a,sales,,,2010-01-31")
+    add_files(["a/1"])
+    _ = output_of("propose")
+    move_clock(24h)
+    _ = output_of("approve 1 --by Ann")
+    move_clock(24h)
+    lines = output_of("run 1").lines()
+    expect lines[3].starts_with("Proposed: 2027-01-07T09:00")
+    expect lines[4].starts_with("Approved: 2027-01-08T09:00") and lines[4].ends_with(`by "Ann"`)
+    expect lines[5].starts_with("Closed:   2027-01-09T09:00")
+    expect lines[8].starts_with(`  "A" in "a": 1 file, 3 bytes, at 2027-01-09T09:00`)
+  })
+}
+
+test "the tenth batch and the tenth folder come after the ninth" with scenarios {
+  with_tool(() => {
+    folders = List.filled_by(11, at => "c{at}")
+    set_up(folders.map(folder => "{folder},{folder},sales,,,2010-01-31").join("\n"))
+    for folder in folders { add_files(["{folder}/1"]) }
+    for number in 1..=11 { expect output_of("propose").starts_with("Batch {number} ") }
+
+    _ = output_of("approve 11 --by Ann")
+    expect destroyed_in(output_of("run 11"))
+      == folders.flat_map(folder => [folder, "{folder}/1"]).sorted()
+  })
+}
+
+test "a stray folder is named at any depth, or else the one that can't be listed" with scenarios {
+  with_tool(() => {
+    set_up("A,eu/de/acme/a,sales,,,2026-01-31\nB,us/b,sales,,,2026-01-31")
+    add_files(["eu/de/acme/a/1", "eu/de/acme/stray/1", "eu/fr/1", "us/b/1"])
+    main_host().run_function(() => file_details.chmod("archive/us", 0) catch e { panic("{e}") })
+    expect output_of("review").ends_with("""
+      Kept, though they look overdue (3):
+        "eu/de/acme/stray": it isn't in the register
+        "eu/fr": it isn't in the register
+        "us": it isn't in the register
+
+      """)
+  })
+}
+
 // Each zone, and how far its clocks are ahead of UTC in January.
 fn each_zone() -> (Str, Duration) {
   each(("UTC", 0h), ("EST5EDT,M3.2.0,M11.1.0", -5h), ("IST-5:30", 5h + 30m), ("LINT-14", 14h))

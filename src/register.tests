@@ -36,6 +36,7 @@ test "a spreadsheet's export is read" {
 
 test "periods" {
   expect parse_retention("1 year") == :months(12) and parse_retention("0 months") == :months(0)
+  expect parse_retention("7 years") == :months(84) and parse_retention("1 month") == :months(1)
   expect parse_retention("permanent") == :permanent
   expect parse_retention(each("", "7", "-1 years", "1.5 years", "7 days")) is none
   expect parse_retention("9223372036854775807 years") is none
@@ -81,7 +82,14 @@ test "a folder can't take another contract's with it" {
   expect mistakes(sheets("A,b/a,sales,,,\nB,b,sales,A,,")).contains("isn't under it")
 }
 
+test "a folder inside another is found at any depth, and in either case" {
+  inner = each("Acme/b", "acme/annexes/2015/signed/b")
+  expect mistakes(sheets("A,acme,sales,,,\nB,{inner},sales,,,"))
+    == `"B" has its folder inside that of "A", but isn't under it`
+}
+
 test "other mistakes" {
+  expect mistakes(sheets(one, retention: "nda,soon")).contains("line 3: write a period as")
   expect mistakes(sheets("A,a,sales,B,,\nB,b,sales,A,,")).ends_with("runs in a circle")
   expect mistakes(sheets("A,a,sales,A,,")).ends_with("runs in a circle")
   expect mistakes(sheets(one + "A,b,sales,,,")).ends_with("other details on contracts.csv line 2")

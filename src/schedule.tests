@@ -55,3 +55,10 @@ test "a parent has no date while a contract under it has none" {
 test "an expired contract needn't wait for its parent" {
   expect schedule_of([(:running, none), (:expired, 0)]).reasons == [:not_expired, none]
 }
+
+test "a parent's date is the latest under it, and a permanent one outlasts an unknown one" {
+  (early, late) = (Disposal.from(day("2011-01-01")), Disposal.from(day("2031-01-01")))
+  in_order: List<Disposal> = [early, late, :unknown(:no_end_date), :permanent]
+  (first, second) = (each(0..4), each(0..4))
+  expect later(in_order[first], in_order[second]) == in_order[max(first, second)]
+}
