@@ -22,7 +22,8 @@ fn today() -> Date {
   // It's the date that the machine's clock shows in the machine's zone.
   claim if succeeds {
     last Clock.now returned now
-      and last zone.local(_) returned here
+      and last system.time_zone returned setting
+      and last zone.local(setting) returned here
       and result == here.to_local(now).date
   }
 

@@ -85,7 +85,9 @@ test "a proposal lists what's due, and why the rest is kept" with scenarios {
 
 test "a parent isn't proposed while a folder under it can't be" with scenarios {
   with_tool(() => {
-    set_up("A,a,sales,,,2010-01-31\nB,b,sales,A,,2010-01-31")
+    set_up(
+      each("", "NEW,new,sales,,,2026-01-31\n") + "A,a,sales,,,2010-01-31\nB,b,sales,A,,2010-01-31"
+    )
     add_files(["a/1", "b"])
     expect output_of("propose") == """
       There's nothing to propose.

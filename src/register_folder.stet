@@ -73,8 +73,13 @@ pub fn read_settled(folder: Path) -> (Register, Version) {
     last Version.is_current(version, _) returned true and version == result.1
   }
 
-  claim before register.parse(_) {
-    after read_sheets(_) returned _ { Version.is_current called }
+  claim before register.parse(sheets) {
+    last read_sheets(_) returned sheets
+      and after read_sheets(_) returned _ { Version.is_current called }
+  }
+
+  claim if succeeds {
+    last register.parse(_) returned parsed and parsed == result.0
   }
 
   for _ in 0..max_waits {
