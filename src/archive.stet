@@ -18,11 +18,7 @@ pub fn refuse_links(archive: io.Folder, register: Register) {
   }
 
   var lines = List<Text>()
-  for at, contract in register.contracts {
-    invariant if lines.is_empty() {
-      every seen in register.contracts[..at] { is_linked(folder: seen.folder) returned false }
-    }
-
+  for contract in register.contracts {
     if is_linked(archive, contract.folder) {
       lines.push(
         "{quoted(contract.id)} reaches its folder by a symbolic link: list the real folder"

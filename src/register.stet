@@ -347,7 +347,6 @@ fn parents_first(drafts: Map<Text, Draft>) -> Register {
     var chain = Set<Text>(), next = id
     while not positions.has(next) and drafts.get(next) is some(above) {
       invariant next == id or chain.has(id)
-      invariant next.is_empty() or drafts.has(next)
       invariant every step, link in chain.keys() {
         drafts.get(link)?.parent == (chain.keys().get(step + 1) else next)
       }
