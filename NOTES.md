@@ -1,7 +1,7 @@
 # Notes
 
 ## Open questions
-Where SPEC.md is silent, the program takes the choice that destroys less.
+Where SPEC.md is silent, the program mostly takes the choice that destroys less.
 - **Does a hold on a parent agreement cover the contracts under it?** It does here.
 - **Should one mistake in the register stop all disposal?** A doubtful end date keeps only that
   contract and its parents. But a hold, an amendment or a parent that names an unknown contract may
@@ -9,6 +9,9 @@ Where SPEC.md is silent, the program takes the choice that destroys less.
 - **What if a hold arrives while its folder is being removed?** The removal stops before the next
   file, and the record says which files had gone. A file whose removal had already passed its check
   at that instant can't be saved.
+- **What if a contract's folder is behind one that this user can't look into?** It counts as being
+  there, and doesn't stop other disposals, although it could be a link into a folder that's due.
+  Refusing would be safer, but one locked folder would then stop every batch.
 - **Who may approve?** Anyone who may write the records folder, even the person who proposed.
 
 ## What must always hold
@@ -43,7 +46,8 @@ The register
 - All four files and their headers have to be there. Names are compared exactly, apart from spaces
   around them.
 - It's refused for a circle of parents, for two contracts with one folder, for a folder inside that
-  of a contract that it isn't under, and for a folder that's reached by a symbolic link.
+  of a contract that it isn't under, and for a folder that's reached by a symbolic link. Links are
+  looked for each time that it's read, and a disk error in doing so stops the command.
 - A run reads it only once it has been unchanged for 2 s and no program has it open for writing
   (where Linux can tell), and gives up after a minute.
 

@@ -58,28 +58,60 @@ your own are ignored.
 NOTES.md has the finer rules, and the questions that SPEC.md left open.
 
 ## How sure it is
-**Proved,** for any register once it has been read:
+### Proved
+The register:
+- Once the CSV is split into rows, every hold, end date, amendment, parent and period reaches its
+  contract, with the dates that were written.
 - A folder isn't due while there's a hold on its contract, or on an agreement above it.
 - A parent isn't due while any contract under it, at any depth, isn't.
-- A folder isn't due until its whole period has run from its end date as last amended.
-- A folder isn't due if a date is missing, if two rows or two changes of one day give different end
-  dates, or if a change is signed in the future or after the end that it gives.
-- A run destroys only entries whose paths and contents, as it has just read them, are in a batch that
-  was approved with that same hash.
-- A plan is saved before anything in a folder is removed. Before each single removal, the register is
-  asked again, and has to say that the folder is due and that its own files haven't changed.
+- A folder isn't due until its whole period has run from its end date as last amended. Renewals alone
+  never make it due before its original end date would have.
+- A folder isn't due if a date is missing, or if there's any of the contradictions in NOTES.md.
+- A folder that none of these keeps is due.
+- Every schedule is for the machine's local date, and a run keeps to one date however often it reads
+  the register.
+- The list of kept folders has every overdue-looking contract that the register keeps, if its folder
+  is found.
 
-**Only tested:** reading the CSV files, noticing that they've changed, the other two contradictions
-(an end before the start, and a renewal that shortens), that due folders do go, that a parent waits
-for the folders under it to be gone, the inventory and the removal on disk, the explanations, and
-that the record is exact. The tests put a hold, a kill, a signal and a second run at every file
-operation of a run, and simulate power cuts and failing disks. Mounts are only simulated.
+A run:
+- Each name that's unlinked is that of an entry in an approved batch, with the path and the contents
+  that were approved, as the run has just read them. The approval carries that batch's hash.
+- That entry is inside the folder that the register has just said is due. Each entry needs its own
+  answer, which ends with a look at all four files to see that they haven't changed.
+- Whenever a run reads the register, it looks at every contract's folder for a symbolic link, and
+  goes no further if it finds one.
+- A plan that lists the entry is saved before it's removed. The outcome that a run saves for a folder
+  lists every entry that it unlinked, and none that it didn't try to.
+- Nothing else in the program removes or renames a file, and only the code that keeps the records
+  saves one.
 
-**Checked as it runs:** each file is still the one that was hashed, just before it's removed. The
-program can write only in the archive and the records.
+### Only tested
+- Splitting the CSV, reading a period such as `7 years`, and refusing a register with mistakes or with
+  overlapping folders.
+- That an edit changes what the program sees of a file, which is its identity, size and times, and
+  that a save that's under way is waited out.
+- That `propose` takes the folders that are due and that they then go, and that a parent waits for
+  the folders under it to be gone.
+- Recognizing links, mounts and open files, and hashing. Mounts are only simulated.
+- That a batch runs only with the register and the archive that it was proposed for, and the locks.
+- The record after a crash, a power cut or a failing disk, and how it's printed.
+- Wording and printing the reasons, and listing the kept folders that are due or aren't registered.
 
-A hold that's saved in the instant between a check and the removal that follows comes too late for
-that one file. It saves the rest, and the record shows what went.
+The tests put a kill, a signal, a cancel, a second run and an edit to each of the register's files at
+every file operation of a run, and simulate power cuts and failing disks. They compare whole runs on
+generated registers with a plain model, and try midnight in four time zones.
+
+### Checked as it runs
+Just before it's removed, each file still has the identity, size and times that it had when it was
+hashed. The program can write only in the archive and the records.
+
+### What can still get past
+- A hold that's saved in the instant between a check and the removal that follows comes too late for
+  that one file. It saves the rest, and the record shows what went.
+- A symbolic link that's made during a run isn't seen until the register next changes.
+- If a file has other hard links, an edit during the run that keeps its size and puts its date back
+  isn't seen.
+- The machine's clock and time zone are trusted.
 
 On a test machine, with 100,000 contracts, proposing 10,000 folders of 20 files took 7 s, and
 destroying them took 70 s.
