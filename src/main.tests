@@ -200,6 +200,15 @@ test "a mistyped hold stops the whole run" with scenarios {
   })
 }
 
+test "a hold between two ditto marks isn't taken for part of a reason" with scenarios {
+  with_approved_batch(() => {
+    add_row("holds.csv", "H1,MSA,,Smith v. Us\nH1,ORDER,,\"\nH1,LEASE,,\"")
+    result = run_command("run 1")
+    expect has_file("lease/1")
+    expect result.exit_code == 2 and result.stderr.contains("holds.csv line 4: a quote")
+  })
+}
+
 test "a link that's made after approval can't lead a held contract into the batch" with scenarios {
   with_approved_batch(() => {
     add_row("contracts.csv", "HELD,{each("held", "held/order")},sales,,,2010-01-31")
