@@ -70,6 +70,43 @@ test "a sheet that's emptied or cut short is refused" {
   expect mistakes(sheets(one, holds: "H1,A")).starts_with("holds.csv: ")
 }
 
+// A line of a sheet, in which each x is free text.
+table Typed  | header: Str                                         | line: Str {
+  contracts  | "contract,folder,category,parent,starts,ends,notes" | "A,a,sales,,,2010-01-01,x"
+  amendments | "notes,contract,kind,signed,ends"                   | "x,A,renewal,2009-01-01,2012-01-01"
+  holds      | "hold,contract,released,reason"                     | "H1,A,,x"
+  released   | "hold,notes,contract,reason,released"               | "H1,x,A,x, 2020-01-01"
+}
+
+fn count_rows(typed: Typed, body: Str) -> Int {
+  text = "{typed.header}\n{body}"
+  match typed {
+    :contracts => rows<ContractRow>(:contracts, text).size
+    :amendments => rows<AmendmentRow>(:amendments, text).size
+    :holds | :released => rows<HoldRow>(:holds, text).size
+  }
+}
+
+test "wherever two stray quotes fall, each line is read as a row or the sheet is refused" {
+  typed = each(Typed.all)
+  body = (typed.line + each("\n", "\r\n")).repeat(3)
+  edges = List.filled_by(body.size, at => at).filter(at => {
+    at == 0 or body[at - 1] is ',' | '\n' or body[at] is ',' | '\r' | '\n'
+  })
+
+  first = each(edges)
+  second = each(edges.filter(at => at >= first))
+  damaged = "{body[..first]}\"{body[first..second]}\"{body[second..]}"
+  expect (count_rows(typed, damaged) catch Mistakes(_) { return }) == 3
+}
+
+test "a spreadsheet's cell may have several lines of prose" {
+  typed = each(Typed.all)
+  prose =
+    "Smith v. Us, filed 2019-05-01\n\nKeep mail, letters, drafts, bills, notes, maps, and tapes"
+  expect count_rows(typed, "{typed.line.replace("x", "\"{prose}\"")}\n".repeat(3)) == 3
+}
+
 test "a folder has to be below the archive" {
   folder = each("", "/", ".", "..", "/etc", "a/../b", "a//b")
   expect mistakes(sheets("A,{folder},sales,,,")).contains("isn't a path below the archive")
