@@ -45,6 +45,8 @@ Parents
 The register
 - All four files and their headers have to be there. Names are compared exactly, apart from spaces
   around them.
+- A quoted cell may have several lines. But it's refused if two of a row's lines look like rows, with
+  enough commas and a blank or a date between them, since stray quotes could hide a hold that way.
 - It's refused for a circle of parents, for two contracts with one folder, for a folder inside that
   of a contract that it isn't under, and for a folder that's reached by a symbolic link. Links are
   looked for each time that it's read, and a disk error in doing so stops the command.

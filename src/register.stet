@@ -215,8 +215,12 @@ fn rows<T: csv.Csv + Owned>(sheet: Sheet, text: Str) -> List<(Text, T)> {
 
     while reader.next() {
       if reader.row.all(cell => cell.is_blank()) { continue }
-      row = reader.decode<T>(csv.RecordOptions { trim_cells: true })
-      found.push(("{sheet.file_name} line {reader.line}", row))
+      place = "{sheet.file_name} line {reader.line}"
+      if looks_like_several_rows(reader.row) {
+        fail Mistakes { lines: ["{place}: a quote takes in a later line that looks like a row"] }
+      }
+
+      found.push((place, reader.decode<T>(csv.RecordOptions { trim_cells: true })))
     }
   } catch e {
     match e {
@@ -227,6 +231,18 @@ fn rows<T: csv.Csv + Owned>(sheet: Sheet, text: Str) -> List<(Text, T)> {
   }
 
   found
+}
+
+// Two stray quotes, such as ditto marks, make one valid cell of the rows between them. Prose may
+// have line breaks and commas too, but seldom just a date or nothing between its commas.
+fn looks_like_several_rows(cells: [Text]) -> Bool {
+  row_count = cells.join(",").lines().count(line => {
+    parts = line.split(',').list()
+    parts.size >= cells.size
+      and parts.any(part => part.is_blank() or Date.parse(part.trim()) is not none)
+  })
+
+  row_count > 1
 }
 
 fn Reader.refuse(edit self, place: Str, mistake: Str) { @mistakes.push("{place}: {mistake}") }
