@@ -159,6 +159,15 @@ test "an archive that isn't mounted isn't recorded as destroyed" with scenarios 
   })
 }
 
+test "a file left in the mount point doesn't make it the archive" with scenarios {
+  with_read_only_batch(() => {
+    crash_in_a_folder()
+    main_host().run_function(() => put_empty_folder_for_archive() catch e { panic("{e}") })
+    add_files(["NOT_MOUNTED"])
+    expect refusal_of(each("run 1", "cancel 1")).contains("is it mounted?")
+  })
+}
+
 test "a signal stops the run with its record up to date" with scenarios {
   set_time_limit(300s)
   with_read_only_batch(() => {
