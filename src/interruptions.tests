@@ -168,6 +168,50 @@ test "a file left in the mount point doesn't make it the archive" with scenarios
   })
 }
 
+fn put_archive_back() {
+  io.remove_tree("archive")
+  io.rename("unmounted", "archive")
+}
+
+test "whatever stands in for the archive after a crash, the record stays exact" with scenarios {
+  set_time_limit(300s)
+  stray = each("NOT_MOUNTED", "lost+found/1", "new/contract/1")
+  with_read_only_batch(() => {
+    _ = run_with(kill)
+    main_host().run_function(() => put_empty_folder_for_archive() catch e { panic("{e}") })
+    add_files([stray])
+    _ = run_command("cancel 1")
+    main_host().run_function(() => put_archive_back() catch e { panic("{e}") })
+    expect_exact(run_command("run 1").stdout)
+  })
+}
+
+// The archive's own folder is a new one afterward, as it is on a new disk.
+fn move_archive() {
+  put_empty_folder_for_archive()
+  for name in io.list_names("unmounted") {
+    file_details.chmod("unmounted/{name}", 0o755)
+    io.rename("unmounted/{name}", "archive/{name}")
+  }
+}
+
+test "a batch can be finished after its archive has moved to a new disk" with scenarios {
+  set_time_limit(300s)
+  with_read_only_batch(() => {
+    _ = run_with(kill)
+    main_host().run_function(() => move_archive() catch e { panic("{e}") })
+    if run_command("run 1").stderr.cut_text("make an empty folder \"") is (_, some(rest)) {
+      folder = rest.cut('"').0
+      expect mode_of(folder) is none
+      main_host().run_function(() => {
+        io.Folder.open_to_edit("archive").make_folders(folder) catch e { panic("{e}") }
+      })
+    }
+
+    expect destroyed_in(output_of("run 1")) == (files + folders).sorted()
+  })
+}
+
 test "a signal stops the run with its record up to date" with scenarios {
   set_time_limit(300s)
   with_read_only_batch(() => {
