@@ -70,6 +70,8 @@ Batches
 - An approved file that's missing doesn't keep its folder, and isn't recorded as destroyed.
 - After a crash, the next `run` or `cancel` records the interrupted folder's missing files as
   destroyed, and marks them as found gone, since it can't know who removed them.
+- That's refused if the archive isn't the same folder on disk as before and lacks the interrupted
+  folder, since it may not be mounted. If it has moved, making that folder again, empty, says so.
 - If the disk fails so that there's no telling whether a file was removed, the run stops, and that
   folder is recorded in the same way as after a crash.
 - Commands that change anything don't wait for each other: the second one fails as busy.

@@ -3,6 +3,7 @@ import file_details
 import io
 import tasks
 import unix { FileControl }
+import ./display { quoted }
 import ./inventory { Entry, Found, Obstacle, is_untouched }
 import ./journal { Destruction, Journal, Plan, ReadOnlyFolder }
 import ./recheck { Recheck }
@@ -88,10 +89,13 @@ pub fn recover(top: io.Folder, journal: Journal) {
 
   plan = journal.unfinished() else return journal.sync()
 
-  // Everything would seem destroyed if the archive's disk weren't mounted.
-  if file_details.metadata_of(top).inode != plan.archive_inode and top.list_names().is_empty() {
+  // Everything would seem destroyed if the archive's disk weren't mounted. But an archive that has
+  // moved to a new disk is another folder too, and is known by what's left of the item.
+  folder = plan.item.folder
+  if file_details.metadata_of(top).inode != plan.archive_inode and not top.exists(folder) {
     fail Refusal {
-      message: "a removal was interrupted, and the archive isn't there: is it mounted?",
+      message: "a removal was interrupted, and this doesn't look like its archive: is it mounted? "
+        + "If the archive has moved to a new disk, make an empty folder {quoted(folder)} in it",
     }
   }
 
