@@ -149,6 +149,15 @@ test "a run destroys the batch, and writes its record" with scenarios {
   })
 }
 
+test "a record isn't replaced by one that leaves out a lost removal" with scenarios {
+  with_approved_batch(() => {
+    record = output_of("run 1")
+    remove_file("records/batch-1/removals/3.json")
+    expect refusal_of(each("run 1", "show 1")).contains("doesn't match")
+    expect read_file("records/batch-1/record.txt") == record
+  })
+}
+
 test "nothing goes without approval, or by another register" with scenarios {
   with_approved_batch(() => {
     _ = output_of("propose")
