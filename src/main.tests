@@ -158,6 +158,39 @@ test "a record isn't replaced by one that leaves out a lost removal" with scenar
   })
 }
 
+type Damage = lost | emptied | cut_short
+
+test "damage to any file of a closed batch can't change its record or reopen it" with scenarios {
+  name = each("proposal", "approval", "closing", "removals/1")
+  (path, damage) = ("records/batch-1/{name}.json", each(Damage.all))
+  with_approved_batch(() => {
+    add_row("holds.csv", "H1,ORDER,,")
+    record = run_command("run 1").stdout
+    write_file("register/holds.csv", "hold,contract,released,reason\n")
+
+    saved = read_file(path) else panic("it was saved")
+    match damage {
+      :lost => remove_file(path)
+      :emptied => write_file(path, "")
+      :cut_short => write_file(path, saved.first_bytes(saved.size / 2))
+    }
+
+    _ = refusal_of(each("show 1", "run 1", "cancel 1", "approve 1 --by Bo"))
+    expect read_file("records/batch-1/record.txt") == record and has_file("msa/order/1")
+  })
+}
+
+test "a record that's lost is written again, and one that's altered is noticed" with scenarios {
+  with_approved_batch(() => {
+    record = output_of("run 1")
+    write_file("records/batch-1/record.txt", record.replace("Ann", "Bo"))
+    expect refusal_of(each("run 1", "show 1")).contains("doesn't match")
+
+    remove_file("records/batch-1/record.txt")
+    expect output_of("run 1") == record and read_file("records/batch-1/record.txt") == record
+  })
+}
+
 test "nothing goes without approval, or by another register" with scenarios {
   with_approved_batch(() => {
     _ = output_of("propose")
