@@ -74,4 +74,6 @@ Batches
   folder, since it may not be mounted. If it has moved, making that folder again, empty, says so.
 - If the disk fails so that there's no telling whether a file was removed, the run stops, and that
   folder is recorded in the same way as after a crash.
+- A saved record.txt is never replaced. If it no longer matches the JSON beside it, `show` and `run`
+  refuse that batch, and if it's missing, `run` saves it again.
 - Commands that change anything don't wait for each other: the second one fails as busy.

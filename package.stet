@@ -8,5 +8,6 @@ limits src/main.stet
   // Every removal from the archive goes through the functions whose claims guard it.
   only src/removal may use io.Folder.remove, io.Folder.remove_folder_if_empty
   only src/disposal may use src/removal.destroy
-  only src/journal, src/records may use io.save, io.save_new, io.make_folders
+  only src/journal, src/records may use io.save_new, io.make_folders
+  only src/journal may use io.save
   only src/commands, src/journal, src/records, src/removal may use files except files.read

@@ -80,7 +80,9 @@ pub fn show(places: Places, number: BatchNumber) -> Text {
   batch = records.load_batch(places.records, number)
   journal = Journal.open(batch)
   if batch.closing is some(closing) {
-    return reports.record(batch, closing, journal.destructions())
+    text = reports.record(batch, closing, journal.destructions())
+    _ = batch.confirm_record(text)
+    return text
   }
 
   if journal.is_empty() { return reports.proposal(batch, lists_files: true) }
@@ -116,7 +118,7 @@ fn open_recovered(places: Places, batch: Batch) -> io.Folder {
 // The disposal record, and whether all of its batch was destroyed.
 pub data Record { text: Text, is_complete: Bool }
 
-// A closed batch only has its record written again, in case a crash came before that.
+// A closed batch only has its record saved, if a crash came before that.
 pub fn run(places: Places, number: BatchNumber) -> Record {
   refuse_nesting(places)
   _lock = records.lock(places.records)

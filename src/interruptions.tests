@@ -116,7 +116,7 @@ test "canceling after a crash records what went, and removes no more" with scena
 
 // Kills a run once it has saved the plan for its first folder.
 fn crash_in_a_folder() {
-  _ = sim.pause_at_file_operation(150, 1m, () => run_command("run 1"), _ => kill())
+  _ = sim.pause_at_file_operation(160, 1m, () => run_command("run 1"), _ => kill())
   expect output_of("show 1").contains("perhaps partly destroyed (1)")
 }
 

@@ -180,6 +180,16 @@ test "damage to any file of a closed batch can't change its record or reopen it"
   })
 }
 
+test "a closed batch that's damaged doesn't stop the next" with scenarios {
+  with_approved_batch(() => {
+    _ = output_of("cancel 1")
+    remove_file("records/batch-1/closing.json")
+    _ = output_of("propose")
+    _ = output_of("approve 2 --by Ann")
+    expect destroyed_in(output_of("run 2")).size == 6
+  })
+}
+
 test "a record that's lost is written again, and one that's altered is noticed" with scenarios {
   with_approved_batch(() => {
     record = output_of("run 1")

@@ -70,6 +70,8 @@ pub fn create(records: Path) { io.make_folders(records) }
 
 fn batch_folder(records: Path, number: BatchNumber) -> Path { "{records}/batch-{number}" }
 
+fn record_path(folder: Path) -> Path { "{folder}/record.txt" }
+
 fn fingerprint(bytes: [u8]) -> Text { codec.hex(sha256.sha256(bytes)) }
 
 pub fn decode<T: Json + Owned>(path: Path, bytes: [u8]) -> T {
@@ -99,7 +101,9 @@ fn batch_numbers(records: Path) -> List<BatchNumber> {
 pub fn open_batches(records: Path) -> List<BatchNumber> {
   batch_numbers(records).filter(number => {
     folder = batch_folder(records, number)
-    io.exists("{folder}/approval.json") and not io.exists("{folder}/closing.json")
+    io.exists("{folder}/approval.json")
+      and not io.exists("{folder}/closing.json")
+      and not io.exists(record_path(folder))
   })
 }
 
@@ -126,7 +130,14 @@ pub fn load_batch(records: Path, number: BatchNumber) -> Batch {
   }
 
   proposal = decode<Proposal>(path, bytes)
+
+  // The record is saved after the closing, so it's looked for first, in case a run is ending now.
+  has_record = io.exists(record_path(folder))
   closing = load_if_saved<Closing>("{folder}/closing.json")
+  if has_record and closing is none {
+    fail Refusal { message: "batch {number} has a record, but its closing.json is missing" }
+  }
+
   Batch { folder, number, proposal, fingerprint: actual, approval, closing }
 }
 
@@ -154,4 +165,20 @@ pub fn Batch.close(edit self, take closing: Closing) {
   @closing = closing
 }
 
-pub fn Batch.save_record(self, text: Str) { io.save("{@folder}/record.txt", text) }
+// Returns false if no record is saved yet. One that differs from `text` means that a file has been
+// lost or altered, and there's no telling which.
+pub fn Batch.confirm_record(self, text: Str) -> Bool {
+  path = record_path(@folder)
+  saved = io.read(path) catch io.Error { reason: :missing, .. } { return false }
+  if saved != text.bytes {
+    fail Refusal { message: "{path.display()} doesn't match the files beside it: one is damaged" }
+  }
+
+  true
+}
+
+pub fn Batch.save_record(self, text: Str) {
+  // Whoever closed it, or saved its record, may have been killed before that was durable.
+  io.sync(@folder)
+  if not @confirm_record(text) { io.save_new(record_path(@folder), text) }
+}

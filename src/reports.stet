@@ -86,6 +86,7 @@ pub fn progress(batch: Batch, destructions: [Destruction], unfinished: Plan?) ->
     + section("Begun, and perhaps partly destroyed", under_way)
 }
 
+// Saved records are compared with this text, so a new wording has to keep the old for old batches.
 pub fn record(batch: Batch, closing: Closing, destructions: [Destruction]) -> Text {
   "Disposal record of batch {batch.number}\n"
     + heading(batch)
