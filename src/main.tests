@@ -1,5 +1,6 @@
 // These tests run the real main on a simulated machine.
 import file_details
+import io
 import server/scenarios { main_host, move_clock, read_file, remove_file, run_command, write_file }
 import ./helpers { day }
 import ./office {
@@ -236,6 +237,26 @@ test "a change after approval keeps the folder and its parent" with scenarios {
     expect result.stdout.contains(`"ORDER" in "msa/order": ` + change.reason)
     expect result.stdout.contains(`"MSA" in "msa": "ORDER" is under it`)
     expect has_file("msa/1") and has_file("msa/order/1")
+  })
+}
+
+fn set_mode(path: Str, mode: Int) {
+  main_host().run_function(() => {
+    file_details.set_metadata(io.Folder.open_to_edit("archive"), path, mode: mode) catch e {
+      panic("{e}")
+    }
+  })
+}
+
+test "a contract in a folder that can't be listed doesn't stop its batch" with scenarios {
+  with_tool(() => {
+    set_up("A,a,sales,,,2010-01-31\nB,legal/b,sales,,,2010-01-31")
+    add_files(["a/1", "legal/b/1"])
+    set_mode("legal", 0o111)
+    approve_batch()
+    result = run_command("run 1")
+    expect result.exit_code == 1 and destroyed_in(result.stdout) == ["a", "a/1"]
+    expect result.stdout.contains(`"B" in "legal/b": "legal" can't be emptied: access is denied`)
   })
 }
 
