@@ -260,6 +260,29 @@ test "a contract in a folder that can't be listed doesn't stop its batch" with s
   })
 }
 
+test "whatever a folder's mode, a contract goes or stays whole and its batch ends" with scenarios {
+  folders: List<Text> = ["eu/de/b", "eu/de/b/annex", "eu/de/b/empty"]
+  files: List<Text> = ["eu/de/b/1", "eu/de/b/annex/1"]
+  (path, mode) = (each(folders + ["eu", "eu/de"]), each(0..=7) * 0o111)
+  is_set_late = each(false, true)
+  with_tool(() => {
+    set_up("A,a,sales,,,2010-01-31\nB,eu/de/b,sales,,,2010-01-31")
+    add_files(["a/1", "eu/de/b/1", "eu/de/b/annex/1"])
+    main_host()
+      .run_function(() => io.make_folders("archive/eu/de/b/empty") catch e { panic("{e}") })
+    if not is_set_late { set_mode(path, mode) }
+    approve_batch()
+    if is_set_late { set_mode(path, mode) }
+
+    record = run_command("run 1").stdout
+    if destroyed_in(record) == (folders + files + ["a", "a/1"]).sorted() { return }
+    expect mode is not 0o555 | 0o777
+    expect destroyed_in(record) == ["a", "a/1"] and record.contains(`"B" in "eu/de/b": `)
+    set_mode(path, 0o755)
+    expect files.all(file => has_file(file))
+  })
+}
+
 test "a mistyped hold stops the whole run" with scenarios {
   with_approved_batch(() => {
     add_row("holds.csv", "H1,LAESE,,")
