@@ -103,10 +103,15 @@ pub fn recover(top: io.Folder, journal: Journal) {
   finish(top, plan, gone, journal, was_interrupted: true)
 }
 
+// The folder that holds the item's folder. The archive itself is "".
+fn holder_of(item: Item) -> Text {
+  (before, after) = item.folder.cut_last('/')
+  if after is none { "" } else { before }
+}
+
 // The folders whose contents change: the one that holds the item's folder, and all those in it.
 fn folders_to_change(item: Item) -> List<Text> {
-  (before, after) = item.folder.cut_last('/')
-  var folders: List<Text> = [if after is none { "" } else { before }]
+  var folders: List<Text> = [holder_of(item)]
   for entry in item.entries {
     if entry.content is :folder { folders.push(entry.path) }
   }
@@ -119,6 +124,12 @@ fn make_plan(top: io.Folder, item: Item, found: [Found]) -> Plan {
     result.item.contract == item.contract
       and result.item.folder == item.folder
       and result.item.entries == found.map(one => one.entry)
+  }
+
+  // A plan can't be finished unless its folders can be opened. The others have just been listed.
+  holder = holder_of(item)
+  if not holder.is_empty() {
+    _ = top.subfolder(holder) catch e { fail Obstacle.at(holder, "can't be emptied: {e.reason}") }
   }
 
   present = Item { ..item, entries: found.map(one => one.entry) }
