@@ -106,7 +106,7 @@ test "a last-moment edit is seen even if it keeps the file's size and date" {
 
 test "a last-moment edit is seen in a file that has other names" {
   file_details.make_hard_link("archive/acme/a/annex/2", "archive/acme/b/2")
-  expect destroy_after(() => tamper_with("archive/acme/a/annex/2", each(:overwritten, :replaced)))
+  expect destroy_after(() => tamper_with("archive/acme/a/annex/2", each(Tampering.all)))
     == Outcome { obstacle: `"acme/a/annex/2" changed during the removal`, recorded: [] }
 }
 
