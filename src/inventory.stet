@@ -26,6 +26,11 @@ pub fn Obstacle.at(path: Str, problem: Str) -> Obstacle {
 // A change of the system's `changed` time catches an edit that puts the modification time back. But
 // removing one hard link changes that time for the others, so it can't be used for those.
 pub fn is_untouched(before: Metadata, now: Metadata) -> Bool {
+  // No write escapes, since each one sets `changed`, and no program can put that back.
+  claim if result and before.kind is not :folder {
+    now.is_same_file(before) and now.changed == before.changed
+  }
+
   if not now.is_same_file(before) or now.kind != before.kind { return false }
   if before.kind is :folder { return true }
   now.size == before.size
