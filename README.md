@@ -109,8 +109,6 @@ hashed. The program can write only in the archive and the records.
 - A hold that's saved in the instant between a check and the removal that follows comes too late for
   that one file. It saves the rest, and the record shows what went.
 - A symbolic link that's made during a run isn't seen until the register next changes.
-- If a file has other hard links, an edit during the run that keeps its size and puts its date back
-  isn't seen.
 - The machine's clock and time zone are trusted.
 
 On a test machine, with 100,000 contracts, proposing 10,000 folders of 20 files took 7 s, and

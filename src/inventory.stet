@@ -23,8 +23,6 @@ pub fn Obstacle.at(path: Str, problem: Str) -> Obstacle {
   Obstacle { reason: "{quoted(path)} {problem}" }
 }
 
-// A change of the system's `changed` time catches an edit that puts the modification time back. But
-// removing one hard link changes that time for the others, so it can't be used for those.
 pub fn is_untouched(before: Metadata, now: Metadata) -> Bool {
   // No write escapes, since each one sets `changed`, and no program can put that back.
   claim if result and before.kind is not :folder {
@@ -33,9 +31,35 @@ pub fn is_untouched(before: Metadata, now: Metadata) -> Bool {
 
   if not now.is_same_file(before) or now.kind != before.kind { return false }
   if before.kind is :folder { return true }
-  now.size == before.size
-    and now.modified == before.modified
-    and (now.changed == before.changed or before.links > 1)
+  now.size == before.size and now.modified == before.modified and now.changed == before.changed
+}
+
+// Removing one of a file's names sets `changed` for the others, just as an edit would. So such a
+// file is read again, and gets its new times only if its contents are the same.
+pub fn refreshed(top: io.Folder, found: Found) -> Found {
+  claim if succeeds { result.entry == found.entry }
+  claim if succeeds {
+    result.metadata == found.metadata or any examine(_, path) returned again {
+      path == found.entry.path
+        and again.entry.content == found.entry.content
+        and again.metadata == result.metadata
+    }
+  }
+
+  Found { entry, metadata } = found
+  if metadata.kind is :folder or metadata.links <= 1 { return found }
+  {
+    now = file_details.metadata_in(top, entry.path) else return found
+    if is_untouched(metadata, now) or not now.is_same_file(metadata) { return found }
+    again = examine(top, entry.path)
+    if again.entry.content == entry.content {
+      Found { entry, metadata: again.metadata }
+    } else {
+      found
+    }
+  } catch io.Error(error) {
+    fail Obstacle.at(entry.path, "can't be read: {error.reason}")
+  }
 }
 
 pub spec fn is_inside(folder: Str, path: Str) -> Bool {

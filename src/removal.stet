@@ -195,8 +195,10 @@ fn remove_if_cleared(
   claim is_counted(found.entry, removed - old removed)
   claim if succeeds { removed == old removed + 1 }
 
+  // This may be slow, so it comes before the register is asked.
+  current = inventory.refreshed(top, found)
   if recheck.objection(top, item.contract, item.folder) is some(reason) { fail Obstacle { reason } }
-  remove_entry(top, found, edit removed)
+  remove_entry(top, current, edit removed)
 }
 
 // This comes first, so that a folder that this user can't empty is left whole. A file's mode

@@ -35,6 +35,7 @@ echo evidence > archive/held/letter
 echo deed > archive/old/annex/deed
 echo odd > "archive/old/$(printf 'line\nbreak\377')"
 ln archive/held/letter archive/old/letter
+ln archive/held/letter archive/old/annex/letter
 ln -s ../held archive/old/shortcut
 mkfifo archive/piped/pipe
 exec 3> archive/open/draft
