@@ -402,7 +402,7 @@ test "a stray folder is named at any depth, or else the one that can't be listed
       Kept, though they look overdue (3):
         "eu/de/acme/stray": it isn't in the register
         "eu/fr": it isn't in the register
-        "us": it isn't in the register
+        "us": it can't be listed: access is denied
 
       """)
   })
