@@ -275,6 +275,7 @@ test "whatever a folder's mode, a contract goes or stays whole and its batch end
     if is_set_late { set_mode(path, mode) }
 
     record = run_command("run 1").stdout
+    expect not record.contains("isn't in the register")
     if destroyed_in(record) == (folders + files + ["a", "a/1"]).sorted() { return }
     expect mode is not 0o555 | 0o777
     expect destroyed_in(record) == ["a", "a/1"] and record.contains(`"B" in "eu/de/b": `)
