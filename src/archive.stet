@@ -40,9 +40,9 @@ fn is_linked(archive: io.Folder, folder: Str) -> Bool {
   stat?.kind == :link
 }
 
-// Returns the paths that belong to no contract, and lead to none. A folder that can't be listed is
-// returned in place of what's in it.
-pub fn unregistered(archive: io.Folder, register: Register) -> List<Text> {
+// Returns the paths that belong to no contract and lead to none, each with its reason. A folder
+// that can't be listed is returned in place of what's in it.
+pub fn unregistered(archive: io.Folder, register: Register) -> List<(Text, Text)> {
   registered = Set.of(register.contracts.map(contract => contract.folder))
   var on_the_way = Set<Text>()
   for folder in registered {
@@ -50,20 +50,21 @@ pub fn unregistered(archive: io.Folder, register: Register) -> List<Text> {
     while path.cut_last('/') is (outer, some(_)) and on_the_way.add(outer) { path = outer }
   }
 
-  var found = List<Text>(), pending = archive.list_names()
+  var found = List<(Text, Text)>(), pending = archive.list_names()
   while pending.pop() is some(path) {
     if registered.has(path) { continue }
-    names = if on_the_way.has(path) { names_in(archive, path) } else { none }
-    if names is some(inside) {
-      for name in inside { pending.push("{path}/{name}") }
-    } else {
-      found.push(path)
+    if not on_the_way.has(path) {
+      found.push((path, "it isn't in the register"))
+      continue
     }
+
+    names = archive.list_names(path) catch e {
+      found.push((path, "it can't be listed: {e.reason}"))
+      continue
+    }
+
+    for name in names { pending.push("{path}/{name}") }
   }
 
   found.sorted()
-}
-
-fn names_in(archive: io.Folder, path: Str) -> List<Text>? {
-  archive.list_names(path) catch _ { none }
 }

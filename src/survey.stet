@@ -35,9 +35,8 @@ pub fn kept_folders(schedule: Schedule, top: io.Folder, obstacle: fn(Size) -> Te
     kept.push(Kept { contract: contract.id, folder: contract.folder, reason })
   }
 
-  kept + archive.unregistered(top, schedule.register).map(folder => {
-    Kept { contract: none, folder, reason: "it isn't in the register" }
-  })
+  kept + archive.unregistered(top, schedule.register)
+    .map(((folder, reason)) => { Kept { contract: none, folder, reason } })
 }
 
 spec fn is_accounted_for(contract: Contract, today: Date, kept: [Kept]) -> Bool {
