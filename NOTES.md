@@ -6,12 +6,27 @@ Where SPEC.md is silent, the program mostly takes the choice that destroys less.
 - **Should one mistake in the register stop all disposal?** A doubtful end date keeps only that
   contract and its parents. But a hold, an amendment or a parent that names an unknown contract may
   be a typo for any contract, so nothing is proposed or removed until it's mended.
+- **Should a held contract whose folder is missing stop all disposal?** It doesn't, and a proposal
+  doesn't mention it. So if its folder is misspelled in the register or has been moved, and really
+  lies in an unrelated one that's due, it's destroyed with that. Refusing would also stop disposal
+  for a hold on a contract that's already gone.
+- **Does a hold cover what a link in its folder leads to?** It doesn't, so a held folder's link to a
+  file in an expired one is left leading nowhere. Covering it means reading every held folder.
+- **Is an end date such as 1900-01-01 or 0015-03-31 a missing one?** It counts as real, and its folder
+  is due, though it's likely a placeholder or a typo. The owner could name an earliest date.
+- **What if an interrupted folder is moved before the next `run` or `cancel`?** All that's missing is
+  recorded as destroyed and "found gone", even if it was moved away to preserve it. So run or cancel
+  first. The alternative is to ask a person to confirm it.
+- **Should a file that can't be unlinked keep its whole folder?** An immutable file, or another user's
+  in a sticky folder, is only found out at its turn, so the folder is left IN PART.
 - **What if a hold arrives while its folder is being removed?** The removal stops before the next
   file, and the record says which files had gone. A file whose removal had already passed its check
   at that instant can't be saved.
 - **What if a contract's folder is behind one that this user can't look into?** It counts as being
   there, and doesn't stop other disposals, although it could be a link into a folder that's due.
   Refusing would be safer, but one locked folder would then stop every batch.
+- **Should a run keep looking for links?** If a held contract's folder is swapped during a run for a
+  link into one that's due, that one still goes. Seeing it takes a look at every contract for each file.
 - **Who may approve?** Anyone who may write the records folder, even the person who proposed.
 
 ## What must always hold
@@ -44,7 +59,7 @@ Parents
 
 The register
 - All four files and their headers have to be there. Names are compared exactly, apart from spaces
-  around them.
+  around them, but two folders that differ only in case count as one.
 - A quoted cell may have several lines. But it's refused if two of a row's lines look like rows, with
   enough commas and a blank or a date between them, since stray quotes could hide a hold that way.
 - It's refused for a circle of parents, for two contracts with one folder, for a folder inside that
@@ -55,9 +70,9 @@ The register
 
 The archive
 - A folder is kept whole if it has a mount, a pipe, a socket or a device in it, or a file that can't
-  be read or is open for writing, or if this user can't empty its folders.
-- A symbolic link is removed, and never followed. So a link in a held folder doesn't extend the hold
-  to what it leads to.
+  be read or is open for writing, or if this user may not change its folders or list the one above.
+  Linux tells only root and a file's owner whether it's open for writing, and only on a local disk.
+- A symbolic link is removed, and never followed.
 - A file with other hard links loses only this name, and the record says that it had others.
 - Files are unlinked. They aren't overwritten, and backups and snapshots aren't touched.
 - If a removal stops partway, the rest stays in place with its modes as they were, and the record
@@ -67,6 +82,7 @@ Batches
 - A batch is only run with the register and the archive that it was proposed for.
 - An approval lasts until the batch is closed, by a run that reaches its end or by `cancel`. A folder
   that stayed then needs a new batch.
+- A canceled batch's record lists the other kept folders as they were when it was proposed.
 - An approved file that's missing doesn't keep its folder, and isn't recorded as destroyed.
 - After a crash, the next `run` or `cancel` records the interrupted folder's missing files as
   destroyed, and marks them as found gone, since it can't know who removed them.

@@ -86,14 +86,16 @@ A run:
   saves one.
 
 ### Only tested
-- Splitting the CSV, reading a period such as `7 years`, and refusing a register with mistakes or with
-  overlapping folders.
+- Splitting the CSV, reading a period such as `7 years`, and refusing a register with mistakes, stray
+  quotes or overlapping folders.
+- That a contract gets no amendment or period that isn't its own.
 - That an edit changes what the program sees of a file, which is its identity, size and times, and
   that a save that's under way is waited out.
 - That `propose` takes the folders that are due and that they then go, and that a parent waits for
   the folders under it to be gone.
 - Recognizing links, mounts and open files, and hashing. Mounts are only simulated.
 - That a batch runs only with the register and the archive that it was proposed for, and the locks.
+- That the plan and the outcome are written and read back intact, and that damage to them is noticed.
 - The record after a crash, a power cut or a failing disk, and how it's printed.
 - Wording and printing the reasons, and listing the kept folders that are due or aren't registered.
 
@@ -108,7 +110,13 @@ hashed. The program can write only in the archive and the records.
 ### What can still get past
 - A hold that's saved in the instant between a check and the removal that follows comes too late for
   that one file. It saves the rest, and the record shows what went.
-- A symbolic link that's made during a run isn't seen until the register next changes.
+- A hold protects the folder that the register names. It doesn't protect files that are really in
+  another, whether by a misspelling, a move or a link inside the held folder.
+- A contract's folder that's a symbolic link isn't seen if it's behind one that this user can't look
+  into. One that's made during a run isn't seen until the register next changes.
+- After a crash, files that were moved out of the interrupted folder are recorded as found gone. So
+  are all of them if another disk that looks like the archive is mounted in its place.
+- A file that's lost from the records is only sure to be noticed while the batch's record.txt is there.
 - The machine's clock and time zone are trusted.
 
 On a test machine, with 100,000 contracts, proposing 10,000 folders of 20 files took 7 s, and
