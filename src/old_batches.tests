@@ -1,8 +1,8 @@
 // Opens a batch that was saved before placeholder dates counted as blank, and before batches listed
 // the holds that weren't found. Its files are exactly as that program wrote them.
-import server/scenarios { read_file, remove_file, write_file }
+import server/scenarios { read_file, remove_file, run_command, write_file }
 import ./main
-import ./office { add_files, destroyed_in, output_of, set_up }
+import ./office { add_files, destroyed_in, has_file, output_of, set_up }
 
 const item = `{"contract":"A","folder":"a","basis":"end date 1899-12-30, retention 7 years",`
   + `"entries":[{"path":"a","content":"folder","has_other_links":false},`
@@ -76,4 +76,14 @@ test "an old batch is shown and canceled as it was proposed" with scenarios {
 
 test "an old approval still runs" with scenarios {
   with_old_approval("2010-01-31", () => { expect destroyed_in(output_of("run 1")) == ["a", "a/1"] })
+}
+
+test "an old approval doesn't destroy a folder that was due by a placeholder" with scenarios {
+  with_old_approval("1899-12-30", () => {
+    result = run_command("run 1")
+    expect has_file("a/1") and result.exit_code == 1
+    expect result.stdout.contains(
+      `"A" in "a": a date on contracts.csv line 2 is before 1971, so it counts as blank`
+    )
+  })
 }
