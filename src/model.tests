@@ -12,9 +12,13 @@ table Case     | ends: Str    | amendment: Str                    | is_over: Boo
   renewed      | "2010-01-01" | "renewal,2009-01-01,2025-01-01"   | false         | true
   undated      | ""           | ""                                | false         | true
   contradicted | "2012-01-01" | "renewal,2009-01-01,2010-01-01"   | false         | true
+  ends_in_1971 | "1971-01-01" | ""                                | true          | true
+  ends_in_1970 | "1970-12-31" | ""                                | false         | true
+  extends_1900 | "1900-01-01" | "renewal,2009-01-01,2010-01-01"   | false         | true
+  signed_1970  | "2040-01-01" | "amendment,1970-01-01,2012-01-01" | false         | true
 }
 
-type Hold = no_hold | released | before_proposal | after_approval
+type Hold = no_hold | released | before_proposal | after_approval | released_by_placeholder
 
 // `parent` picks an earlier contract. Only a low `rarity` lets `case` and `hold` count, since
 // otherwise hardly any parent would be due.
@@ -31,7 +35,7 @@ fn contracts_of(draws: Draws) -> List<Modeled> {
 }
 
 fn is_held(contracts: [Modeled], at: Int) -> Bool {
-  contracts[at].hold is :before_proposal | :after_approval
+  contracts[at].hold is :before_proposal | :after_approval | :released_by_placeholder
     or (contracts[at].parent is some(parent) and is_held(contracts, parent))
 }
 
@@ -56,6 +60,7 @@ fn write_register(contracts: [Modeled]) {
 
     if contract.hold is :released { add_row("holds.csv", "H,C{at},2027-01-06,") }
     if contract.hold is :before_proposal { add_row("holds.csv", "H,C{at},,") }
+    if contract.hold is :released_by_placeholder { add_row("holds.csv", "H,C{at},1970-01-01,") }
     add_files(["c{at}/1"])
   }
 }

@@ -136,11 +136,15 @@ spec fn is_listed(register: Register, id: Str) -> Bool {
   any contract in register.contracts { contract.id == id }
 }
 
-// A date that can't be read counts as missing.
+// What a cell means, in any column but `starts`. It's blank unless it has a date from 1971 on.
+spec fn date_meant(cell: Str) -> Date? {
+  if Date.parse(cell) is some(date) and date >= Date { year: 1971, month: 1, day: 1 } { date } else { none }
+}
+
 spec fn has_details(contract: Contract, row: ContractRow) -> Bool {
   contract.folder == row.folder.trim_suffix("/")
     and contract.terms.starts == Date.parse(row.starts)
-    and match Date.parse(row.ends) {
+    and match date_meant(row.ends) {
       some(end) => contract.terms.ends.has(end)
       none => not contract.terms.missing_dates.is_empty()
     }
@@ -152,7 +156,7 @@ spec fn has_parent(contracts: [Contract], family: Family, at: Int, parent: Str) 
 }
 
 spec fn has_amendment(contract: Contract, row: AmendmentRow) -> Bool {
-  (some(signed), some(ends)) = (Date.parse(row.signed), Date.parse(row.ends))
+  (some(signed), some(ends)) = (date_meant(row.signed), date_meant(row.ends))
     else return not contract.terms.missing_dates.is_empty()
   any change in contract.terms.amendments {
     change.signed == signed and change.ends == ends and change.kind == kind_of(row)
@@ -160,7 +164,7 @@ spec fn has_amendment(contract: Contract, row: AmendmentRow) -> Bool {
 }
 
 spec fn has_hold(contract: Contract, row: HoldRow) -> Bool {
-  any hold in contract.holds { hold.released == Date.parse(row.released) }
+  any hold in contract.holds { hold.released == date_meant(row.released) }
 }
 
 spec fn has_period(retention: Retention?, category: Str, lines: [(Text, RetentionRow)]) -> Bool {
