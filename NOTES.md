@@ -12,8 +12,6 @@ Where SPEC.md is silent, the program mostly takes the choice that destroys less.
   for a hold on a contract that's already gone.
 - **Does a hold cover what a link in its folder leads to?** It doesn't, so a held folder's link to a
   file in an expired one is left leading nowhere. Covering it means reading every held folder.
-- **Is an end date such as 1900-01-01 or 0015-03-31 a missing one?** It counts as real, and its folder
-  is due, though it's likely a placeholder or a typo. The owner could name an earliest date.
 - **What if an interrupted folder is moved before the next `run` or `cancel`?** All that's missing is
   recorded as destroyed and "found gone", even if it was moved away to preserve it. So run or cancel
   first. The alternative is to ask a person to confirm it.
@@ -38,6 +36,7 @@ Where SPEC.md is silent, the program mostly takes the choice that destroys less.
 5. Only what was approved is removed: nothing added or changed since, and nothing outside the folder.
 6. The record says exactly what was destroyed, even after a crash or a power cut.
 7. Every folder that looks overdue and was kept has its reason given.
+8. A date before 1971 never releases a hold, and never makes a folder due.
 
 ## Other rules
 Dates
@@ -48,6 +47,8 @@ Dates
   changes signed on one day differ, if a renewal moves it back, or if a change is signed in the
   future or after the end date that it gives.
 - A blank original end date keeps the folder even if an amendment gives one.
+- Only a contract's first row with a missing date is named. If that row has both a blank and a date
+  before 1971, the reason speaks of the latter.
 - A category that has no period keeps the folder. A period that runs past 9999 never ends.
 - A folder looks overdue if its period has run from any end date that it has had, if it has no
   disposal date, or if it isn't in the register.

@@ -55,13 +55,17 @@ your own are ignored.
 | amendments.csv | `contract`, `kind` (`renewal` or `amendment`), `signed`, and the new date on which it `ends`. The one that was signed last counts |
 | holds.csv | `hold`, `contract`, `released` (blank until it is), `reason` |
 
+Exports often write an empty date as 1900-01-01 or the like. So a date before 1971-01-01 counts as
+blank in `released`, `signed` and both `ends` columns: the hold is in force, or the contract is kept
+with its parents. **A contract that really ended before 1971 is never due.** `starts` may be any date.
+
 NOTES.md has the finer rules, and the questions that SPEC.md left open.
 
 ## How sure it is
 ### Proved
 The register:
 - Once the CSV is split into rows, every hold, end date, amendment, parent and period reaches its
-  contract, with the dates that were written.
+  contract, with the dates that were written. One before 1971 arrives as a blank, except in `starts`.
 - A folder isn't due while there's a hold on its contract, or on an agreement above it.
 - A parent isn't due while any contract under it, at any depth, isn't.
 - A folder isn't due until its whole period has run from its end date as last amended. Renewals alone

@@ -1,7 +1,7 @@
 // Puts the schedule's dates and reasons into words.
 import ./display { quoted }
 import ./schedule { Schedule }
-import ./terms { Amendment, Disposal, Doubt, Retention, Terms }
+import ./terms { Amendment, Disposal, Doubt, Retention, Terms, first_real_year }
 
 fn amendment_text(amendment: Amendment) -> Text {
   "the {amendment.kind.name} signed on {amendment.signed}"
@@ -9,7 +9,9 @@ fn amendment_text(amendment: Amendment) -> Text {
 
 fn doubt_text(doubt: Doubt) -> Text {
   match doubt {
-    :missing_date(place) => "a date on {place} is blank or isn't YYYY-MM-DD"
+    :missing_date(missing) if missing.has_placeholder =>
+      "a date on {missing.place} is before {first_real_year}, so it counts as blank"
+    :missing_date(missing) => "a date on {missing.place} is blank or isn't YYYY-MM-DD"
     :no_end_date => "it has no end date"
     :two_end_dates(first, second) => "it's listed as ending on both {first} and {second}"
     :ends_before_start(end) => "its end date of {end} is before its start"

@@ -6,7 +6,7 @@ import unicode
 import ./display { quoted }
 import ./family { Family }
 import ./schedule { Contract, Hold, Register }
-import ./terms { Amendment, AmendmentKind, Months, Retention, Terms }
+import ./terms { Amendment, AmendmentKind, MissingDate, Months, Retention, Terms, first_real_year }
 
 pub table Sheet | file_name: Str {
   retention     | "retention.csv"
@@ -138,7 +138,11 @@ spec fn is_listed(register: Register, id: Str) -> Bool {
 
 // What a cell means, in any column but `starts`. It's blank unless it has a date from 1971 on.
 spec fn date_meant(cell: Str) -> Date? {
-  if Date.parse(cell) is some(date) and date >= Date { year: 1971, month: 1, day: 1 } { date } else { none }
+  if Date.parse(cell) is some(date) and date >= Date { year: 1971, month: 1, day: 1 } {
+    date
+  } else {
+    none
+  }
 }
 
 spec fn has_details(contract: Contract, row: ContractRow) -> Bool {
@@ -275,6 +279,15 @@ fn Reader.add_period(edit self, place: Str, row: RetentionRow) {
   }
 }
 
+// Exports often write an empty date as 1900-01-01, 1899-12-30, 1970-01-01 or 0001-01-01.
+fn is_placeholder(cell: Str) -> Bool {
+  Date.parse(cell) is some(date) and date.year < first_real_year
+}
+
+fn real_date(cell: Str) -> Date? {
+  if is_placeholder(cell) { none } else { Date.parse(cell) }
+}
+
 fn is_below_archive(folder: Str) -> Bool {
   not folder.has('\0') and folder.split('/').all(name => name is not "" | "." | "..")
 }
@@ -295,9 +308,12 @@ fn Reader.add_contract(edit self, place: Str, row: ContractRow) {
   contract = Contract { id: row.contract, folder, terms }
   first = Draft { contract, category: row.category, parent: row.parent, place }
   edit draft = @drafts.get_or_insert(row.contract, first)
-  match Date.parse(row.ends) {
+  match real_date(row.ends) {
     some(end) => draft.contract.terms.ends.push(end)
-    none => draft.contract.terms.missing_dates.push(place)
+    none => {
+      missing = MissingDate { place, has_placeholder: is_placeholder(row.ends) }
+      draft.contract.terms.missing_dates.push(missing)
+    }
   }
 
   is_same = draft.contract.folder == folder
@@ -316,21 +332,27 @@ fn kind_of(row: AmendmentRow) -> AmendmentKind? { AmendmentKind.from_name(row.ki
 fn Reader.add_amendment(edit self, place: Str, row: AmendmentRow) {
   kind = kind_of(row) else return @refuse(place, "the kind is neither renewal nor amendment")
   edit draft = @drafts.get(row.contract) else return @refuse(place, not_listed(row.contract))
-  match (Date.parse(row.signed), Date.parse(row.ends)) {
+  match (real_date(row.signed), real_date(row.ends)) {
     (some(signed), some(ends)) =>
       draft.contract.terms.amendments.push(Amendment { kind, signed, ends })
-    else => draft.contract.terms.missing_dates.push(place)
+    else => {
+      has_placeholder = is_placeholder(row.signed) or is_placeholder(row.ends)
+      draft.contract.terms.missing_dates.push(MissingDate { place, has_placeholder })
+    }
   }
 }
 
 fn Reader.add_hold(edit self, place: Str, row: HoldRow) {
-  released = Date.parse(row.released)
-  if released is none and not row.released.is_empty() {
+  if Date.parse(row.released) is none and not row.released.is_empty() {
     return @refuse(place, "the release date is neither blank nor YYYY-MM-DD")
   }
 
   edit draft = @drafts.get(row.contract) else return @refuse(place, not_listed(row.contract))
-  draft.contract.holds.push(Hold { id: row.hold, released, reason: row.reason })
+  draft.contract.holds.push(Hold {
+    id: row.hold,
+    released: real_date(row.released),
+    reason: row.reason,
+  })
 }
 
 fn unknown_parents(drafts: Map<Text, Draft>) -> List<Text> {

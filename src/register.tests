@@ -43,12 +43,30 @@ test "periods" {
 }
 
 test "a bad end date is left for its own contract to explain" {
-  bad = each("", "31/12/2010", "2010-02-30")
+  (bad, has_placeholder) = each(
+    ("", false),
+    ("31/12/2010", false),
+    ("2010-02-30", false),
+    ("1900-02-30", false),
+    ("0001-01-01", true),
+    ("1970-12-31", true),
+  )
   register = parse(
     sheets(one + "A,a,sales,,,{bad}\n", "A,renewal,{bad},2012-01-01\nA,renewal,2009-01-01,{bad}")
   )
+  places: List<Text> = ["contracts.csv line 3", "amendments.csv line 2", "amendments.csv line 3"]
   expect register.contracts[0].terms.missing_dates
-    == ["contracts.csv line 3", "amendments.csv line 2", "amendments.csv line 3"]
+    == places.map(place => MissingDate { place, has_placeholder })
+}
+
+test "a row that has both a blank and a placeholder is known by its placeholder" {
+  register = parse(sheets(one, "A,renewal,{each(",1900-01-01", "1900-01-01,")}"))
+  expect register.contracts[0].terms.missing_dates
+    == [MissingDate { place: "amendments.csv line 2", has_placeholder: true }]
+}
+
+test "a start before 1971 is read as it's written" {
+  expect parse(sheets("A,a,sales,,1900-01-01,")).contracts[0].terms.starts == day("1900-01-01")
 }
 
 test "parents come first, wherever they're listed" {

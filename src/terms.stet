@@ -8,18 +8,24 @@ pub data Amendment { kind: AmendmentKind, signed: Date, ends: Date }
 pub type Months = Int where it >= 0
 pub type Retention = months(Months) | permanent
 
+// An earlier date is a placeholder, and counts as blank, unless it's a contract's start.
+pub const first_real_year = 1971
+
+// A row of the register that has a date that's blank, unreadable or a placeholder.
+pub data MissingDate { place: Text, has_placeholder: Bool }
+
 // All that the register says about a contract's dates. The lists are in no particular order.
 pub data Terms {
   retention: Retention?,  // none if its category has no period
   starts: Date? = none,
   ends: List<Date> = [],  // one for each row that lists the contract
   amendments: List<Amendment> = [],
-  missing_dates: List<Text> = [],  // the places where a date is blank or unreadable
+  missing_dates: List<MissingDate> = [],
 }
 
 // Why a contract has no disposal date that can be trusted.
 pub type Doubt =
-  | missing_date(place: Text)
+  | missing_date(MissingDate)
   | no_end_date
   | two_end_dates(Date, Date)
   | ends_before_start(Date)
@@ -75,7 +81,7 @@ fn Terms.doubt_about(self, amendment: Amendment, original_end: Date, today: Date
 fn Terms.doubt(self, today: Date) -> Doubt? {
   claim (result is none) == @is_consistent(today)
 
-  if @missing_dates.first() is some(place) { return :missing_date(place) }
+  if @missing_dates.first() is some(missing) { return :missing_date(missing) }
   original_end = @ends.first() else return :no_end_date
   if @ends.first_where(end => end != original_end) is some(other) {
     return :two_end_dates(original_end, other)

@@ -50,7 +50,8 @@ fn doubt_of(terms: Terms) -> Doubt? {
 test "a missing date or period gives no disposal date" {
   plain = ending("2010-12-31")
   expect doubt_of(Terms { ..plain, ends: [] }) == :no_end_date
-  expect doubt_of(Terms { ..plain, missing_dates: ["line 2"] }) == :missing_date("line 2")
+  missing = MissingDate { place: "line 2", has_placeholder: each(false, true) }
+  expect doubt_of(Terms { ..plain, missing_dates: [missing] }) == :missing_date(missing)
   expect doubt_of(Terms { ..plain, retention: none }) == :no_retention_period
 }
 
