@@ -74,8 +74,12 @@ test "an old batch is shown and canceled as it was proposed" with scenarios {
   })
 }
 
-test "an old approval still runs" with scenarios {
-  with_old_approval("2010-01-31", () => { expect destroyed_in(output_of("run 1")) == ["a", "a/1"] })
+test "an old approval still runs, and its record has the holds that weren't found" with scenarios {
+  with_old_approval("2010-01-31", () => {
+    text = output_of("run 1")
+    expect destroyed_in(text) == ["a", "a/1"]
+    expect text.contains("On hold, but not found (1):\n  \"C\" in \"a-c\": ")
+  })
 }
 
 test "an old approval doesn't destroy a folder that was due by a placeholder" with scenarios {
