@@ -1,5 +1,7 @@
 // Compares whole runs on generated registers with a plain model of SPEC.md's rules.
-import server/scenarios { run_command }
+import file_details
+import io
+import server/scenarios { main_host, run_command }
 import ./main
 import ./office { add_files, add_row, destroyed_in, has_file, output_of, set_up }
 
@@ -53,7 +55,7 @@ fn write_register(contracts: [Modeled]) {
   add_files(["spare/1"])
   for at, contract in reverse contracts {
     parent = if contract.parent is some(above) { "C{above}" } else { "" }
-    add_row("contracts.csv", "C{at},c{at},sales,{parent},,{contract.case.ends}")
+    add_row("contracts.csv", "C{at},c{at}/own,sales,{parent},,{contract.case.ends}")
     if contract.case.amendment != "" {
       add_row("amendments.csv", "C{at},{contract.case.amendment}")
     }
@@ -61,7 +63,13 @@ fn write_register(contracts: [Modeled]) {
     if contract.hold is :released { add_row("holds.csv", "H,C{at},2027-01-06,") }
     if contract.hold is :before_proposal { add_row("holds.csv", "H,C{at},,") }
     if contract.hold is :released_by_placeholder { add_row("holds.csv", "H,C{at},1970-01-01,") }
-    add_files(["c{at}/1"])
+    add_files(["c{at}/own/1"])
+  }
+}
+
+fn add_late_holds(contracts: [Modeled]) {
+  for at, contract in contracts {
+    if contract.hold is :after_approval { add_row("holds.csv", "H,C{at},,") }
   }
 }
 
@@ -73,9 +81,7 @@ test "exactly the right folders go, and each overdue-looking one that stays is e
     write_register(contracts)
     _ = output_of("propose")
     _ = output_of("approve 1 --by Ann")
-    for at, contract in contracts {
-      if contract.hold is :after_approval { add_row("holds.csv", "H,C{at},,") }
-    }
+    add_late_holds(contracts)
 
     record = run_command("run 1").stdout
     explanations =
@@ -83,12 +89,99 @@ test "exactly the right folders go, and each overdue-looking one that stays is e
     var destroyed: List<Text> = ["spare", "spare/1"]
     for at, contract in contracts {
       stays = must_stay(contracts, at)
-      expect has_file("c{at}/1") == stays
+      expect has_file("c{at}/own/1") == stays
       expect explanations.count("\"C{at}\" in ")
         == if stays and contract.case.looks_overdue { 1 } else { 0 }
-      if not stays { destroyed.extend(["c{at}", "c{at}/1"]) }
+      if not stays { destroyed.extend(["c{at}/own", "c{at}/own/1"]) }
     }
 
     expect destroyed_in(record) == destroyed.sorted()
+  })
+}
+
+// What has become of a contract's folder.
+table Whereabouts                 | is_found: Bool {
+  in_place                        | true
+  locked                          | true
+  missing                         | false
+  missing_with_its_holder         | false
+  replaced_by_a_file              | false
+  behind_a_file                   | false
+  behind_a_locked_folder          | false
+  behind_a_folder_that_only_lists | false
+}
+
+fn arrange(at: Int, whereabouts: Whereabouts) {
+  holder: Path = "archive/c{at}"
+  folder: Path = "{holder}/own"
+  match whereabouts {
+    :in_place => {}
+    :locked => file_details.chmod(folder, 0)
+    :missing => io.remove_tree(folder)
+    :missing_with_its_holder => io.remove_tree(holder)
+    :replaced_by_a_file => replace_by_file(folder)
+    :behind_a_file => replace_by_file(holder)
+    :behind_a_locked_folder => file_details.chmod(holder, 0)
+    :behind_a_folder_that_only_lists => file_details.chmod(holder, 0o444)
+  }
+}
+
+fn replace_by_file(path: Path) {
+  io.remove_tree(path)
+  io.save(path, "")
+}
+
+// Finds the nearest hold in force, on the contract or above it.
+fn nearest_hold(contracts: [Modeled], at: Int, is_approved: Bool) -> Int? {
+  hold = contracts[at].hold
+  if hold is :before_proposal | :released_by_placeholder { return at }
+  if hold is :after_approval and is_approved { return at }
+  nearest_hold(contracts, try contracts[at].parent, is_approved)
+}
+
+// What follows the heading of the last section. contracts.csv lists the contracts in reverse.
+fn warning(contracts: [Modeled], places: [Whereabouts], is_approved: Bool) -> Text? {
+  var lines = List<Text>()
+  for at, place in reverse places {
+    held = nearest_hold(contracts, at, is_approved) else continue
+    source = if held == at { "" } else { " on the agreement \"C{held}\" above it" }
+    if not place.is_found {
+      lines.push("  \"C{at}\" in \"c{at}/own\": it's under hold \"H\"{source}\n")
+    }
+  }
+
+  if lines.is_empty() { none } else { " ({lines.size}):\n{lines.join("")}" }
+}
+
+fn warning_from(command: Str) -> Text? {
+  result = run_command(command)
+  expect result.stderr == ""
+  Text(try result.stdout.cut_text("\n\nOn hold, but not found").1)
+}
+
+test "exactly the held folders that can't be found are named, at every step" (
+  draws: Draws,
+  drawn_places: [Whereabouts; 8],
+  is_canceled: Bool,
+) with scenarios {
+  (contracts, places) = (contracts_of(draws), drawn_places[..draws.size])
+  scenarios.run(main.main, autostart: false, () => {
+    write_register(contracts)
+    main_host().run_function(() => {
+      for at, place in places {
+        arrange(at, place) catch e { panic("{e}") }
+      }
+    })
+
+    proposed = warning(contracts, places, is_approved: false)
+    for command in ["review", "propose", "approve 1 --by Ann"] {
+      expect warning_from(command) == proposed
+    }
+
+    add_late_holds(contracts)
+    expect warning_from("show 1") == proposed
+    recorded = if is_canceled { proposed } else { warning(contracts, places, is_approved: true) }
+    expect warning_from(if is_canceled { "cancel 1" } else { "run 1" }) == recorded
+    expect warning_from("show 1") == recorded
   })
 }
