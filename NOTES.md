@@ -6,10 +6,6 @@ Where SPEC.md is silent, the program mostly takes the choice that destroys less.
 - **Should one mistake in the register stop all disposal?** A doubtful end date keeps only that
   contract and its parents. But a hold, an amendment or a parent that names an unknown contract may
   be a typo for any contract, so nothing is proposed or removed until it's mended.
-- **Should a held contract whose folder is missing stop all disposal?** It doesn't, and a proposal
-  doesn't mention it. So if its folder is misspelled in the register or has been moved, and really
-  lies in an unrelated one that's due, it's destroyed with that. Refusing would also stop disposal
-  for a hold on a contract that's already gone.
 - **Does a hold cover what a link in its folder leads to?** It doesn't, so a held folder's link to a
   file in an expired one is left leading nowhere. Covering it means reading every held folder.
 - **What if an interrupted folder is moved before the next `run` or `cancel`?** All that's missing is
@@ -37,6 +33,8 @@ Where SPEC.md is silent, the program mostly takes the choice that destroys less.
 6. The record says exactly what was destroyed, even after a crash or a power cut.
 7. Every folder that looks overdue and was kept has its reason given.
 8. A date before 1971 never releases a hold, and never makes a folder due.
+9. Every held contract whose folder can't be found is named in the review, the proposal and the record.
+10. A saved record reads exactly as it did, whichever version of the program saved it.
 
 ## Other rules
 Dates
@@ -73,6 +71,8 @@ The archive
 - A folder is kept whole if it has a mount, a pipe, a socket or a device in it, or a file that can't
   be read or is open for writing, or if this user may not change its folders or list the one above.
   Linux tells only root and a file's owner whether it's open for writing, and only on a local disk.
+- A held contract's folder also counts as not found if a file has its name, or if a disk error hides
+  it. One that's seen counts as found, even if it's empty or can't be opened.
 - A symbolic link is removed, and never followed.
 - A file with other hard links loses only this name, and the record says that it had others.
 - Files are unlinked. They aren't overwritten, and backups and snapshots aren't touched.
@@ -84,6 +84,9 @@ Batches
 - An approval lasts until the batch is closed, by a run that reaches its end or by `cancel`. A folder
   that stayed then needs a new batch.
 - A canceled batch's record lists the other kept folders as they were when it was proposed.
+- A run looks for held folders as it closes the batch, by the register as it last read it. Until
+  then, `show` prints the proposal's list. A batch that was proposed before there were such lists has
+  none, except in the record of a run.
 - An approved file that's missing doesn't keep its folder, and isn't recorded as destroyed.
 - After a crash, the next `run` or `cancel` records the interrupted folder's missing files as
   destroyed, and marks them as found gone, since it can't know who removed them.

@@ -41,6 +41,12 @@ The record is printed, and saved as `records/batch-1/record.txt`, beside the sam
 `dispose cancel N` closes a batch without destroying any more of it. After Ctrl-C, a crash or a power
 cut, run the batch again or cancel it. `--register`, `--archive` and `--records` name other folders.
 
+A review, a proposal and a record end with `On hold, but not found`, if a contract is under a hold,
+its own or an agreement's above it, and its folder is missing or is behind one that this user can't
+look into. **This is a warning only.** It stops nothing, and if that contract's files are really inside
+a folder that's due, they're destroyed with it. So find them before you approve. `show`, `approve` and
+`cancel` print the list as it was proposed, and a run's record has it as that run found it.
+
 The exit code is 0 if all went well, 1 if a run left part of its batch undestroyed, and 2 if the
 command was refused or failed.
 
@@ -76,6 +82,7 @@ The register:
   the register.
 - The list of kept folders has every overdue-looking contract that the register keeps, if its folder
   is found.
+- The list of holds that weren't found has every held contract, unless a look for its folder succeeded.
 
 A run:
 - Each name that's unlinked is that of an entry in an approved batch, with the path and the contents
@@ -102,6 +109,9 @@ A run:
 - That the plan and the outcome are written and read back intact, and that damage to them is noticed.
 - The record after a crash, a power cut or a failing disk, and how it's printed.
 - Wording and printing the reasons, and listing the kept folders that are due or aren't registered.
+- Looking for a held folder, and that the list of those that weren't found has nothing else, is in
+  order, and is saved and printed.
+- That batches and records that an earlier version saved still open, run and match.
 
 The tests put a kill, a signal, a cancel, a second run and an edit to each of the register's files at
 every file operation of a run, and simulate power cuts and failing disks. They compare whole runs on
@@ -115,7 +125,8 @@ hashed. The program can write only in the archive and the records.
 - A hold that's saved in the instant between a check and the removal that follows comes too late for
   that one file. It saves the rest, and the record shows what went.
 - A hold protects the folder that the register names. It doesn't protect files that are really in
-  another, whether by a misspelling, a move or a link inside the held folder.
+  another, whether by a misspelling, a move or a link inside the held folder. There's a warning only
+  if the named folder can't be found.
 - A contract's folder that's a symbolic link isn't seen if it's behind one that this user can't look
   into. One that's made during a run isn't seen until the register next changes.
 - After a crash, files that were moved out of the interrupted folder are recorded as found gone. So

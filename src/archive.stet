@@ -10,6 +10,11 @@ pub fn has_folder(archive: io.Folder, contract: Contract) -> Bool {
   archive.exists(contract.folder) catch _ { true }
 }
 
+// Unlike `has_folder`, this is only true if a folder is seen there.
+pub fn can_find_folder(archive: io.Folder, contract: Contract) -> Bool {
+  (archive.stat(contract.folder)?.kind == :folder) catch _ { false }
+}
+
 // A link could lead a held contract into the folder of one that's due, and the register wouldn't
 // show it. So a register that reaches a folder by a link is refused.
 pub fn refuse_links(archive: io.Folder, register: Register) {

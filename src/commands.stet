@@ -53,9 +53,12 @@ pub fn propose(places: Places) -> Text {
   top = io.Folder.open_to_read(places.archive)
   records.create(places.records)
   _lock = records.lock(places.records)
-  proposing.Choice { items, kept } = take proposing.choose(read_schedule(places, top), top)
+  proposing.Choice { items, kept, not_found } =
+    take proposing.choose(read_schedule(places, top), top)
   if items.is_empty() {
-    return "There's nothing to propose.\n" + survey.kept_section(kept)
+    return "There's nothing to propose.\n"
+      + survey.kept_section(kept)
+      + survey.not_found_section(not_found)
   }
 
   proposal = Proposal {
@@ -64,6 +67,7 @@ pub fn propose(places: Places) -> Text {
     archive: io.real_path(places.archive),
     items,
     kept,
+    not_found,
   }
 
   reports.proposal(records.add_batch(places.records, proposal), lists_files: false)

@@ -42,6 +42,7 @@ pub fn carry_out(batch: Batch, top: io.Folder, edit recheck: Recheck) -> Closing
     signature: records.sign(),
     stayed,
     kept: other_kept(batch, recheck.schedule, top, stayed),
+    not_found: survey.held_but_not_found(recheck.schedule, top),
   }
 }
 
@@ -53,7 +54,13 @@ pub fn cancel(batch: Batch) -> Closing {
   })
 
   kept = batch.proposal.kept.map(one => Kept { ..one, reason: left_out(one.reason) })
-  Closing { signature: records.sign(), stayed, kept, was_canceled: true }
+  Closing {
+    signature: records.sign(),
+    stayed,
+    kept,
+    not_found: batch.proposal.not_found,
+    was_canceled: true,
+  }
 }
 
 // Leaves out the folders that an earlier run of this batch has destroyed.

@@ -95,7 +95,7 @@ test "a batch keeps the list as it was proposed, but a run makes its own" with s
   })
 }
 
-const last_operation = 250
+const last_operation = 400
 
 test "wherever a run is stopped, `show` and the record have the same list" with scenarios {
   set_time_limit(120s)

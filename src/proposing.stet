@@ -8,7 +8,7 @@ import ./records { Item }
 import ./schedule { Schedule }
 import ./survey { Kept }
 
-pub data Choice { items: List<Item>, kept: List<Kept> }
+pub data Choice { items: List<Item>, kept: List<Kept>, not_found: List<Kept> }
 
 // Takes every folder that's due, except one with an obstacle on disk, and the parents above that.
 pub fn choose(schedule: Schedule, top: io.Folder) -> Choice {
@@ -50,5 +50,5 @@ pub fn choose(schedule: Schedule, top: io.Folder) -> Choice {
     if blocked_by[at] is none { items.push(item) }
   }
 
-  Choice { items, kept }
+  Choice { items, kept, not_found: survey.held_but_not_found(schedule, top) }
 }

@@ -23,6 +23,7 @@ pub data Proposal {
   archive: Text,
   items: List<Item>,
   kept: List<Kept>,
+  not_found: List<Kept> = [],  // the held contracts whose folders couldn't be found
 }
 
 Proposal is Json { is_saved = true }
@@ -38,6 +39,7 @@ pub data Closing {
   signature: Signature,
   stayed: List<Kept>,
   kept: List<Kept>,
+  not_found: List<Kept> = [],  // as the run found it, or if it was canceled, as it was proposed
   was_canceled: Bool = false,
 }
 

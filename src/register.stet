@@ -305,7 +305,7 @@ fn Reader.add_contract(edit self, place: Str, row: ContractRow) {
   }
 
   terms = Terms { retention: @periods.get(row.category), starts }
-  contract = Contract { id: row.contract, folder, terms }
+  contract = Contract { id: row.contract, order: @drafts.size, folder, terms }
   first = Draft { contract, category: row.category, parent: row.parent, place }
   edit draft = @drafts.get_or_insert(row.contract, first)
   match real_date(row.ends) {

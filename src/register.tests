@@ -25,7 +25,7 @@ test "each sheet adds to its contract" {
   }
 
   hold = Hold { id: "H1", released: none, reason: "Smith v. Us" }
-  expect register.contracts == [Contract { id: "A", folder: "a", terms, holds: [hold] }]
+  expect register.contracts == [Contract { id: "A", order: 0, folder: "a", terms, holds: [hold] }]
 }
 
 test "a spreadsheet's export is read" {
@@ -72,6 +72,7 @@ test "a start before 1971 is read as it's written" {
 test "parents come first, wherever they're listed" {
   register = parse(sheets("C,a/b/c,sales,B,,\nD,d,sales,,,\nB,b,sales,A,,\n" + one))
   expect register.contracts.map(contract => contract.id) == ["A", "B", "C", "D"]
+  expect register.contracts.map(contract => contract.order) == [3, 2, 0, 1]
   expect register.family.parents == [none, 0, 1, none]
 }
 

@@ -3,7 +3,7 @@ import ./display { quoted }
 import ./inventory { Entry }
 import ./journal { Destruction, Plan }
 import ./records { Batch, Closing, Signature }
-import ./survey { kept_section, section, title }
+import ./survey { kept_section, not_found_section, section, title }
 
 fn signature_text(signature: Signature) -> Text { "{signature.at} (user {signature.user})" }
 
@@ -55,6 +55,7 @@ pub fn proposal(batch: Batch, lists_files: Bool) -> Text {
     + heading(batch)
     + section("To destroy", lines)
     + kept_section(batch.proposal.kept)
+    + not_found_section(batch.proposal.not_found)
 }
 
 fn destruction_line(destruction: Destruction) -> Text {
@@ -84,6 +85,7 @@ pub fn progress(batch: Batch, destructions: [Destruction], unfinished: Plan?) ->
     + heading(batch)
     + destroyed_section(destructions)
     + section("Begun, and perhaps partly destroyed", under_way)
+    + not_found_section(batch.proposal.not_found)
 }
 
 // Saved records are compared with this text, so a new wording has to keep the old for old batches.
@@ -94,4 +96,5 @@ pub fn record(batch: Batch, closing: Closing, destructions: [Destruction]) -> Te
     + destroyed_section(destructions)
     + kept_section(closing.stayed, "In the batch, but not destroyed")
     + kept_section(closing.kept)
+    + not_found_section(closing.not_found)
 }

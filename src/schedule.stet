@@ -4,7 +4,9 @@ import ./family { Family }
 import ./terms { Disposal, Terms }
 
 pub data Hold { id: Text, released: Date?, reason: Text }
-pub data Contract { id: Text, folder: Text, terms: Terms, holds: List<Hold> = [] }
+
+// `order` counts the contracts that come before it in contracts.csv.
+pub data Contract { id: Text, order: Size, folder: Text, terms: Terms, holds: List<Hold> = [] }
 
 pub data Register { contracts: List<Contract>, family: Family }
   where contracts.size == family.parents.size
@@ -22,7 +24,7 @@ pub fn Hold.is_in_force(self, today: Date) -> Bool {
   @released is none or (@released is some(date) and today <= date)
 }
 
-spec fn Register.is_held(self, at: Int, today: Date) -> Bool {
+pub spec fn Register.is_held(self, at: Int, today: Date) -> Bool {
   any above in 0..@contracts.size {
     @family.is_within(at, above) and @contracts[above].holds.any(hold => hold.is_in_force(today))
   }
@@ -44,6 +46,8 @@ pub type Schedule {
   claim @reasons.size == @register.contracts.size
   // A folder is due exactly when its contract and all those under it have expired and aren't held.
   claim every at, reason in @reasons { (reason is none) == @register.may_go(at, @today) }
+  // A hold comes before any other reason.
+  claim every at, reason in @reasons { (reason is some(:held(_))) == @register.is_held(at, @today) }
 
 pub fn Schedule.new(take register: Register, today: Date) -> Schedule {
   claim result.register == old register and result.today == today

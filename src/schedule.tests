@@ -23,7 +23,7 @@ fn schedule_of(rows: [(State, Size?)]) -> Schedule {
       []
     }
 
-    contracts.push(Contract { id: "C{at}", folder: "c{at}", terms, holds })
+    contracts.push(Contract { id: "C{at}", order: at, folder: "c{at}", terms, holds })
     family.add(parent)
   }
 

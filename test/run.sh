@@ -28,6 +28,7 @@ OLD,old,sales,,,2010-01-31
 HELD,held,sales,,,2010-01-31
 PIPED,piped,sales,,,2010-01-31
 OPEN,open,sales,,,2010-01-31
+LOST,lost,sales,HELD,,2010-01-31
 END
 
 # A read-only tree with odd names, and with both kinds of link into a folder that will be held.
@@ -57,6 +58,8 @@ echo 'H1,HELD,,audit' >> register/holds.csv
 expect_exit 1 run 1
 cmp out records/batch-1/record.txt
 expect_text out "\"HELD\" in \"held\": it's under hold \"H1\""
+expect_text out 'On hold, but not found (1):'
+expect_text out "\"LOST\" in \"lost\": it's under hold \"H1\""
 expect_text out "\"old/annex/deed\": 5 bytes, SHA-256 $deed_hash"
 expect_text out '"old/line\x0abreak\xff": 4 bytes'
 expect_text out 'has other hard links'
