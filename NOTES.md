@@ -1,27 +1,7 @@
 # Notes
 
 ## Open questions
-Where SPEC.md is silent, the program mostly takes the choice that destroys less.
-- **Does a hold on a parent agreement cover the contracts under it?** It does here.
-- **Should one mistake in the register stop all disposal?** A doubtful end date keeps only that
-  contract and its parents. But a hold, an amendment or a parent that names an unknown contract may
-  be a typo for any contract, so nothing is proposed or removed until it's mended.
-- **Does a hold cover what a link in its folder leads to?** It doesn't, so a held folder's link to a
-  file in an expired one is left leading nowhere. Covering it means reading every held folder.
-- **What if an interrupted folder is moved before the next `run` or `cancel`?** All that's missing is
-  recorded as destroyed and "found gone", even if it was moved away to preserve it. So run or cancel
-  first. The alternative is to ask a person to confirm it.
-- **Should a file that can't be unlinked keep its whole folder?** An immutable file, or another user's
-  in a sticky folder, is only found out at its turn, so the folder is left IN PART.
-- **What if a hold arrives while its folder is being removed?** The removal stops before the next
-  file, and the record says which files had gone. A file whose removal had already passed its check
-  at that instant can't be saved.
-- **What if a contract's folder is behind one that this user can't look into?** It counts as being
-  there, and doesn't stop other disposals, although it could be a link into a folder that's due.
-  Refusing would be safer, but one locked folder would then stop every batch.
-- **Should a run keep looking for links?** If a held contract's folder is swapped during a run for a
-  link into one that's due, that one still goes. Seeing it takes a look at every contract for each file.
-- **Who may approve?** Anyone who may write the records folder, even the person who proposed.
+None.
 
 ## What must always hold
 1. Nothing under a hold is removed, even if the hold arrived after approval.
@@ -51,6 +31,12 @@ Dates
 - A folder looks overdue if its period has run from any end date that it has had, if it has no
   disposal date, or if it isn't in the register.
 
+Holds
+- A hold on a parent agreement covers the contracts under it.
+- A hold doesn't cover what a link in its folder leads to, so that link may be left leading nowhere.
+- If a hold arrives while its folder is being removed, the removal stops before the next file, and
+  the record says which files had gone. A file that had already passed its check still goes.
+
 Parents
 - A contract needn't wait for its parent, unless the parent is on hold.
 - A parent also waits until every folder under it has really gone.
@@ -59,11 +45,14 @@ Parents
 The register
 - All four files and their headers have to be there. Names are compared exactly, apart from spaces
   around them, but two folders that differ only in case count as one.
+- A doubtful end date keeps only that contract and its parents. But while a hold, an amendment or a
+  parent names an unknown contract, nothing is proposed or removed, since it may be a typo for any.
 - A quoted cell may have several lines. But it's refused if two of a row's lines look like rows, with
   enough commas and a blank or a date between them, since stray quotes could hide a hold that way.
 - It's refused for a circle of parents, for two contracts with one folder, for a folder inside that
   of a contract that it isn't under, and for a folder that's reached by a symbolic link. Links are
-  looked for each time that it's read, and a disk error in doing so stops the command.
+  looked for each time that it's read, and a disk error in doing so stops the command. So a run
+  doesn't see a link that's made in its middle, unless the register changes too.
 - A run reads it only once it has been unchanged for 2 s and no program has it open for writing
   (where Linux can tell), and gives up after a minute.
 
@@ -71,15 +60,19 @@ The archive
 - A folder is kept whole if it has a mount, a pipe, a socket or a device in it, or a file that can't
   be read or is open for writing, or if this user may not change its folders or list the one above.
   Linux tells only root and a file's owner whether it's open for writing, and only on a local disk.
+- A contract's folder that's behind one that this user can't look into counts as being there, apart
+  from the warning if it's held. It doesn't stop other disposals, though it could be a link.
 - A held contract's folder also counts as not found if a file has its name, or if a disk error hides
   it. One that's seen counts as found, even if it's empty or can't be opened.
 - A symbolic link is removed, and never followed.
 - A file with other hard links loses only this name, and the record says that it had others.
 - Files are unlinked. They aren't overwritten, and backups and snapshots aren't touched.
 - If a removal stops partway, the rest stays in place with its modes as they were, and the record
-  says IN PART.
+  says IN PART. That includes a file that can't be unlinked, such as an immutable one or another
+  user's in a sticky folder, which is only found out at its turn.
 
 Batches
+- Anyone who may write the records folder may approve, even the person who proposed.
 - A batch is only run with the register and the archive that it was proposed for.
 - An approval lasts until the batch is closed, by a run that reaches its end or by `cancel`. A folder
   that stayed then needs a new batch.
@@ -89,7 +82,8 @@ Batches
   none, except in the record of a run.
 - An approved file that's missing doesn't keep its folder, and isn't recorded as destroyed.
 - After a crash, the next `run` or `cancel` records the interrupted folder's missing files as
-  destroyed, and marks them as found gone, since it can't know who removed them.
+  destroyed, and marks them as found gone, since it can't know who removed them. That includes files
+  that were moved away to preserve them, so run or cancel before you move any.
 - That's refused if the archive isn't the same folder on disk as before and lacks the interrupted
   folder, since it may not be mounted. If it has moved, making that folder again, empty, says so.
 - If the disk fails so that there's no telling whether a file was removed, the run stops, and that

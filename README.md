@@ -65,7 +65,7 @@ Exports often write an empty date as 1900-01-01 or the like. So a date before 19
 blank in `released`, `signed` and both `ends` columns: the hold is in force, or the contract is kept
 with its parents. **A contract that really ended before 1971 is never due.** `starts` may be any date.
 
-NOTES.md has the finer rules, and the questions that SPEC.md left open.
+NOTES.md has the finer rules.
 
 ## How sure it is
 ### Proved
@@ -131,6 +131,8 @@ hashed. The program can write only in the archive and the records.
   into. One that's made during a run isn't seen until the register next changes.
 - After a crash, files that were moved out of the interrupted folder are recorded as found gone. So
   are all of them if another disk that looks like the archive is mounted in its place.
+- A file that can't be unlinked, such as an immutable one, leaves its folder destroyed in part.
+- Anyone who may write the records folder may approve a batch, even the person who proposed it.
 - A file that's lost from the records is only sure to be noticed while the batch's record.txt is there.
 - The machine's clock and time zone are trusted.
 
