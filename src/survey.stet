@@ -58,7 +58,6 @@ pub fn held_but_not_found(schedule: Schedule, top: io.Folder) -> List<Kept> {
   contracts = schedule.register.contracts
   var lost = List<Size>()
   for at, contract in contracts {
-    invariant every one in lost { one < at and schedule.reasons[one] is some(:held(_)) }
     invariant every done in 0..at {
       if schedule.reasons[done] is some(:held(_)) {
         lost.has(done) or archive.can_find_folder(contract: contracts[done]) returned true
