@@ -15,6 +15,10 @@ None.
 8. A date before 1971 never releases a hold, and never makes a folder due.
 9. Every held contract whose folder can't be found is named in the review, the proposal and the record.
 10. A saved record reads exactly as it did, whichever version of the program saved it.
+11. Nothing is removed that a hold covers by counterparty or category, even if the hold, or the
+    contract's counterparty, was saved after approval.
+12. `holds` lists exactly the contracts that each hold covers.
+13. `holds` says that a folder was destroyed exactly when the records do.
 
 ## Other rules
 Dates
@@ -32,10 +36,28 @@ Dates
   disposal date, or if it isn't in the register.
 
 Holds
-- A hold on a parent agreement covers the contracts under it.
+- A hold on a parent agreement covers the contracts under it, whatever their counterparty or category.
+- A row with a counterparty or a category is a hold on each contract that it matches, by the register
+  as it is then.
+- A contract has no counterparty only if it's blank in all of its rows. A cell with only white space,
+  such as a no-break space, is blank.
+- Ignoring case follows Unicode, so `STRASSE` matches `Straße`. It doesn't matter whether an accented
+  letter was typed as one character or two, but `e` doesn't match `é`, nor `i` the Turkish `İ`.
+- A reason names the holds on the nearest held contract, in the order of holds.csv, and leaves out one
+  whose words it has already. Each that matches for want of a counterparty says so.
 - A hold doesn't cover what a link in its folder leads to, so that link may be left leading nowhere.
 - If a hold arrives while its folder is being removed, the removal stops before the next file, and
   the record says which files had gone. A file that had already passed its check still goes.
+
+The report of holds
+- A hold's place is that of its first row that's in force.
+- A batch's note goes by the contract's name alone, even if the batch had it in another folder or
+  archive.
+- If a batch took several tries at a folder, its one note says how that ended. If the last try has no
+  outcome yet, that's `perhaps destroyed`, even if an earlier one removed some files.
+- A damaged batch refuses it even if no hold is in force. So does one that has lost its proposal.json
+  but has its other files.
+- Like `review`, it's refused if the archive's folder is missing.
 
 Parents
 - A contract needn't wait for its parent, unless the parent is on hold.
@@ -47,6 +69,8 @@ The register
   around them, but two folders that differ only in case count as one.
 - A doubtful end date keeps only that contract and its parents. But while a hold, an amendment or a
   parent names an unknown contract, nothing is proposed or removed, since it may be a typo for any.
+  The same goes for a hold's unknown counterparty or category, even if the hold was released.
+- A contract's rows may give different counterparties, and that's no mistake.
 - A quoted cell may have several lines. But it's refused if two of a row's lines look like rows, with
   enough commas and a blank or a date between them, since stray quotes could hide a hold that way.
 - It's refused for a circle of parents, for two contracts with one folder, for a folder inside that
