@@ -1,6 +1,6 @@
 // Puts the schedule's dates and reasons into words.
 import ./display { quoted }
-import ./schedule { Schedule }
+import ./schedule { Hold, Schedule }
 import ./terms { Amendment, Disposal, Doubt, Retention, Terms, first_real_year }
 
 fn amendment_text(amendment: Amendment) -> Text {
@@ -47,14 +47,17 @@ pub fn basis(schedule: Schedule, at: Size) -> Text {
   "end date {end}{source}, retention {retention_text(retention)}"
 }
 
+fn hold_text(hold: Hold) -> Text {
+  "hold {quoted(hold.id)}" + if hold.reason.is_empty() { "" } else { " ({quoted(hold.reason)})" }
+}
+
 fn holds_text(schedule: Schedule, at: Size, held: Size) -> Text {
   contract = schedule.register.contracts[held]
-  holds = contract.holds.filter(hold => hold.is_in_force(schedule.today)).map(hold => {
-    "hold {quoted(hold.id)}" + if hold.reason.is_empty() { "" } else { " ({quoted(hold.reason)})" }
-  })
+  var holds = Set<Text>()  // This keeps their order, and leaves out repeats.
+  for row in schedule.holds_on[held] { holds.add(hold_text(schedule.register.holds[row])) }
 
   source = if held == at { "" } else { " on the agreement {quoted(contract.id)} above it" }
-  "it's under {holds.join(" and ")}{source}"
+  "it's under {holds.keys().join(" and ")}{source}"
 }
 
 // Says why the register keeps a folder, or returns none if it's due.

@@ -16,6 +16,12 @@ test "a hold is named wherever it keeps a folder" {
   ]
 }
 
+test "a hold's exact repeats are left out" {
+  holds = "H2,A,2020-01-01,\nH1,A,,audit\nH2,A,,\nH1,A,2030-01-01,audit\nH1,A,,tax"
+  expect reasons("A,a,sales,,,2010-01-01", holds: holds)
+    == [`it's under hold "H1" ("audit") and hold "H2" and hold "H1" ("tax")`]
+}
+
 test "a period that's still running is explained by its dates" {
   contracts = "A,a,nda,,,2010-01-01\nB,b,deeds,,,2010-01-01\nC,c,sales,,,2010-01-01"
   expect reasons(contracts, "A,renewal,2009-12-01,2026-01-31") == [

@@ -39,6 +39,7 @@ data Draft { contract: Contract, category: Text, parent: Text, place: Text }
 type Reader {
   periods: Map<Text, Retention> = Map(),
   drafts: Map<Text, Draft> = Map(),
+  holds: List<Hold> = [],
   mistakes: List<Text> = [],
 }
   claim every id, draft in @drafts { draft.contract.id == id }
@@ -70,10 +71,8 @@ pub fn parse(sheets: Sheets) -> Register {
 
   claim if succeeds {
     any rows<HoldRow>(_, text) returned lines {
-      text == sheets.holds and every line in lines {
-        is_listed(result, line.1.contract) and every contract in result.contracts {
-          if contract.id == line.1.contract { has_hold(contract, line.1) }
-        }
+      text == sheets.holds and result.holds.size == lines.size and every at, line in lines {
+        is_listed(result, line.1.contract) and is_hold_of(result.holds[at], line.1)
       }
     }
   }
@@ -126,7 +125,7 @@ pub fn parse(sheets: Sheets) -> Register {
 
   mistakes = reader.mistakes + unknown_parents(reader.drafts)
   if not mistakes.is_empty() { fail Mistakes { lines: mistakes } }
-  register = parents_first(reader.drafts)
+  register = Register { ..parents_first(reader.drafts), holds: reader.holds }
   overlaps = overlapping_folders(register)
   if not overlaps.is_empty() { fail Mistakes { lines: overlaps } }
   register
@@ -167,8 +166,10 @@ spec fn has_amendment(contract: Contract, row: AmendmentRow) -> Bool {
   }
 }
 
-spec fn has_hold(contract: Contract, row: HoldRow) -> Bool {
-  any hold in contract.holds { hold.released == date_meant(row.released) }
+spec fn is_hold_of(hold: Hold, row: HoldRow) -> Bool {
+  hold.id == row.hold
+    and hold.contract == row.contract
+    and hold.released == date_meant(row.released)
 }
 
 spec fn has_period(retention: Retention?, category: Str, lines: [(Text, RetentionRow)]) -> Bool {
@@ -205,9 +206,10 @@ spec fn Reader.has_amendments(self, lines: [(Text, AmendmentRow)]) -> Bool {
 }
 
 spec fn Reader.has_holds(self, lines: [(Text, HoldRow)]) -> Bool {
-  not @mistakes.is_empty() or every line in lines {
-    @drafts.get(line.1.contract) is some(draft) and has_hold(draft.contract, line.1)
-  }
+  not @mistakes.is_empty()
+    or (@holds.size == lines.size and every at, line in lines {
+      @drafts.has(line.1.contract) and is_hold_of(@holds[at], line.1)
+    })
 }
 
 // Returns each row with its place, such as "holds.csv line 2". The header is required even if there
@@ -347,9 +349,10 @@ fn Reader.add_hold(edit self, place: Str, row: HoldRow) {
     return @refuse(place, "the release date is neither blank nor YYYY-MM-DD")
   }
 
-  edit draft = @drafts.get(row.contract) else return @refuse(place, not_listed(row.contract))
-  draft.contract.holds.push(Hold {
+  if not @drafts.has(row.contract) { return @refuse(place, not_listed(row.contract)) }
+  @holds.push(Hold {
     id: row.hold,
+    contract: row.contract,
     released: real_date(row.released),
     reason: row.reason,
   })

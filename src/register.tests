@@ -24,14 +24,15 @@ test "each sheet adds to its contract" {
     amendments: [renewal],
   }
 
-  hold = Hold { id: "H1", released: none, reason: "Smith v. Us" }
-  expect register.contracts == [Contract { id: "A", order: 0, folder: "a", terms, holds: [hold] }]
+  hold = Hold { id: "H1", contract: "A", released: none, reason: "Smith v. Us" }
+  expect register.contracts == [Contract { id: "A", order: 0, folder: "a", terms }]
+  expect register.holds == [hold]
 }
 
 test "a spreadsheet's export is read" {
   holds = "\u{feff}Reason, Contract ,Lawyer,Released,Hold\r\n\"a, b\",A,Ann,2020-01-01,H1\r\n"
-  expect parse(Sheets { ..sheets(one), holds }).contracts[0].holds
-    == [Hold { id: "H1", released: day("2020-01-01"), reason: "a, b" }]
+  expect parse(Sheets { ..sheets(one), holds }).holds
+    == [Hold { id: "H1", contract: "A", released: day("2020-01-01"), reason: "a, b" }]
 }
 
 test "periods" {

@@ -52,7 +52,7 @@ test "a save that's made in several goes is waited out" {
     },
   )
 
-  expect read.contracts[0].holds.size == 5
+  expect read.holds.size == 5
 }
 
 test "a file that's swapped for one of the same size and times is noticed" {

@@ -3,12 +3,14 @@ import time { Date }
 import ./family { Family }
 import ./terms { Disposal, Terms }
 
-pub data Hold { id: Text, released: Date?, reason: Text }
+// A row of holds.csv.
+pub data Hold { id: Text, contract: Text, released: Date?, reason: Text }
 
 // `order` counts the contracts that come before it in contracts.csv.
-pub data Contract { id: Text, order: Size, folder: Text, terms: Terms, holds: List<Hold> = [] }
+pub data Contract { id: Text, order: Size, folder: Text, terms: Terms }
 
-pub data Register { contracts: List<Contract>, family: Family }
+// The holds are in the order of holds.csv.
+pub data Register { contracts: List<Contract>, family: Family, holds: List<Hold> = [] }
   where contracts.size == family.parents.size
 
 // Why a folder has to stay. The numbers are positions in the register.
@@ -24,10 +26,26 @@ pub fn Hold.is_in_force(self, today: Date) -> Bool {
   @released is none or (@released is some(date) and today <= date)
 }
 
+// Whether the hold is on this very contract, and not just on an agreement above it.
+pub spec fn Register.is_on(self, hold: Hold, at: Int) -> Bool {
+  @contracts.get(at)?.id == hold.contract
+}
+
 pub spec fn Register.is_held(self, at: Int, today: Date) -> Bool {
   any above in 0..@contracts.size {
-    @family.is_within(at, above) and @contracts[above].holds.any(hold => hold.is_in_force(today))
+    @family.is_within(at, above)
+      and any hold in @holds { hold.is_in_force(today) and @is_on(hold, above) }
   }
+}
+
+// For each contract, finds the holds in force that are on it.
+fn Register.holds_on_each(self, today: Date) -> List<List<Size>> {
+  var named = Map<Text, List<Size>>()
+  for row, hold in @holds {
+    if hold.is_in_force(today) { named.get_or_insert(hold.contract, []).push(row) }
+  }
+
+  @contracts.map(contract => named.get(contract.id) else [])
 }
 
 spec fn Register.may_go(self, at: Int, today: Date) -> Bool {
@@ -41,7 +59,8 @@ spec fn Register.may_go(self, at: Int, today: Date) -> Bool {
 pub type Schedule {
   pub readonly register: Register,
   pub readonly today: Date,
-  pub readonly reasons: List<Reason?>,  // none for each folder that's due
+  pub readonly holds_on: List<List<Size>>,  // each contract's holds in force, as positions in order
+  pub readonly reasons: List<Reason?>,      // none for each folder that's due
 }
   claim @reasons.size == @register.contracts.size
   // A folder is due exactly when its contract and all those under it have expired and aren't held.
@@ -52,13 +71,13 @@ pub type Schedule {
 pub fn Schedule.new(take register: Register, today: Date) -> Schedule {
   claim result.register == old register and result.today == today
 
-  has_hold = register.contracts.map(contract => contract.holds.any(hold => hold.is_in_force(today)))
-  held_by = register.family.marked_above(has_hold)
+  holds_on = register.holds_on_each(today)
+  held_by = register.family.marked_above(holds_on.map(rows => not rows.is_empty()))
   is_expired = register.contracts.map(contract => contract.terms.is_expired(today))
   must_stay = List.filled_by(held_by.size, at => held_by[at] is not none or not is_expired[at])
   needed_by = register.family.marked_below(must_stay)
   reasons = List.filled_by(held_by.size, at => reason(held_by[at], is_expired[at], needed_by[at]))
-  Schedule { register, today, reasons }
+  Schedule { register, today, holds_on, reasons }
 }
 
 fn reason(held_by: Size?, is_expired: Bool, needed_by: Size?) -> Reason? {
@@ -73,7 +92,9 @@ pub fn Schedule.is_due(self, at: Size) -> Bool {
 
   // Nothing under a hold is due.
   claim if result {
-    every hold in @register.contracts[at].holds { not hold.is_in_force(@today) }
+    every hold in @register.holds {
+      if @register.is_on(hold, at) { not hold.is_in_force(@today) }
+    }
   }
 
   // No parent is due while a contract under it isn't.

@@ -9,30 +9,29 @@ table State | end: Str     | is_held: Bool {
   undated   | ""           | false
 }
 
+fn hold_on(contract: Str, released: Date?) -> Hold {
+  Hold { id: "H", contract, released, reason: "" }
+}
+
 fn schedule_of(rows: [(State, Size?)]) -> Schedule {
-  var contracts = List<Contract>(), family = Family.new()
+  var contracts = List<Contract>(), family = Family.new(), holds = List<Hold>()
   for at, (state, parent) in rows {
     terms = Terms {
       retention: :months(12),
       ends: if state.end == "" { [] } else { [day(state.end)] },
     }
 
-    holds: List<Hold> = if state.is_held {
-      [Hold { id: "H", released: none, reason: "" }]
-    } else {
-      []
-    }
-
-    contracts.push(Contract { id: "C{at}", order: at, folder: "c{at}", terms, holds })
+    if state.is_held { holds.push(hold_on("C{at}", released: none)) }
+    contracts.push(Contract { id: "C{at}", order: at, folder: "c{at}", terms })
     family.add(parent)
   }
 
-  Schedule.new(Register { contracts, family }, today())
+  Schedule.new(Register { contracts, family, holds }, today())
 }
 
 test "a hold lasts through the day of its release" {
-  expect Hold { id: "H", released: today(), reason: "" }.is_in_force(today())
-  expect not Hold { id: "H", released: day("2027-01-06"), reason: "" }.is_in_force(today())
+  expect hold_on("A", released: today()).is_in_force(today())
+  expect not hold_on("A", released: day("2027-01-06")).is_in_force(today())
 }
 
 test "a hold keeps what's under it and above it, but not what's beside it" {
