@@ -5,14 +5,14 @@ import time { Date }
 import unicode
 import ./display { quoted }
 import ./family { Family }
-import ./schedule { Contract, Hold, Register }
+import ./schedule { Contract, Filter, Hold, Register, Scope }
 import ./terms { Amendment, AmendmentKind, MissingDate, Months, Retention, Terms, first_real_year }
 
-pub table Sheet | file_name: Str {
-  retention     | "retention.csv"
-  contracts     | "contracts.csv"
-  amendments    | "amendments.csv"
-  holds         | "holds.csv"
+pub table Sheet | file_name: Str   | optional_columns: [Str] {
+  retention     | "retention.csv"  | []
+  contracts     | "contracts.csv"  | []
+  amendments    | "amendments.csv" | []
+  holds         | "holds.csv"      | ["category"]
 }
 
 pub data Sheets { retention: Text, contracts: Text, amendments: Text, holds: Text }
@@ -22,7 +22,14 @@ pub data Mistakes { lines: List<Text> }
 
 data RetentionRow is csv.Csv { category: Text, keep: Text }
 data AmendmentRow is csv.Csv { contract: Text, kind: Text, signed: Text, ends: Text }
-data HoldRow is csv.Csv { hold: Text, contract: Text, released: Text, reason: Text }
+
+data HoldRow is csv.Csv {
+  hold: Text,
+  contract: Text,
+  released: Text,
+  reason: Text,
+  category: Text = "",
+}
 
 data ContractRow is csv.Csv {
   contract: Text,
@@ -34,7 +41,7 @@ data ContractRow is csv.Csv {
 }
 
 // A contract whose parent is still only a name. `place` is where it was first listed.
-data Draft { contract: Contract, category: Text, parent: Text, place: Text }
+data Draft { contract: Contract, parent: Text, place: Text }
 
 type Reader {
   periods: Map<Text, Retention> = Map(),
@@ -72,7 +79,8 @@ pub fn parse(sheets: Sheets) -> Register {
   claim if succeeds {
     any rows<HoldRow>(_, text) returned lines {
       text == sheets.holds and result.holds.size == lines.size and every at, line in lines {
-        is_listed(result, line.1.contract) and is_hold_of(result.holds[at], line.1)
+        (line.1.contract.is_empty() or is_listed(result, line.1.contract))
+          and is_hold_of(result.holds[at], line.1)
       }
     }
   }
@@ -146,6 +154,7 @@ spec fn date_meant(cell: Str) -> Date? {
 
 spec fn has_details(contract: Contract, row: ContractRow) -> Bool {
   contract.folder == row.folder.trim_suffix("/")
+    and contract.category == row.category
     and contract.terms.starts == Date.parse(row.starts)
     and match date_meant(row.ends) {
       some(end) => contract.terms.ends.has(end)
@@ -167,9 +176,10 @@ spec fn has_amendment(contract: Contract, row: AmendmentRow) -> Bool {
 }
 
 spec fn is_hold_of(hold: Hold, row: HoldRow) -> Bool {
-  hold.id == row.hold
-    and hold.contract == row.contract
-    and hold.released == date_meant(row.released)
+  hold.id == row.hold and hold.released == date_meant(row.released) and match hold.scope {
+    :named(id) => id == row.contract and row.category.is_empty()
+    :matching(filter) => row.contract.is_empty() and filter.category == row.category
+  }
 }
 
 spec fn has_period(retention: Retention?, category: Str, lines: [(Text, RetentionRow)]) -> Bool {
@@ -181,7 +191,7 @@ spec fn has_period(retention: Retention?, category: Str, lines: [(Text, Retentio
 // These four say that the reader has taken in each of the lines, unless it has found a mistake.
 spec fn Reader.has_periods(self, lines: [(Text, RetentionRow)]) -> Bool {
   are_copied = every _, draft in @drafts {
-    draft.contract.terms.retention == @periods.get(draft.category)
+    draft.contract.terms.retention == @periods.get(draft.contract.category)
   }
 
   are_copied
@@ -195,7 +205,6 @@ spec fn Reader.has_contracts(self, lines: [(Text, ContractRow)]) -> Bool {
     @drafts.get(line.1.contract) is some(draft)
       and has_details(draft.contract, line.1)
       and draft.parent == line.1.parent
-      and draft.category == line.1.category
   }
 }
 
@@ -208,7 +217,8 @@ spec fn Reader.has_amendments(self, lines: [(Text, AmendmentRow)]) -> Bool {
 spec fn Reader.has_holds(self, lines: [(Text, HoldRow)]) -> Bool {
   not @mistakes.is_empty()
     or (@holds.size == lines.size and every at, line in lines {
-      @drafts.has(line.1.contract) and is_hold_of(@holds[at], line.1)
+      (line.1.contract.is_empty() or @drafts.has(line.1.contract))
+        and is_hold_of(@holds[at], line.1)
     })
 }
 
@@ -219,10 +229,12 @@ fn rows<T: csv.Csv + Owned>(sheet: Sheet, text: Str) -> List<(Text, T)> {
   {
     var reader = csv.named_reader(text, ',')
     reader.rename_columns(name => name.trim().lower_ascii())
-    if csv.column_names<T>().first_where(name => not reader.names.has(name)) is some(name) {
+    required = csv.column_names<T>().filter(name => not sheet.optional_columns.has(name))
+    if required.first_where(name => not reader.names.has(name)) is some(name) {
       fail Mistakes { lines: ["{sheet.file_name}: there's no column {quoted(name)}"] }
     }
 
+    options = csv.RecordOptions { allow_missing: sheet.optional_columns, trim_cells: true }
     while reader.next() {
       if reader.row.all(cell => cell.is_blank()) { continue }
       place = "{sheet.file_name} line {reader.line}"
@@ -230,7 +242,7 @@ fn rows<T: csv.Csv + Owned>(sheet: Sheet, text: Str) -> List<(Text, T)> {
         fail Mistakes { lines: ["{place}: a quote takes in a later line that looks like a row"] }
       }
 
-      found.push((place, reader.decode<T>(csv.RecordOptions { trim_cells: true })))
+      found.push((place, reader.decode<T>(options)))
     }
   } catch e {
     match e {
@@ -307,8 +319,15 @@ fn Reader.add_contract(edit self, place: Str, row: ContractRow) {
   }
 
   terms = Terms { retention: @periods.get(row.category), starts }
-  contract = Contract { id: row.contract, order: @drafts.size, folder, terms }
-  first = Draft { contract, category: row.category, parent: row.parent, place }
+  contract = Contract {
+    id: row.contract,
+    order: @drafts.size,
+    folder,
+    category: row.category,
+    terms,
+  }
+
+  first = Draft { contract, parent: row.parent, place }
   edit draft = @drafts.get_or_insert(row.contract, first)
   match real_date(row.ends) {
     some(end) => draft.contract.terms.ends.push(end)
@@ -320,7 +339,7 @@ fn Reader.add_contract(edit self, place: Str, row: ContractRow) {
 
   is_same = draft.contract.folder == folder
     and draft.contract.terms.starts == starts
-    and draft.category == row.category
+    and draft.contract.category == row.category
     and draft.parent == row.parent
   if not is_same {
     @refuse(place, "{quoted(row.contract)} has other details on {draft.place}")
@@ -349,13 +368,30 @@ fn Reader.add_hold(edit self, place: Str, row: HoldRow) {
     return @refuse(place, "the release date is neither blank nor YYYY-MM-DD")
   }
 
-  if not @drafts.has(row.contract) { return @refuse(place, not_listed(row.contract)) }
-  @holds.push(Hold {
-    id: row.hold,
-    contract: row.contract,
-    released: real_date(row.released),
-    reason: row.reason,
-  })
+  scope = scope_of(row) else return @refuse(place, "give either a contract or a category")
+  if @unknown_name(row) is some(mistake) { return @refuse(place, mistake) }
+  @holds.push(Hold { id: row.hold, scope, released: real_date(row.released), reason: row.reason })
+}
+
+fn scope_of(row: HoldRow) -> Scope? {
+  match (row.contract.is_empty(), row.category.is_empty()) {
+    (false, true) => :named(row.contract)
+    (true, false) => :matching(Filter { category: row.category })
+    else => none
+  }
+}
+
+// A mistyped hold would protect nothing.
+fn Reader.unknown_name(self, row: HoldRow) -> Text? {
+  if not row.contract.is_empty() and not @drafts.has(row.contract) {
+    return not_listed(row.contract)
+  }
+
+  if not row.category.is_empty() and not @periods.has(row.category) {
+    return "the category {quoted(row.category)} isn't in retention.csv"
+  }
+
+  none
 }
 
 fn unknown_parents(drafts: Map<Text, Draft>) -> List<Text> {

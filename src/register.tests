@@ -24,15 +24,16 @@ test "each sheet adds to its contract" {
     amendments: [renewal],
   }
 
-  hold = Hold { id: "H1", contract: "A", released: none, reason: "Smith v. Us" }
-  expect register.contracts == [Contract { id: "A", order: 0, folder: "a", terms }]
+  hold = Hold { id: "H1", scope: :named("A"), released: none, reason: "Smith v. Us" }
+  expect register.contracts
+    == [Contract { id: "A", order: 0, folder: "a", category: "sales", terms }]
   expect register.holds == [hold]
 }
 
 test "a spreadsheet's export is read" {
   holds = "\u{feff}Reason, Contract ,Lawyer,Released,Hold\r\n\"a, b\",A,Ann,2020-01-01,H1\r\n"
   expect parse(Sheets { ..sheets(one), holds }).holds
-    == [Hold { id: "H1", contract: "A", released: day("2020-01-01"), reason: "a, b" }]
+    == [Hold { id: "H1", scope: :named("A"), released: day("2020-01-01"), reason: "a, b" }]
 }
 
 test "periods" {
@@ -83,6 +84,27 @@ test "a name that may be a typo refuses the register" {
     holds.csv line 2: "a" isn't in contracts.csv
     contracts.csv line 3: the parent "Z" isn't in contracts.csv
     """
+}
+
+fn hold_mistakes(row: Str) -> Text {
+  holds = "hold,contract,released,reason,category\nH0,A,,,\n{row}"
+  mistakes(Sheets { ..sheets(one + "B,b,nda,,,", retention: "deeds,permanent"), holds })
+}
+
+test "a hold that could protect nothing refuses the register, even if it's released" {
+  (contract, rest, mistake) = each(
+    ("", "", "give either a contract or a category"),
+    ("A", "sales", "give either a contract or a category"),
+    ("", "Sales", `the category "Sales" isn't in retention.csv`),
+    ("", "nda", `the category "nda" isn't in retention.csv`),
+  )
+
+  expect hold_mistakes("H1,{contract},{each("", "2020-01-01")},,{rest}")
+    == "holds.csv line 3: {mistake}"
+}
+
+test "a hold may be on a category that no contract has yet" {
+  expect hold_mistakes("H1,,,,deeds") == ""
 }
 
 test "a sheet that's emptied or cut short is refused" {

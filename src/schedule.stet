@@ -3,11 +3,15 @@ import time { Date }
 import ./family { Family }
 import ./terms { Disposal, Terms }
 
+// What a hold is on: the contract that it names, or each one that matches.
+pub type Scope = named(Text) | matching(Filter)
+pub data Filter { category: Text }
+
 // A row of holds.csv.
-pub data Hold { id: Text, contract: Text, released: Date?, reason: Text }
+pub data Hold { id: Text, scope: Scope, released: Date?, reason: Text }
 
 // `order` counts the contracts that come before it in contracts.csv.
-pub data Contract { id: Text, order: Size, folder: Text, terms: Terms }
+pub data Contract { id: Text, order: Size, folder: Text, category: Text, terms: Terms }
 
 // The holds are in the order of holds.csv.
 pub data Register { contracts: List<Contract>, family: Family, holds: List<Hold> = [] }
@@ -28,7 +32,11 @@ pub fn Hold.is_in_force(self, today: Date) -> Bool {
 
 // Whether the hold is on this very contract, and not just on an agreement above it.
 pub spec fn Register.is_on(self, hold: Hold, at: Int) -> Bool {
-  @contracts.get(at)?.id == hold.contract
+  contract = @contracts.get(at) else return false
+  match hold.scope {
+    :named(id) => contract.id == id
+    :matching(filter) => contract.category == filter.category
+  }
 }
 
 pub spec fn Register.is_held(self, at: Int, today: Date) -> Bool {
@@ -40,13 +48,26 @@ pub spec fn Register.is_held(self, at: Int, today: Date) -> Bool {
 
 // For each contract, finds the holds in force that are on it.
 fn Register.holds_on_each(self, today: Date) -> List<List<Size>> {
-  var named = Map<Text, List<Size>>()
+  var named = Map<Text, List<Size>>(), filters = List<(Size, Filter)>()
   for row, hold in @holds {
-    if hold.is_in_force(today) { named.get_or_insert(hold.contract, []).push(row) }
+    if not hold.is_in_force(today) { continue }
+    match hold.scope {
+      :named(id) => named.get_or_insert(id, []).push(row)
+      :matching(filter) => filters.push((row, filter))
+    }
   }
 
-  @contracts.map(contract => named.get(contract.id) else [])
+  @contracts.map(contract => {
+    var rows: List<Size> = named.get(contract.id) else []
+    for (row, filter) in filters {
+      if filter.matches(contract.category) { rows.push(row) }
+    }
+
+    rows.sorted()
+  })
 }
+
+fn Filter.matches(self, category: Str) -> Bool { @category == category }
 
 spec fn Register.may_go(self, at: Int, today: Date) -> Bool {
   every under in 0..@contracts.size {

@@ -10,7 +10,7 @@ table State | end: Str     | is_held: Bool {
 }
 
 fn hold_on(contract: Str, released: Date?) -> Hold {
-  Hold { id: "H", contract, released, reason: "" }
+  Hold { id: "H", scope: :named(contract), released, reason: "" }
 }
 
 fn schedule_of(rows: [(State, Size?)]) -> Schedule {
@@ -22,7 +22,7 @@ fn schedule_of(rows: [(State, Size?)]) -> Schedule {
     }
 
     if state.is_held { holds.push(hold_on("C{at}", released: none)) }
-    contracts.push(Contract { id: "C{at}", order: at, folder: "c{at}", terms })
+    contracts.push(Contract { id: "C{at}", order: at, folder: "c{at}", category: "sales", terms })
     family.add(parent)
   }
 
