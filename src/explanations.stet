@@ -47,14 +47,18 @@ pub fn basis(schedule: Schedule, at: Size) -> Text {
   "end date {end}{source}, retention {retention_text(retention)}"
 }
 
-fn hold_text(hold: Hold) -> Text {
-  "hold {quoted(hold.id)}" + if hold.reason.is_empty() { "" } else { " ({quoted(hold.reason)})" }
+fn hold_text(schedule: Schedule, hold: Hold, held: Size) -> Text {
+  reason = if hold.reason.is_empty() { "" } else { " ({quoted(hold.reason)})" }
+  ground = if schedule.is_presumed(hold, held) { " since the counterparty is blank" } else { "" }
+  "hold {quoted(hold.id)}{reason}{ground}"
 }
 
 fn holds_text(schedule: Schedule, at: Size, held: Size) -> Text {
   contract = schedule.register.contracts[held]
   var holds = Set<Text>()  // This keeps their order, and leaves out repeats.
-  for row in schedule.holds_on[held] { holds.add(hold_text(schedule.register.holds[row])) }
+  for row in schedule.holds_on[held] {
+    holds.add(hold_text(schedule, schedule.register.holds[row], held))
+  }
 
   source = if held == at { "" } else { " on the agreement {quoted(contract.id)} above it" }
   "it's under {holds.keys().join(" and ")}{source}"

@@ -1,8 +1,11 @@
-import ./helpers { day, sheets }
-import ./register
+import ./helpers { day, sheets, wide_sheets }
+import ./register { Sheets }
 
 fn reasons(contracts: Str, amendments: Str = "", holds: Str = "") -> List<Text> {
-  given = sheets(contracts, amendments, holds, retention: "deeds,permanent\nnda,18 months")
+  reasons_in(sheets(contracts, amendments, holds, retention: "deeds,permanent\nnda,18 months"))
+}
+
+fn reasons_in(given: Sheets) -> List<Text> {
   schedule = Schedule.new(register.parse(given), day("2027-01-07"))
   List.filled_by(schedule.reasons.size, at => why_kept(schedule, at) else "due")
 }
@@ -20,6 +23,34 @@ test "a hold's exact repeats are left out" {
   holds = "H2,A,2020-01-01,\nH1,A,,audit\nH2,A,,\nH1,A,2030-01-01,audit\nH1,A,,tax"
   expect reasons("A,a,sales,,,2010-01-01", holds: holds)
     == [`it's under hold "H1" ("audit") and hold "H2" and hold "H1" ("tax")`]
+}
+
+test "a counterparty matches whatever its case, but not in another spelling" {
+  (written, wanted, is_match) = each(
+    ("Beta and ACME Ltd", "acme", true),
+    ("Acme", "ACME", true),
+    ("MÜLLER", "müller", true),
+    ("Mu\u{308}ller", "MÜLLER", true),
+    ("Straße", "STRASSE", true),
+    ("ΟΔΟΣΤΡΩΜΑ", "οδος", true),
+    ("Acme", "Acme Ltd", false),
+    ("Müller", "Muller", false),
+    ("Café", "cafe", false),
+    ("İPEK", "ipek", false),
+  )
+
+  contracts = "A,a,sales,,,2010-01-01,{written}\nB,b,sales,,,2010-01-01,{wanted}"
+  expect reasons_in(wide_sheets(contracts, "H,,,,{wanted},"))[0]
+    == if is_match { `it's under hold "H"` } else { "due" }
+}
+
+test "only a hold that goes by a counterparty says that it's blank" {
+  contracts = "X,x,sales,,,2010-01-01,{each("", "\u{a0}")}\nA,a,sales,,,2010-01-01,Acme"
+  holds = "H1,,,,Acme,sales\nH1,X,,,,\nH2,,,,,sales\nH3,,,,Acme,property\nH1,,,,acm,"
+  expect reasons_in(wide_sheets(contracts, holds)) == [
+    `it's under hold "H1" since the counterparty is blank and hold "H1" and hold "H2"`,
+    `it's under hold "H1" and hold "H2"`,
+  ]
 }
 
 test "a period that's still running is explained by its dates" {

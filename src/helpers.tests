@@ -20,6 +20,15 @@ pub fn sheets(
   }
 }
 
+// The same with all of the optional columns, and with "property" kept for 18 months.
+pub fn wide_sheets(contracts: Str, holds: Str) -> Sheets {
+  Sheets {
+    ..sheets("", retention: "property,18 months\n"),
+    contracts: "contract,folder,category,parent,starts,ends,counterparty\n{contracts}",
+    holds: "hold,contract,released,reason,counterparty,category\n{holds}",
+  }
+}
+
 // A disk that has these contracts in its register, and these files in its archive.
 pub fn disk_with_register(contracts: Str, files: [Str]) -> FakeDisk {
   var disk = FakeDisk.new()

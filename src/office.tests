@@ -1,11 +1,19 @@
 // A simulated machine with a register and an archive, for the tests that run `main`.
 import server/scenarios { main_host, move_clock, read_file, run_command, write_file }
-import ./helpers { day, sheets }
+import ./helpers { day, sheets, wide_sheets }
+import ./register { Sheets }
 
 // Sets the date to 2027-01-07, and writes a register with these rows.
 pub fn set_up(contracts: Str, amendments: Str = "", holds: Str = "") {
+  set_up_sheets(sheets(contracts, amendments, holds))
+}
+
+// Here a contract's row ends with its counterparty, and a hold's with a counterparty and a
+// category.
+pub fn set_up_wide(contracts: Str, holds: Str = "") { set_up_sheets(wide_sheets(contracts, holds)) }
+
+fn set_up_sheets(given: Sheets) {
   move_clock(day("2027-01-07").start_of_day() + 9h - Clock.now())
-  given = sheets(contracts, amendments, holds)
   write_file("register/retention.csv", given.retention)
   write_file("register/contracts.csv", given.contracts)
   write_file("register/amendments.csv", given.amendments)

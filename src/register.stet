@@ -10,9 +10,9 @@ import ./terms { Amendment, AmendmentKind, MissingDate, Months, Retention, Terms
 
 pub table Sheet | file_name: Str   | optional_columns: [Str] {
   retention     | "retention.csv"  | []
-  contracts     | "contracts.csv"  | []
+  contracts     | "contracts.csv"  | ["counterparty"]
   amendments    | "amendments.csv" | []
-  holds         | "holds.csv"      | ["category"]
+  holds         | "holds.csv"      | ["counterparty", "category"]
 }
 
 pub data Sheets { retention: Text, contracts: Text, amendments: Text, holds: Text }
@@ -28,6 +28,7 @@ data HoldRow is csv.Csv {
   contract: Text,
   released: Text,
   reason: Text,
+  counterparty: Text = "",
   category: Text = "",
 }
 
@@ -38,6 +39,7 @@ data ContractRow is csv.Csv {
   parent: Text,
   starts: Text,
   ends: Text,
+  counterparty: Text = "",
 }
 
 // A contract whose parent is still only a name. `place` is where it was first listed.
@@ -155,6 +157,7 @@ spec fn date_meant(cell: Str) -> Date? {
 spec fn has_details(contract: Contract, row: ContractRow) -> Bool {
   contract.folder == row.folder.trim_suffix("/")
     and contract.category == row.category
+    and (if counterparty_in(row.counterparty) is some(name) { contract.counterparties.has(name) })
     and contract.terms.starts == Date.parse(row.starts)
     and match date_meant(row.ends) {
       some(end) => contract.terms.ends.has(end)
@@ -177,8 +180,15 @@ spec fn has_amendment(contract: Contract, row: AmendmentRow) -> Bool {
 
 spec fn is_hold_of(hold: Hold, row: HoldRow) -> Bool {
   hold.id == row.hold and hold.released == date_meant(row.released) and match hold.scope {
-    :named(id) => id == row.contract and row.category.is_empty()
-    :matching(filter) => row.contract.is_empty() and filter.category == row.category
+    :named(id) =>
+      id == row.contract and row.category.is_empty() and counterparty_in(row.counterparty) is none
+    :matching(filter) => row.contract.is_empty()
+      and filter.counterparty == counterparty_in(row.counterparty)
+      and if row.category.is_empty() {
+        filter.category is none
+      } else {
+        filter.category == row.category
+      }
   }
 }
 
@@ -302,6 +312,12 @@ fn real_date(cell: Str) -> Date? {
   if is_placeholder(cell) { none } else { Date.parse(cell) }
 }
 
+fn unless_blank(cell: Str) -> Text? {
+  if cell.is_empty() { none } else { cell }
+}
+
+fn counterparty_in(cell: Str) -> Text? { unless_blank(unicode.name_key(cell)) }
+
 fn is_below_archive(folder: Str) -> Bool {
   not folder.has('\0') and folder.split('/').all(name => name is not "" | "." | "..")
 }
@@ -329,6 +345,7 @@ fn Reader.add_contract(edit self, place: Str, row: ContractRow) {
 
   first = Draft { contract, parent: row.parent, place }
   edit draft = @drafts.get_or_insert(row.contract, first)
+  if counterparty_in(row.counterparty) is some(name) { draft.contract.counterparties.push(name) }
   match real_date(row.ends) {
     some(end) => draft.contract.terms.ends.push(end)
     none => {
@@ -368,15 +385,21 @@ fn Reader.add_hold(edit self, place: Str, row: HoldRow) {
     return @refuse(place, "the release date is neither blank nor YYYY-MM-DD")
   }
 
-  scope = scope_of(row) else return @refuse(place, "give either a contract or a category")
+  scope = scope_of(row)
+    else return @refuse(place, "give either a contract, or a counterparty, a category or both")
   if @unknown_name(row) is some(mistake) { return @refuse(place, mistake) }
   @holds.push(Hold { id: row.hold, scope, released: real_date(row.released), reason: row.reason })
 }
 
 fn scope_of(row: HoldRow) -> Scope? {
-  match (row.contract.is_empty(), row.category.is_empty()) {
+  filter = Filter {
+    counterparty: counterparty_in(row.counterparty),
+    category: unless_blank(row.category),
+  }
+
+  match (row.contract.is_empty(), filter.counterparty is none and filter.category is none) {
     (false, true) => :named(row.contract)
-    (true, false) => :matching(Filter { category: row.category })
+    (true, false) => :matching(filter)
     else => none
   }
 }
@@ -391,7 +414,9 @@ fn Reader.unknown_name(self, row: HoldRow) -> Text? {
     return "the category {quoted(row.category)} isn't in retention.csv"
   }
 
-  none
+  name = try counterparty_in(row.counterparty)
+  if @drafts.any((_, draft) => draft.contract.has_counterparty(name)) { return none }
+  "no counterparty in contracts.csv contains {quoted(row.counterparty)}"
 }
 
 fn unknown_parents(drafts: Map<Text, Draft>) -> List<Text> {

@@ -1,4 +1,4 @@
-import ./helpers { day, sheets }
+import ./helpers { day, sheets, wide_sheets }
 
 fn mistakes(given: Sheets) -> Text {
   _ = parse(given) catch e { return e.lines.join("\n") }
@@ -87,24 +87,36 @@ test "a name that may be a typo refuses the register" {
 }
 
 fn hold_mistakes(row: Str) -> Text {
-  holds = "hold,contract,released,reason,category\nH0,A,,,\n{row}"
-  mistakes(Sheets { ..sheets(one + "B,b,nda,,,", retention: "deeds,permanent"), holds })
+  contracts = "A,a,sales,,,,Acme\nA,a,sales,,,,Beta\nB,b,nda,,,,"
+  mistakes(wide_sheets(contracts, "H0,A,,,,\n{row}"))
 }
 
 test "a hold that could protect nothing refuses the register, even if it's released" {
+  either = "give either a contract, or a counterparty, a category or both"
   (contract, rest, mistake) = each(
-    ("", "", "give either a contract or a category"),
-    ("A", "sales", "give either a contract or a category"),
-    ("", "Sales", `the category "Sales" isn't in retention.csv`),
-    ("", "nda", `the category "nda" isn't in retention.csv`),
+    ("", ",", either),
+    ("", "\u{a0},", either),
+    ("A", ",sales", either),
+    ("A", "Acme,", either),
+    ("A", "Acme,sales", either),
+    ("", ",Sales", `the category "Sales" isn't in retention.csv`),
+    ("", "Acme,nda", `the category "nda" isn't in retention.csv`),
+    ("", "Amce,", `no counterparty in contracts.csv contains "Amce"`),
+    ("", "Acme Ltd,sales", `no counterparty in contracts.csv contains "Acme Ltd"`),
+    ("", "AcmeBeta,", `no counterparty in contracts.csv contains "AcmeBeta"`),
   )
 
   expect hold_mistakes("H1,{contract},{each("", "2020-01-01")},,{rest}")
     == "holds.csv line 3: {mistake}"
 }
 
-test "a hold may be on a category that no contract has yet" {
-  expect hold_mistakes("H1,,,,deeds") == ""
+test "a hold needn't match a contract yet, so long as its names are known" {
+  expect hold_mistakes("H1,,,,{each("", "ACM", "beta")},property") == ""
+}
+
+test "a hold on a counterparty is refused if contracts.csv has no such column" {
+  expect mistakes(Sheets { ..sheets(one), holds: wide_sheets("", "H1,,,,Acme,").holds })
+    == `holds.csv line 2: no counterparty in contracts.csv contains "Acme"`
 }
 
 test "a sheet that's emptied or cut short is refused" {
@@ -118,6 +130,7 @@ table Typed  | header: Str                                         | line: Str {
   amendments | "notes,contract,kind,signed,ends"                   | "x,A,renewal,2009-01-01,2012-01-01"
   holds      | "hold,contract,released,reason"                     | "H1,A,,x"
   released   | "hold,notes,contract,reason,released"               | "H1,x,A,x, 2020-01-01"
+  wide       | "hold,contract,released,reason,counterparty,category" | "H1,,,x,x,sales"
 }
 
 fn count_rows(typed: Typed, body: Str) -> Int {
@@ -125,7 +138,7 @@ fn count_rows(typed: Typed, body: Str) -> Int {
   match typed {
     :contracts => rows<ContractRow>(:contracts, text).size
     :amendments => rows<AmendmentRow>(:amendments, text).size
-    :holds | :released => rows<HoldRow>(:holds, text).size
+    :holds | :released | :wide => rows<HoldRow>(:holds, text).size
   }
 }
 

@@ -1,26 +1,26 @@
-// Holds that are on a category, and not on one contract.
-import server/scenarios { run_command, write_file }
+// Holds that are on a counterparty or a category, and not on one contract.
+import server/scenarios { run_command }
 import ./main
-import ./office { add_files, add_row, approve_batch, destroyed_in, has_file, output_of, set_up }
+import ./office {
+  add_files, add_row, approve_batch, destroyed_in, has_file, output_of, refusal_of, set_up_wide,
+}
 
 fn with_register(contracts: Str, holds: Str, scene: fn()) {
   scenarios.run(main.main, autostart: false, () => {
-    set_up(contracts)
-    add_row("retention.csv", "property,18 months")
-    write_file("register/holds.csv", "hold,contract,released,reason,category\n{holds}")
+    set_up_wide(contracts, holds)
     scene()
   })
 }
 
 test "a hold on a category is a hold on each contract in it" with scenarios {
   contracts = """
-    MSA,msa,sales,,,2010-01-01
-    LEASE,lease,property,MSA,,2010-01-01
-    REPAIR,repair,sales,LEASE,,2010-01-01
-    LOST,lost,property,,,2090-01-01
+    MSA,msa,sales,,,2010-01-01,
+    LEASE,lease,property,MSA,,2010-01-01,
+    REPAIR,repair,sales,LEASE,,2010-01-01,
+    LOST,lost,property,,,2090-01-01,
     """
 
-  holds = "H1,,,audit,property\nH2,LEASE,,,\nH3,,2027-01-06,,sales\nH4,,2027-01-07,,property"
+  holds = "H1,,,audit,,property\nH2,LEASE,,,,\nH3,,2027-01-06,,,sales\nH4,,2027-01-07,,,property"
   with_register(contracts, holds, () => {
     add_files(["msa/1", "lease/1", "repair/1"])
     expect output_of("propose") == """
@@ -39,11 +39,77 @@ test "a hold on a category is a hold on each contract in it" with scenarios {
 }
 
 test "a hold on a category that's placed after approval keeps just that category" with scenarios {
-  with_register("A,a,sales,,,2010-01-01\nL,l,property,,,2010-01-01", "", () => {
+  with_register("A,a,sales,,,2010-01-01,\nL,l,property,,,2010-01-01,", "", () => {
     add_files(["a/1", "l/1"])
     approve_batch()
-    add_row("holds.csv", "H1,,,,property")
+    add_row("holds.csv", "H1,,,,,property")
     result = run_command("run 1")
     expect result.exit_code == 1 and destroyed_in(result.stdout) == ["a", "a/1"] and has_file("l/1")
+  })
+}
+
+test "a hold on a counterparty keeps its contracts, and those above and under them" with scenarios {
+  contracts = """
+    MSA,msa,sales,,,2010-01-01,ACME Ltd
+    SUB,sub,sales,MSA,,2010-01-01,Beta
+    FRAME,frame,sales,,,2010-01-01,Beta
+    JV,jv,sales,FRAME,,2010-01-01,Beta and Acme Limited
+    NDA,nda,sales,,,2090-01-01,Acme
+    """
+
+  with_register(contracts, "H1,,,dispute,acme,\nH2,MSA,,audit,,\nH1,,,dispute,Acme L,", () => {
+    add_files(["msa/1", "sub/1", "frame/1", "jv/1"])
+    expect output_of("propose") == """
+      There's nothing to propose.
+
+      Kept, though they look overdue (4):
+        "MSA" in "msa": it's under hold "H1" ("dispute") and hold "H2" ("audit")
+        "SUB" in "sub": it's under hold "H1" ("dispute") and hold "H2" ("audit") on the agreement "MSA" above it
+        "FRAME" in "frame": "JV" is under it and must stay: it's under hold "H1" ("dispute")
+        "JV" in "jv": it's under hold "H1" ("dispute")
+
+      On hold, but not found (1):
+        "NDA" in "nda": it's under hold "H1" ("dispute")
+
+      """
+  })
+}
+
+test "a blank counterparty is that of the agreement above, or else anyone's" with scenarios {
+  contracts = """
+    A,a,sales,,,2010-01-01,Acme
+    A1,a1,sales,A,,2010-01-01,
+    X,x,sales,,,2010-01-01,
+    X1,x1,sales,X,,2010-01-01,Beta
+    L,l,property,,,2010-01-01,Beta
+    """
+
+  holds = "H1,,,dispute,Acme,\nH2,,1900-01-01,,,property\nH3,,2020-01-01,settled,Beta,"
+  with_register(contracts, holds, () => {
+    add_files(["a/1", "a1/1", "x/1", "x1/1", "l/1"])
+    expect output_of("propose") == """
+      There's nothing to propose.
+
+      Kept, though they look overdue (5):
+        "A" in "a": it's under hold "H1" ("dispute")
+        "A1" in "a1": it's under hold "H1" ("dispute")
+        "X" in "x": it's under hold "H1" ("dispute") since the counterparty is blank
+        "X1" in "x1": it's under hold "H1" ("dispute") since the counterparty is blank on the agreement "X" above it
+        "L" in "l": it's under hold "H2"
+
+      """
+  })
+}
+
+test "a mistyped hold is named by its line" with scenarios {
+  (holds, line) = each(
+    ("H1,,,dispute,Acme,\nH2,,,dispute,Amce,", 3),
+    ("H1,X,,dispute,Acme,", 2),
+    ("H1,,,audit,,sales\nH2,,2020-01-01,audit,,Sales", 3),
+  )
+
+  with_register("A,a,sales,,,2010-01-01,Acme\nX,x,sales,,,2010-01-01,", holds, () => {
+    add_files(["a/1", "x/1"])
+    expect refusal_of(each("propose", "review")).contains("holds.csv line {line}: ")
   })
 }
