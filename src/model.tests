@@ -3,7 +3,7 @@ import file_details
 import io
 import server/scenarios { main_host, run_command }
 import ./main
-import ./office { add_files, add_row, destroyed_in, has_file, output_of, set_up }
+import ./office { add_files, add_row, destroyed_in, has_file, output_of, set_up_wide }
 
 // What the register says about a contract. `is_over` says whether its own period has ended.
 table Case     | ends: Str    | amendment: Str                    | is_over: Bool | looks_overdue: Bool {
@@ -22,73 +22,163 @@ table Case     | ends: Str    | amendment: Str                    | is_over: Boo
 
 type Hold = no_hold | released | before_proposal | after_approval | released_by_placeholder
 
+type Category = sales | services
+
+// The counterparty in a contract's row, and in a second row that's added after approval.
+table Party        | written: Str    | added: Str? {
+  blank            | ""              | none
+  acme             | "ACME Ltd"      | none
+  beta             | "Beta"          | none
+  joint            | "Beta and Acme" | none
+  gamma            | "Gamma"         | none
+  gamma_then_acme  | "Gamma"         | "Acme"
+  gamma_then_blank | "Gamma"         | ""
+}
+
+table Wanted | cell: Str | is_in: [Party] {
+  anyone     | ""        | []
+  acme       | "acme"    | [:acme, :joint, :gamma_then_acme]
+  acme_ltd   | "Acme L"  | [:acme]
+  beta       | "BETA"    | [:beta, :joint]
+}
+
+// A row of holds.csv that has a counterparty, a category or both.
+data Wide { name: Name, hold: Hold, wanted: Wanted, category: Category? }
+type Name = first | second
+type WideDraws = List<Wide> where it.size <= 4
+
 // `parent` picks an earlier contract. Only a low `rarity` lets `case` and `hold` count, since
 // otherwise hardly any parent would be due.
-data Drawn { case: Case, hold: Hold, parent: u8?, rarity: u8 }
+data Drawn { case: Case, hold: Hold, parent: u8?, rarity: u8, party: Party, category: Category }
 type Draws = List<Drawn> where it.size <= 8
-data Modeled { case: Case, hold: Hold, parent: Int? }
+data Modeled { case: Case, hold: Hold, parent: Int?, party: Party, category: Category }
 
 fn contracts_of(draws: Draws) -> List<Modeled> {
   List.filled_by(draws.size, at => Modeled {
     case: if draws[at].rarity % 2 == 0 { draws[at].case } else { :expired },
     hold: if draws[at].rarity % 3 == 0 { draws[at].hold } else { :no_hold },
     parent: if at > 0 and draws[at].parent is some(pick) { Int(pick) % at } else { none },
+    party: draws[at].party,
+    category: draws[at].category,
   })
 }
 
+// A row with neither a counterparty nor a category is a mistake, so it's given a category.
+fn rows_of(draws: WideDraws) -> List<Wide> {
+  draws.map(row => if row.wanted is :anyone {
+    Wide { ..row, category: row.category else :sales }
+  } else {
+    row
+  })
+}
+
+fn Hold.is_in_force(self) -> Bool {
+  self is :before_proposal | :after_approval | :released_by_placeholder
+}
+
+fn party_of(contracts: [Modeled], at: Int) -> Party {
+  if contracts[at].party is :blank and contracts[at].parent is some(parent) {
+    return party_of(contracts, parent)
+  }
+
+  contracts[at].party
+}
+
+fn Wide.covers(self, contracts: [Modeled], at: Int) -> Bool {
+  party = party_of(contracts, at)
+  is_match = (@category is none or @category == contracts[at].category)
+    and (@wanted is :anyone or party is :blank or @wanted.is_in.has(party))
+  (is_match and @hold.is_in_force())
+    or (contracts[at].parent is some(parent) and @covers(contracts, parent))
+}
+
 fn is_held(contracts: [Modeled], at: Int) -> Bool {
-  contracts[at].hold is :before_proposal | :after_approval | :released_by_placeholder
+  contracts[at].hold.is_in_force()
     or (contracts[at].parent is some(parent) and is_held(contracts, parent))
 }
 
-fn must_stay(contracts: [Modeled], at: Int) -> Bool {
+fn must_stay(contracts: [Modeled], wide: [Wide], at: Int) -> Bool {
+  if wide.any(row => row.covers(contracts, at)) { return true }
   if is_held(contracts, at) or not contracts[at].case.is_over { return true }
   for child, contract in contracts {
-    if contract.parent == at and must_stay(contracts, child) { return true }
+    if contract.parent == at and must_stay(contracts, wide, child) { return true }
   }
 
   false
 }
 
-fn write_register(contracts: [Modeled]) {
-  set_up("SPARE,spare,sales,,,2010-01-01")  // So that there's always a batch.
+fn add_contract(at: Int, contract: Modeled, counterparty: Str) {
+  parent = if contract.parent is some(above) { "C{above}" } else { "" }
+  add_row(
+    "contracts.csv",
+    "C{at},c{at}/own,{contract.category.name},{parent},,{contract.case.ends},{counterparty}",
+  )
+}
+
+// Adds the rows that are written before the proposal, or those that come after the approval.
+fn add_holds(contracts: [Modeled], wide: [Wide], is_late: Bool) {
+  for at, contract in contracts {
+    if release_cell(contract.hold, is_late) is some(released) {
+      add_row("holds.csv", "H,C{at},{released},,,")
+    }
+  }
+
+  for row in wide {
+    released = release_cell(row.hold, is_late) else continue
+    add_row(
+      "holds.csv",
+      "{row.name.name},,{released},,{row.wanted.cell},{row.category?.name else ""}",
+    )
+  }
+}
+
+table release_cell(hold: Hold, is_late: Bool) -> Str? {
+  :released                | false => "2027-01-06"
+  :before_proposal         | false => ""
+  :released_by_placeholder | false => "1970-01-01"
+  :after_approval          | true  => ""
+  _                        | _     => none
+}
+
+fn write_register(contracts: [Modeled], wide: [Wide] = []) {
+  // So that there's always a batch, and every counterparty is a known one.
+  set_up_wide(
+    "SPARE,spare,property,,,2010-01-01,Spare\nKNOWN,known,property,,,2090-01-01,Acme L Beta"
+  )
+  add_row("retention.csv", "services,7 years")
   add_files(["spare/1"])
   for at, contract in reverse contracts {
-    parent = if contract.parent is some(above) { "C{above}" } else { "" }
-    add_row("contracts.csv", "C{at},c{at}/own,sales,{parent},,{contract.case.ends}")
+    add_contract(at, contract, contract.party.written)
     if contract.case.amendment != "" {
       add_row("amendments.csv", "C{at},{contract.case.amendment}")
     }
 
-    if contract.hold is :released { add_row("holds.csv", "H,C{at},2027-01-06,") }
-    if contract.hold is :before_proposal { add_row("holds.csv", "H,C{at},,") }
-    if contract.hold is :released_by_placeholder { add_row("holds.csv", "H,C{at},1970-01-01,") }
     add_files(["c{at}/own/1"])
   }
+
+  add_holds(contracts, wide, is_late: false)
 }
 
-fn add_late_holds(contracts: [Modeled]) {
+fn add_late_rows(contracts: [Modeled], wide: [Wide] = []) {
+  add_holds(contracts, wide, is_late: true)
   for at, contract in contracts {
-    if contract.hold is :after_approval { add_row("holds.csv", "H,C{at},,") }
+    if contract.party.added is some(counterparty) { add_contract(at, contract, counterparty) }
   }
 }
 
-test "exactly the right folders go, and each overdue-looking one that stays is explained" (
-  draws: Draws,
-) with scenarios {
-  contracts = contracts_of(draws)
+fn expect_exact_run(contracts: [Modeled], wide: [Wide]) {
   scenarios.run(main.main, autostart: false, () => {
-    write_register(contracts)
+    write_register(contracts, wide)
     _ = output_of("propose")
     _ = output_of("approve 1 --by Ann")
-    add_late_holds(contracts)
+    add_late_rows(contracts, wide)
 
     record = run_command("run 1").stdout
     explanations =
       record.cut_text("In the batch, but not destroyed").1 else panic("a record has that")
     var destroyed: List<Text> = ["spare", "spare/1"]
     for at, contract in contracts {
-      stays = must_stay(contracts, at)
+      stays = must_stay(contracts, wide, at)
       expect has_file("c{at}/own/1") == stays
       expect explanations.count("\"C{at}\" in ")
         == if stays and contract.case.looks_overdue { 1 } else { 0 }
@@ -97,6 +187,17 @@ test "exactly the right folders go, and each overdue-looking one that stays is e
 
     expect destroyed_in(record) == destroyed.sorted()
   })
+}
+
+test "exactly the right folders go, and each overdue-looking one that stays is explained" (
+  draws: Draws,
+) with scenarios {
+  expect_exact_run(contracts_of(draws), [])
+}
+
+test "that stays so with holds on counterparties and categories" (draws: Draws, wide: WideDraws)
+    with scenarios {
+  expect_exact_run(contracts_of(draws), rows_of(wide))
 }
 
 // What has become of a contract's folder.
@@ -178,7 +279,7 @@ test "exactly the held folders that can't be found are named, at every step" (
       expect warning_from(command) == proposed
     }
 
-    add_late_holds(contracts)
+    add_late_rows(contracts)
     expect warning_from("show 1") == proposed
     recorded = if is_canceled { proposed } else { warning(contracts, places, is_approved: true) }
     expect warning_from(if is_canceled { "cancel 1" } else { "run 1" }) == recorded

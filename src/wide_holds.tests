@@ -1,4 +1,5 @@
 // Holds that are on a counterparty or a category, and not on one contract.
+import sim
 import server/scenarios { run_command }
 import ./main
 import ./office {
@@ -111,5 +112,53 @@ test "a mistyped hold is named by its line" with scenarios {
   with_register("A,a,sales,,,2010-01-01,Acme\nX,x,sales,,,2010-01-01,", holds, () => {
     add_files(["a/1", "x/1"])
     expect refusal_of(each("propose", "review")).contains("holds.csv line {line}: ")
+  })
+}
+
+// Each of these rows brings B under a hold on a counterparty or a category.
+table LateRow              | file_name: Str  | row: Str {
+  on_its_counterparty      | "holds.csv"     | "H2,,,,beta,"
+  on_its_category          | "holds.csv"     | "H2,,,,,property"
+  its_new_counterparty     | "contracts.csv" | "B,b,property,P,,2010-01-01,Acme"
+  its_parents_counterparty | "contracts.csv" | "P,p,sales,,,2090-01-01,Acme"
+}
+
+const last_operation = 400
+
+test "a hold or a counterparty that's saved during the run stops it at the next file"
+    with scenarios {
+  set_time_limit(300s)
+  (late, operation) = (each(LateRow.all), each(1..=last_operation))
+  contracts = """
+    A,a,sales,,,2090-01-01,Acme
+    P,p,sales,,,2090-01-01,Beta
+    B,b,property,P,,2010-01-01,
+    """
+
+  files: List<Text> = ["b/1", "b/2", "b/3"]
+  with_register(contracts, "H1,,,,acme,", () => {
+    add_files(files.map(path => path[..]))
+    approve_batch()
+    (result, held) = sim.pause_at_file_operation(
+      operation,
+      1m,
+      () => run_command("run 1"),
+      _ => {
+        add_row(late.file_name, late.row)
+        files.filter(path => has_file(path))
+      },
+    )
+
+    if operation == last_operation { expect held is none }  // So no operation is left out.
+
+    // Only a removal that had already passed its check can still happen.
+    there = held else []
+    expect there.count(path => not has_file(path)) <= 1
+    if there.size > 1 {
+      expect result.exit_code == 1 and result.stdout.contains(`"B" in "b": it's under hold`)
+    }
+
+    expect destroyed_in(result.stdout).filter(path => path != "b")
+      == files.filter(path => not has_file(path))
   })
 }
