@@ -4,6 +4,7 @@ import system
 import time { Date }
 import zone
 import ./archive
+import ./coverage
 import ./display { quoted }
 import ./disposal
 import ./journal { Journal }
@@ -39,6 +40,14 @@ fn read_schedule(places: Places, top: io.Folder) -> Schedule {
 pub fn review(places: Places) -> Text {
   top = io.Folder.open_to_read(places.archive)
   survey.review(read_schedule(places, top), top)
+}
+
+// It takes no lock, so it works during a run.
+pub fn holds(places: Places) -> Text {
+  claim never uses files except [files.read]
+
+  top = io.Folder.open_to_read(places.archive)
+  coverage.report(read_schedule(places, top), top)
 }
 
 // Otherwise a disposal could take the register or the records with it.

@@ -47,6 +47,7 @@ data Options {
 
 type Command =
   | review  // show each folder's disposal date, and why overdue-looking ones are kept
+  | holds  // list the contracts that each hold covers, and what has become of their folders
   | propose  // save the folders that are due as a batch, for approval
   | show(batch: BatchNumber)  // print a batch or its record, with every file
   | approve(batch: BatchNumber, Approver)  // allow a batch to be destroyed
@@ -75,6 +76,7 @@ fn run(options: Options) -> u8 {
   var exit_code: u8 = 0
   io.write_stdout(match options.command {
     :review => commands.review(places)
+    :holds => commands.holds(places)
     :propose => commands.propose(places)
     :show(batch) => commands.show(places, batch)
     :approve(batch, approver) => commands.approve(places, batch, approver.by)

@@ -227,6 +227,14 @@ fn arrange(at: Int, whereabouts: Whereabouts) {
   }
 }
 
+fn arrange_all(places: [Whereabouts]) {
+  main_host().run_function(() => {
+    for at, place in places {
+      arrange(at, place) catch e { panic("{e}") }
+    }
+  })
+}
+
 fn replace_by_file(path: Path) {
   io.remove_tree(path)
   io.save(path, "")
@@ -268,12 +276,7 @@ test "exactly the held folders that can't be found are named, at every step" (
   (contracts, places) = (contracts_of(draws), drawn_places[..draws.size])
   scenarios.run(main.main, autostart: false, () => {
     write_register(contracts)
-    main_host().run_function(() => {
-      for at, place in places {
-        arrange(at, place) catch e { panic("{e}") }
-      }
-    })
-
+    arrange_all(places)
     proposed = warning(contracts, places, is_approved: false)
     for command in ["review", "propose", "approve 1 --by Ann"] {
       expect warning_from(command) == proposed
@@ -284,5 +287,60 @@ test "exactly the held folders that can't be found are named, at every step" (
     recorded = if is_canceled { proposed } else { warning(contracts, places, is_approved: true) }
     expect warning_from(if is_canceled { "cancel 1" } else { "run 1" }) == recorded
     expect warning_from("show 1") == recorded
+  })
+}
+
+fn Hold.begins(self, is_late: Bool) -> Bool {
+  @is_in_force() and (self is :after_approval) == is_late
+}
+
+// The names of the holds in force, in the order in which `add_holds` writes them.
+fn names_in_force(contracts: [Modeled], wide: [Wide]) -> List<Text> {
+  var names = List<Text>()
+  for is_late in [false, true] {
+    if contracts.any(contract => contract.hold.begins(is_late)) { names.push_unique("H") }
+    for row in wide {
+      if row.hold.begins(is_late) { names.push_unique(row.name.name) }
+    }
+  }
+
+  names
+}
+
+fn holds_report(contracts: [Modeled], wide: [Wide], places: [Whereabouts]) -> Text {
+  names = names_in_force(contracts, wide)
+  var report = "Holds in force: {names.size}\n"
+  for name in names {
+    rows = wide.filter(row => row.name.name == name and row.hold.is_in_force())
+    var lines = List<Text>()
+    if rows.any(row => row.category is none) {
+      lines.push(`  "KNOWN" in "known": not found` + "\n")
+    }
+
+    for at, place in reverse places {
+      if (name == "H" and is_held(contracts, at)) or rows.any(row => row.covers(contracts, at)) {
+        lines.push(
+          "  \"C{at}\" in \"c{at}/own\": {if place.is_found { "" } else { "not " }}found\n"
+        )
+      }
+    }
+
+    report.add("\nHold \"{name}\" covers ({lines.size}):\n{lines.join("")}")
+  }
+
+  report
+}
+
+test "`holds` lists exactly the contracts that each hold covers" (
+  draws: Draws,
+  drawn_wide: WideDraws,
+  drawn_places: [Whereabouts; 8],
+) with scenarios {
+  (contracts, wide, places) = (contracts_of(draws), rows_of(drawn_wide), drawn_places[..draws.size])
+  scenarios.run(main.main, autostart: false, () => {
+    write_register(contracts, wide)
+    add_late_rows(contracts, wide)
+    arrange_all(places)
+    expect output_of("holds") == holds_report(contracts, wide, places)
   })
 }

@@ -1,0 +1,53 @@
+// What each hold covers, and what has become of it.
+import io
+import ./archive
+import ./display { quoted }
+import ./schedule { Schedule }
+import ./survey { section, title }
+
+// Each hold in force, by its name and in the order of holds.csv, with the positions of the
+// contracts that it covers, in the order of contracts.csv.
+pub fn covered(schedule: Schedule) -> Map<Text, List<Size>> {
+  var covered = Map<Text, List<Size>>()
+  for hold in schedule.register.holds {
+    if hold.is_in_force(schedule.today) { covered[hold.id] = [] }
+  }
+
+  contracts = schedule.register.contracts
+  names = holds_over_each(schedule)
+  for at in List.filled_by(contracts.size, at => at).sorted_by(at => contracts[at].order) {
+    for name in names[at] { covered.get_or_insert(name, []).push(at) }
+  }
+
+  covered
+}
+
+// For each contract, finds the names of the holds that are on it or on an agreement above it.
+fn holds_over_each(schedule: Schedule) -> List<Set<Str>> {
+  var all = List<Set<Str>>()
+  for at, parent in schedule.register.family.parents {
+    var names = if parent is some(above) { copy all[above] } else { Set<Str>() }
+    for row in schedule.holds_on[at] { names.add(schedule.register.holds[row].id) }
+    all.push(names)
+  }
+
+  all
+}
+
+pub fn report(schedule: Schedule, top: io.Folder) -> Text {
+  var lines = Map<Size, Text>()
+  for at, contract in schedule.register.contracts {
+    if schedule.reasons[at] is not some(:held(_)) { continue }
+    state = if archive.can_find_folder(top, contract) { "found" } else { "not found" }
+    lines[at] = "{title(contract.id, contract.folder)}: {state}"
+  }
+
+  holds = covered(schedule)
+  var text = "Holds in force: {holds.size.with_commas()}\n"
+  for name, positions in holds {
+    listed = positions.map(at => Text(lines.get(at) else panic("a covered contract is held")))
+    text.add(section("Hold {quoted(name)} covers", listed))
+  }
+
+  text
+}
