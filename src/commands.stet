@@ -47,7 +47,7 @@ pub fn holds(places: Places) -> Text {
   claim never uses files except [files.read]
 
   top = io.Folder.open_to_read(places.archive)
-  coverage.report(read_schedule(places, top), top)
+  coverage.report(read_schedule(places, top), top, places.records)
 }
 
 // Otherwise a disposal could take the register or the records with it.

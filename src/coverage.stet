@@ -2,6 +2,7 @@
 import io
 import ./archive
 import ./display { quoted }
+import ./history
 import ./schedule { Schedule }
 import ./survey { section, title }
 
@@ -34,12 +35,19 @@ fn holds_over_each(schedule: Schedule) -> List<Set<Str>> {
   all
 }
 
-pub fn report(schedule: Schedule, top: io.Folder) -> Text {
+pub fn report(schedule: Schedule, top: io.Folder, records: Path) -> Text {
   var lines = Map<Size, Text>()
   for at, contract in schedule.register.contracts {
     if schedule.reasons[at] is not some(:held(_)) { continue }
     state = if archive.can_find_folder(top, contract) { "found" } else { "not found" }
     lines[at] = "{title(contract.id, contract.folder)}: {state}"
+  }
+
+  // A run saves its plan before it removes anything. So if the records are read last, a folder that
+  // a run is destroying now can't look lost.
+  notes = history.notes(records)
+  for at, edit line in lines {
+    if notes.get(schedule.register.contracts[at].id) is some(note) { line.add(note) }
   }
 
   holds = covered(schedule)

@@ -23,7 +23,7 @@ pub data Destruction { item: Item, started: Signature, finished: Signature, was_
 // The folder itself is the last thing to go.
 pub fn Destruction.is_whole(self) -> Bool { @item.entries.first()?.path == @item.folder }
 
-type Removal = planned(Plan) | done(Destruction)
+pub type Removal = planned(Plan) | done(Destruction)
 Removal is Json { is_saved = true }
 
 pub type Journal { folder: Path, count: Int }
@@ -65,10 +65,18 @@ pub fn Journal.finish(self, take destruction: Destruction) {
   io.save(@path_of(@count), json.encode(Removal.done(destruction)))
 }
 
-pub fn Journal.destructions(self) -> List<Destruction> {
+pub fn Journal.removals(self) -> List<Removal> {
+  var all = List<Removal>()
+  for number in 1..=@count { all.push(@load(number)) }
+  all
+}
+
+pub fn Journal.destructions(self) -> List<Destruction> { destructions_in(@removals()) }
+
+pub fn destructions_in(take removals: List<Removal>) -> List<Destruction> {
   var all = List<Destruction>()
-  for number in 1..=@count {
-    if take @load(number) is :done(destruction) { all.push(destruction) }
+  for removal in take removals {
+    if take removal is :done(destruction) { all.push(destruction) }
   }
 
   all

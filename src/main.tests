@@ -154,7 +154,7 @@ test "a record isn't replaced by one that leaves out a lost removal" with scenar
   with_approved_batch(() => {
     record = output_of("run 1")
     remove_file("records/batch-1/removals/3.json")
-    expect refusal_of(each("run 1", "show 1")).contains("doesn't match")
+    expect refusal_of(each("run 1", "show 1", "holds")).contains("doesn't match")
     expect read_file("records/batch-1/record.txt") == record
   })
 }
@@ -176,7 +176,7 @@ test "damage to any file of a closed batch can't change its record or reopen it"
       :cut_short => write_file(path, saved.first_bytes(saved.size / 2))
     }
 
-    _ = refusal_of(each("show 1", "run 1", "cancel 1", "approve 1 --by Bo"))
+    _ = refusal_of(each("show 1", "run 1", "cancel 1", "approve 1 --by Bo", "holds"))
     expect read_file("records/batch-1/record.txt") == record and has_file("msa/order/1")
   })
 }
@@ -195,7 +195,7 @@ test "a record that's lost is written again, and one that's altered is noticed" 
   with_approved_batch(() => {
     record = output_of("run 1")
     write_file("records/batch-1/record.txt", record.replace("Ann", "Bo"))
-    expect refusal_of(each("run 1", "show 1")).contains("doesn't match")
+    expect refusal_of(each("run 1", "show 1", "holds")).contains("doesn't match")
 
     remove_file("records/batch-1/record.txt")
     expect output_of("run 1") == record and read_file("records/batch-1/record.txt") == record

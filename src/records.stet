@@ -87,16 +87,40 @@ fn load_if_saved<T: Json + Owned>(path: Path) -> T? {
   decode<T>(path, bytes)
 }
 
-// A batch's folder may be empty, if a crash came before its proposal was saved.
-fn batch_numbers(records: Path) -> List<BatchNumber> {
-  var numbers = List<BatchNumber>()
-  for name in io.list_names(records) {
-    number =
-      BatchNumber.of(name.strip_prefix("batch-")?.parse_digits(10) else continue) else continue
-    if io.exists("{batch_folder(records, number)}/proposal.json") { numbers.push(number) }
-  }
+fn folder_numbers(records: Path) -> List<BatchNumber> {
+  var numbers = io.list_names(records)
+    .filter_map(name => BatchNumber.of(try name.strip_prefix("batch-")?.parse_digits(10)))
+  numbers.sort()
+  numbers.dedup()  // A stray batch-01 has the same number as batch-1.
+  numbers
+}
 
-  numbers.sorted()
+// A batch's folder may be empty, if a crash came before its proposal was saved.
+fn has_proposal(records: Path, number: BatchNumber) -> Bool {
+  io.exists("{batch_folder(records, number)}/proposal.json")
+}
+
+fn batch_numbers(records: Path) -> List<BatchNumber> {
+  folder_numbers(records).filter(number => has_proposal(records, number))
+}
+
+const later_names: [Str] = ["approval.json", "removals", "closing.json", "record.txt"]
+
+// Every batch, oldest first. It refuses to pass over one that has lost its proposal, since that may
+// have destroyed something.
+pub fn all_batches(records: Path) -> List<BatchNumber> {
+  if not io.exists(records) { return [] }
+  folder_numbers(records).filter(number => {
+    // These are saved after the proposal, so they're looked for first, in case it's being saved
+    // now.
+    has_more = later_names.any(name => io.exists("{batch_folder(records, number)}/{name}"))
+    if has_proposal(records, number) { return true }
+    if has_more {
+      fail Refusal { message: "batch {number} is damaged: its proposal.json is missing" }
+    }
+
+    false
+  })
 }
 
 // The batches that may have begun to be destroyed, and aren't closed.
