@@ -3,7 +3,8 @@ import file_details
 import io
 import sim
 import server/scenarios {
-  check_concurrent, kill, main_host, start_command, power_loss, run_command, write_file,
+  check_concurrent, kill, main_host, start_command, power_loss, read_file, remove_file, run_command,
+  write_file,
 }
 import ./main
 import ./office {
@@ -341,5 +342,88 @@ test "two runs at once destroy and record each thing once" with scenarios {
 
     expect_exact(run_command("run 1").stdout + run_command("run 2").stdout)
     expect not files.any(path => has_file(path))
+  })
+}
+
+// Makes a copy of the register in which all is on hold. The run doesn't see that, and so goes on
+// destroying what `holds` lists.
+fn copy_register_with_hold() {
+  for name in ["retention.csv", "contracts.csv", "amendments.csv"] {
+    write_file("copy/{name}", read_file("register/{name}") else panic("the register is set up"))
+  }
+
+  write_file("copy/holds.csv", "hold,contract,released,reason,category\nH1,,,,sales\n")
+}
+
+// What the report says about this folder.
+fn state_in(report: Str, folder: Str) -> Text {
+  rest = report.cut_text(" in \"{folder}\": ").1 else panic("the hold covers it")
+  rest.cut('\n').0
+}
+
+// The report agrees with what `show` prints, and with what's on the disk.
+fn expect_holds_as_recorded() {
+  (report, shown) = (output_of("--register copy holds"), output_of("show 1"))
+  under_way = shown.cut_text("Begun, and perhaps partly destroyed").1 else ""
+  for folder in folders {
+    note = if under_way.contains(" in \"{folder}\"") {
+      ", perhaps destroyed in batch 1"
+    } else if shown.starts_with("Batch 1 is approved.") {
+      ""
+    } else if destroyed_in(shown).has(folder) {
+      ", destroyed in batch 1"
+    } else if shown.contains(" in \"{folder}\": IN PART") {
+      ", destroyed in part in batch 1"
+    } else {
+      ""
+    }
+
+    expect state_in(report, folder)
+      == (if mode_of(folder) is none { "not found" } else { "found" }) + note
+    if note.is_empty() {
+      expect files.all(path => path.cut_last('/').0 != folder or has_file(path))
+    }
+  }
+}
+
+test "`holds` agrees with the records at every step of a run" with scenarios {
+  set_time_limit(300s)
+  with_read_only_batch(() => {
+    copy_register_with_hold()
+    expect run_with(expect_holds_as_recorded).exit_code == 0
+  })
+}
+
+test "`holds` agrees with the records after a crash, and once the batch is closed" with scenarios {
+  set_time_limit(300s)
+  with_read_only_batch(() => {
+    copy_register_with_hold()
+    _ = run_with(kill)
+    expect_holds_as_recorded()
+    _ = run_command(each("cancel 1", "run 1"))
+    expect_holds_as_recorded()
+  })
+}
+
+test "a run that ends while `holds` is at work doesn't make a folder look lost" with scenarios {
+  set_time_limit(300s)
+  (has_crashed, operation) = (each(false, true), each(1..=150))
+  with_read_only_batch(() => {
+    copy_register_with_hold()
+    if has_crashed {
+      crash_in_a_folder()
+      remove_file("archive/lease/1")  // As if the crash had come just after this went.
+    }
+
+    (report, record) = sim.pause_at_file_operation(
+      operation,
+      1m,
+      () => output_of("--register copy holds"),
+      _ => output_of("run 1"),
+    )
+
+    if operation == 150 { expect record is none }  // So no operation is left out.
+    for folder in folders { expect state_in(report, folder) != "not found" }
+    if has_crashed { expect state_in(report, "lease").ends_with(" in batch 1") }
   })
 }
