@@ -9,30 +9,113 @@ import ./survey { section, title }
 // Each hold in force, by its name and in the order of holds.csv, with the positions of the
 // contracts that it covers, in the order of contracts.csv.
 pub fn covered(schedule: Schedule) -> Map<Text, List<Size>> {
+  claim every name: Text { result.has(name) == is_in_force(schedule, name) }
+  claim every name, positions in result {
+    every at: Size { positions.has(at) == covers(schedule, name, at) }
+  }
+
   var covered = Map<Text, List<Size>>()
   for hold in schedule.register.holds {
+    invariant every _, positions in covered { positions.is_empty() }
+
     if hold.is_in_force(schedule.today) { covered[hold.id] = [] }
   }
 
   contracts = schedule.register.contracts
   names = holds_over_each(schedule)
-  for at in List.filled_by(contracts.size, at => at).sorted_by(at => contracts[at].order) {
-    for name in names[at] { covered.get_or_insert(name, []).push(at) }
+  in_order = List.filled_by(contracts.size, at => at).sorted_by(at => contracts[at].order)
+  prove every at: Size { in_order.has(at) == (at < contracts.size) }
+  for step, at in in_order {
+    invariant every name: Text { covered.has(name) == is_in_force(schedule, name) }
+    invariant every name, positions in covered {
+      every listed: Size {
+        positions.has(listed) == (in_order[..step].has(listed) and covers(schedule, name, listed))
+      }
+    }
+
+    add_to_each(edit covered, names[at], at)
   }
 
   covered
 }
 
+fn add_to_each(edit covered: Map<Text, List<Size>>, names: Set<Str>, at: Size) {
+  claim every name: Text { covered.has(name) == (old covered).has(name) }
+  claim every name, positions in covered {
+    (old covered).get(name) is some(before)
+      and positions == if names.has(name) { before + [at] } else { before }
+  }
+
+  for name in names {
+    invariant every other: Text { covered.has(other) == (old covered).has(other) }
+    invariant every other, positions in covered {
+      (old covered).get(other) is some(before)
+        and positions
+          == if names.has(other) and not _rest.has(other) { before + [at] } else { before }
+    }
+
+    edit positions = covered.get(name) else panic("a hold that's on a contract is in force")
+    positions.push(at)
+  }
+}
+
+spec fn is_in_force(schedule: Schedule, name: Str) -> Bool {
+  any hold in schedule.register.holds { hold.id == name and hold.is_in_force(schedule.today) }
+}
+
+// Whether a row in force with this name is on the contract, or on an agreement above it.
+spec fn covers(schedule: Schedule, name: Str, at: Int) -> Bool {
+  opaque
+  at < schedule.register.contracts.size and any above in 0..schedule.register.contracts.size {
+    schedule.register.family.is_within(at, above) and is_on(schedule, name, above)
+  }
+}
+
+spec fn is_on(schedule: Schedule, name: Str, at: Int) -> Bool {
+  opaque
+  any hold in schedule.register.holds {
+    hold.id == name and hold.is_in_force(schedule.today) and schedule.register.is_on(hold, at)
+  }
+}
+
+proof fn covers_by_parent(schedule: Schedule, name: Str, at: Size) {
+  require at < schedule.register.contracts.size
+  claim covers(schedule, name, at)
+    == (is_on(schedule, name, at)
+      or (schedule.register.family.parents[at] is some(parent) and covers(schedule, name, parent)))
+}
+
 // For each contract, finds the names of the holds that are on it or on an agreement above it.
 fn holds_over_each(schedule: Schedule) -> List<Set<Str>> {
+  claim result.size == schedule.register.contracts.size
+  claim every at, names in result {
+    every name: Text { names.has(name) == covers(schedule, name, at) }
+  }
+
   var all = List<Set<Str>>()
   for at, parent in schedule.register.family.parents {
-    var names = if parent is some(above) { copy all[above] } else { Set<Str>() }
-    for row in schedule.holds_on[at] { names.add(schedule.register.holds[row].id) }
+    invariant all.size == at and every done, names in all {
+      every name: Text { names.has(name) == covers(schedule, name, done) }
+    }
+
+    var names = holds_on(schedule, at)
+    if parent is some(above) { names.add_all(all[above]) }
+    prove every name: Text { names.has(name) == covers(schedule, name, at) } by {
+      covers_by_parent(schedule, name, at)
+    }
+
     all.push(names)
   }
 
   all
+}
+
+fn holds_on(schedule: Schedule, at: Size) -> Set<Str> {
+  require at < schedule.holds_on.size
+  claim every name: Text { result.has(name) == is_on(schedule, name, at) }
+
+  prove schedule.register.are_holds_on(schedule.holds_on[at], at, schedule.today)
+  Set.of(schedule.holds_on[at].map(row => schedule.register.holds[row].id[..]))
 }
 
 pub fn report(schedule: Schedule, top: io.Folder, records: Path) -> Text {

@@ -54,6 +54,17 @@ pub fn Family.marked_above(self, marks: [Bool]) -> List<Size?> {
     }
   }
 
+  // A marked contract finds itself, and any other finds what its parent does.
+  claim every low, parent in @parents {
+    if marks[low] {
+      result[low] == low
+    } else if parent is some(above) {
+      result[low] == result[above]
+    } else {
+      result[low] is none
+    }
+  }
+
   var found = List<Size?>()
   for at, parent in @parents {
     found.push(if marks[at] { at } else if parent is some(above) { found[above] } else { none })

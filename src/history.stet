@@ -32,8 +32,12 @@ pub fn notes(folder: Path) -> Map<Text, Text> {
 
 // Leaves out a contract that lost nothing.
 fn fates(removals: [Removal]) -> Map<Text, Fate> {
+  claim every contract: Text { result.get(contract) == fate_of(contract, removals) }
+
   var fates = Map<Text, Fate>()
-  for removal in removals {
+  for at, removal in removals {
+    invariant every contract: Text { fates.get(contract) == fate_of(contract, removals[..at]) }
+
     (contract, fate) = match removal {
       :planned(plan) => (plan.item.contract[..], Fate.unknown)
       :done(done) if done.is_whole() => (done.item.contract[..], Fate.whole)
@@ -46,4 +50,24 @@ fn fates(removals: [Removal]) -> Map<Text, Fate> {
   }
 
   fates
+}
+
+spec fn fate_of(contract: Str, removals: [Removal]) -> Fate? {
+  if any removal in removals { removal is :planned(plan) and plan.item.contract == contract } {
+    return :unknown
+  }
+
+  if any removal in removals {
+    removal is :done(done) and done.item.contract == contract and done.is_whole()
+  } {
+    return :whole
+  }
+
+  if any removal in removals {
+    removal is :done(done) and done.item.contract == contract and not done.item.entries.is_empty()
+  } {
+    return :in_part
+  }
+
+  none
 }

@@ -68,6 +68,14 @@ pub fn parse(sheets: Sheets) -> Register {
     }
   }
 
+  // No contract gets a counterparty that isn't its own, as that could take it out of a hold.
+  claim if succeeds {
+    any rows<ContractRow>(_, text) returned lines {
+      text == sheets.contracts
+        and every contract in result.contracts { has_own_counterparties(contract, lines) }
+    }
+  }
+
   claim if succeeds {
     any rows<AmendmentRow>(_, text) returned lines {
       text == sheets.amendments and every line in lines {
@@ -113,6 +121,7 @@ pub fn parse(sheets: Sheets) -> Register {
   contracts = rows<ContractRow>(:contracts, sheets.contracts)
   for at, (place, row) in contracts {
     invariant reader.has_periods(periods) and reader.has_contracts(contracts[..at])
+    invariant reader.has_own_counterparties(contracts)
 
     reader.add_contract(place, row)
   }
@@ -120,7 +129,7 @@ pub fn parse(sheets: Sheets) -> Register {
   amendments = rows<AmendmentRow>(:amendments, sheets.amendments)
   for at, (place, row) in amendments {
     invariant reader.has_periods(periods) and reader.has_contracts(contracts)
-    invariant reader.has_amendments(amendments[..at])
+    invariant reader.has_own_counterparties(contracts) and reader.has_amendments(amendments[..at])
 
     reader.add_amendment(place, row)
   }
@@ -128,6 +137,7 @@ pub fn parse(sheets: Sheets) -> Register {
   holds = rows<HoldRow>(:holds, sheets.holds)
   for at, (place, row) in holds {
     invariant reader.has_periods(periods) and reader.has_contracts(contracts)
+    invariant reader.has_own_counterparties(contracts)
     invariant reader.has_amendments(amendments) and reader.has_holds(holds[..at])
 
     reader.add_hold(place, row)
@@ -165,6 +175,14 @@ spec fn has_details(contract: Contract, row: ContractRow) -> Bool {
     }
 }
 
+spec fn has_own_counterparties(contract: Contract, lines: [(Text, ContractRow)]) -> Bool {
+  every name in contract.counterparties {
+    any line in lines {
+      line.1.contract == contract.id and counterparty_in(line.1.counterparty) == name
+    }
+  }
+}
+
 spec fn has_parent(contracts: [Contract], family: Family, at: Int, parent: Str) -> Bool {
   parent.is_empty()
     or (family.parents.get(at) is some(some(above)) and contracts.get(above)?.id == parent)
@@ -196,6 +214,10 @@ spec fn has_period(retention: Retention?, category: Str, lines: [(Text, Retentio
   every line in lines {
     if line.1.category == category { retention == period_of(line.1) }
   }
+}
+
+spec fn Reader.has_own_counterparties(self, lines: [(Text, ContractRow)]) -> Bool {
+  every _, draft in @drafts { has_own_counterparties(draft.contract, lines) }
 }
 
 // These four say that the reader has taken in each of the lines, unless it has found a mistake.

@@ -42,57 +42,176 @@ pub fn Hold.is_in_force(self, today: Date) -> Bool {
 
 // Whether the hold is on this very contract, and not just on an agreement above it.
 pub spec fn Register.is_on(self, hold: Hold, at: Int) -> Bool {
-  contract = @contracts.get(at) else return false
   match hold.scope {
-    :named(id) => contract.id == id
-    :matching(filter) => (if filter.category is some(category) { contract.category == category })
-      and if filter.counterparty is some(name) { @may_be_with(at, name) }
+    :named(id) => @contracts.get(at)?.id == id
+    :matching(filter) => @is_match(filter, at)
   }
 }
 
-// A contract with no counterparty takes its parent's, and with no parent it could be anyone's.
+spec fn Register.is_match(self, filter: Filter, at: Int) -> Bool {
+  contract = @contracts.get(at) else return false
+  (if filter.category is some(category) { contract.category == category })
+    and if filter.counterparty is some(name) { @may_be_with(at, name) }
+}
+
+// A contract that has no counterparty, and takes none from above, could be anyone's.
 spec fn Register.may_be_with(self, at: Int, name: Str) -> Bool {
+  source = @counterparty_source(at) else return true
+  @contracts.get(source) is some(contract)
+    and any written in contract.counterparties { written.contains(name) }
+}
+
+// The contract itself if it has a counterparty, or else the nearest agreement above it that does.
+spec fn Register.counterparty_source(self, at: Int) -> Int? {
   decreases max(at, 0)
 
-  contract = @contracts.get(at) else return false
-  if not contract.counterparties.is_empty() {
-    return any written in contract.counterparties { written.contains(name) }
+  if @contracts.get(at) is some(contract) and not contract.counterparties.is_empty() { return at }
+  some(some(parent)) = @family.parents.get(at) else return none
+  if parent < at { @counterparty_source(parent) } else { none }
+}
+
+spec fn Register.are_sources(self, sources: [Size?]) -> Bool {
+  sources.size == @contracts.size and every at, source in sources { @is_source(source, at) }
+}
+
+spec fn Register.is_source(self, source: Size?, at: Int) -> Bool {
+  match source {
+    some(above) => above < @contracts.size and @counterparty_source(at) == above
+    none => @counterparty_source(at) is none
+  }
+}
+
+fn Register.counterparty_sources(self) -> List<Size?> {
+  claim @are_sources(result)
+
+  has_own = @contracts.map(contract => not contract.counterparties.is_empty())
+  sources = @family.marked_above(has_own)
+  prove every at, source in sources { @is_source(source, at) } by {
+    @nearest_is_source(sources, at)
   }
 
-  some(some(parent)) = @family.parents.get(at) else return true
-  parent < at and @may_be_with(parent, name)
+  sources
+}
+
+proof fn Register.nearest_is_source(self, sources: [Size?], at: Size) {
+  require at < sources.size, sources.size == @contracts.size
+  require every low, parent in @family.parents {
+    if not @contracts[low].counterparties.is_empty() {
+      sources[low] == low
+    } else if parent is some(above) {
+      sources[low] == sources[above]
+    } else {
+      sources[low] is none
+    }
+  }
+
+  decreases at
+  claim @is_source(sources[at], at)
+
+  if @family.parents[at] is some(parent) { @nearest_is_source(sources, parent) }
 }
 
 pub spec fn Register.is_held(self, at: Int, today: Date) -> Bool {
-  any above in 0..@contracts.size {
-    @family.is_within(at, above)
-      and any hold in @holds { hold.is_in_force(today) and @is_on(hold, above) }
+  any above in 0..@contracts.size { @family.is_within(at, above) and @has_hold(above, today) }
+}
+
+spec fn Register.has_hold(self, at: Int, today: Date) -> Bool {
+  opaque
+  any hold in @holds { hold.is_in_force(today) and @is_on(hold, at) }
+}
+
+// Whether these are the positions of all the holds in force on the contract, and of no others.
+pub spec fn Register.are_holds_on(self, rows: [Size], at: Int, today: Date) -> Bool {
+  opaque
+  (every row in rows { row < @holds.size }) and every row, hold in @holds {
+    rows.has(row) == (hold.is_in_force(today) and @is_on(hold, at))
   }
 }
 
 // For each contract, finds the holds in force that are on it.
 fn Register.holds_on_each(self, counterparty_from: [Size?], today: Date) -> List<List<Size>> {
-  var named = Map<Text, List<Size>>(), filters = List<(Size, Filter)>()
-  for row, hold in @holds {
+  proved require @are_sources(counterparty_from)
+  claim result.size == @contracts.size
+  claim every at, rows in result { @are_holds_on(rows, at, today) }
+
+  index = index_of(@holds, today)
+  List.filled_by(@contracts.size, at => @holds_on(at, counterparty_from[at], index, today))
+}
+
+// The positions of the holds in force: by the contract that they name, or else with their filters.
+data HoldIndex { named: Map<Text, List<Size>> = Map(), filters: List<(Size, Filter)> = [] }
+
+fn index_of(holds: [Hold], today: Date) -> HoldIndex {
+  claim result.is_of(holds, today)
+
+  var index = HoldIndex {}
+  for row, hold in holds {
+    invariant index.is_of(holds[..row], today)
+
     if not hold.is_in_force(today) { continue }
     match hold.scope {
-      :named(id) => named.get_or_insert(id, []).push(row)
-      :matching(filter) => filters.push((row, filter))
+      :named(id) => index.named.get_or_insert(id, []).push(row)
+      :matching(filter) => index.filters.push((row, filter))
     }
   }
 
-  List.filled_by(@contracts.size, at => {
-    contract = @contracts[at]
-    var rows: List<Size> = named.get(contract.id) else []
-    for (row, filter) in filters {
-      if @matches(filter, at, counterparty_from[at]) { rows.push(row) }
+  index
+}
+
+spec fn HoldIndex.is_of(self, holds: [Hold], today: Date) -> Bool {
+  (every id, rows in @named {
+    every row in rows {
+      row < holds.size and holds[row].is_in_force(today) and holds[row].scope == :named(id)
+    }
+  })
+    and (every one in @filters {
+      one.0 < holds.size
+        and holds[one.0].is_in_force(today)
+        and holds[one.0].scope == :matching(one.1)
+    })
+    and every row, hold in holds {
+      if hold.is_in_force(today) {
+        match hold.scope {
+          :named(id) => @named.get(id) is some(rows) and rows.has(row)
+          :matching(_) => any one in @filters { one.0 == row }
+        }
+      }
+    }
+}
+
+fn Register.holds_on(
+  self,
+  at: Size,
+  counterparty_from: Size?,
+  index: HoldIndex,
+  today: Date,
+) -> List<Size> {
+  proved require at < @contracts.size
+    and @is_source(counterparty_from, at)
+    and index.is_of(@holds, today)
+  claim @are_holds_on(result, at, today)
+
+  var rows: List<Size> = index.named.get(@contracts[at].id) else []
+  for step, (row, filter) in index.filters {
+    invariant every found in rows {
+      found < @holds.size and @holds[found].is_in_force(today) and @is_on(@holds[found], at)
     }
 
-    rows.sorted()
-  })
+    invariant every named in index.named.get(@contracts[at].id) else [] { rows.has(named) }
+    invariant every one in index.filters[..step] {
+      if @is_match(one.1, at) { rows.has(one.0) }
+    }
+
+    if @matches(filter, at, counterparty_from) { rows.push(row) }
+  }
+
+  rows.sorted()
 }
 
 fn Register.matches(self, filter: Filter, at: Size, counterparty_from: Size?) -> Bool {
+  proved require at < @contracts.size and @is_source(counterparty_from, at)
+  claim result == @is_match(filter, at)
+
   if filter.category is some(category) and category != @contracts[at].category { return false }
   name = filter.counterparty else return true
   source = counterparty_from else return true
@@ -119,6 +238,8 @@ pub type Schedule {
   pub readonly reasons: List<Reason?>,  // none for each folder that's due
 }
   claim @reasons.size == @register.contracts.size
+  claim @holds_on.size == @register.contracts.size
+  claim every at, rows in @holds_on { @register.are_holds_on(rows, at, @today) }
   // A folder is due exactly when its contract and all those under it have expired and aren't held.
   claim every at, reason in @reasons { (reason is none) == @register.may_go(at, @today) }
   // A hold comes before any other reason.
@@ -127,10 +248,15 @@ pub type Schedule {
 pub fn Schedule.new(take register: Register, today: Date) -> Schedule {
   claim result.register == old register and result.today == today
 
-  has_counterparty = register.contracts.map(contract => not contract.counterparties.is_empty())
-  counterparty_from = register.family.marked_above(has_counterparty)
+  counterparty_from = register.counterparty_sources()
   holds_on = register.holds_on_each(counterparty_from, today)
-  held_by = register.family.marked_above(holds_on.map(rows => not rows.is_empty()))
+  has_hold = holds_on.map(rows => not rows.is_empty())
+  prove every at, is_marked in has_hold { is_marked == register.has_hold(at, today) } by {
+    prove register.are_holds_on(holds_on[at], at, today)
+    prove if is_marked { holds_on[at].has(holds_on[at][0]) }
+  }
+
+  held_by = register.family.marked_above(has_hold)
   is_expired = register.contracts.map(contract => contract.terms.is_expired(today))
   must_stay = List.filled_by(held_by.size, at => held_by[at] is not none or not is_expired[at])
   needed_by = register.family.marked_below(must_stay)
@@ -159,6 +285,16 @@ pub fn Schedule.is_due(self, at: Size) -> Bool {
   claim if result {
     every hold in @register.holds {
       if @register.is_on(hold, at) { not hold.is_in_force(@today) }
+    }
+  }
+
+  // Nor is a contract whose own counterparty is on hold, whatever the agreements above it say.
+  claim every hold in @register.holds {
+    if hold.is_in_force(@today)
+        and hold.scope is :matching(Filter { counterparty: some(name), category: none }) {
+      if @register.contracts[at].counterparties.any(written => written.contains(name)) {
+        not result
+      }
     }
   }
 
