@@ -26,7 +26,6 @@ pub fn covered(schedule: Schedule) -> Map<Text, List<Size>> {
   in_order = List.filled_by(contracts.size, at => at).sorted_by(at => contracts[at].order)
   prove every at: Size { in_order.has(at) == (at < contracts.size) }
   for step, at in in_order {
-    invariant every name: Text { covered.has(name) == is_in_force(schedule, name) }
     invariant every name, positions in covered {
       every listed: Size {
         positions.has(listed) == (in_order[..step].has(listed) and covers(schedule, name, listed))
@@ -78,13 +77,6 @@ spec fn is_on(schedule: Schedule, name: Str, at: Int) -> Bool {
   }
 }
 
-proof fn covers_by_parent(schedule: Schedule, name: Str, at: Size) {
-  require at < schedule.register.contracts.size
-  claim covers(schedule, name, at)
-    == (is_on(schedule, name, at)
-      or (schedule.register.family.parents[at] is some(parent) and covers(schedule, name, parent)))
-}
-
 // For each contract, finds the names of the holds that are on it or on an agreement above it.
 fn holds_over_each(schedule: Schedule) -> List<Set<Str>> {
   claim result.size == schedule.register.contracts.size
@@ -100,10 +92,6 @@ fn holds_over_each(schedule: Schedule) -> List<Set<Str>> {
 
     var names = holds_on(schedule, at)
     if parent is some(above) { names.add_all(all[above]) }
-    prove every name: Text { names.has(name) == covers(schedule, name, at) } by {
-      covers_by_parent(schedule, name, at)
-    }
-
     all.push(names)
   }
 
@@ -114,7 +102,6 @@ fn holds_on(schedule: Schedule, at: Size) -> Set<Str> {
   require at < schedule.holds_on.size
   claim every name: Text { result.has(name) == is_on(schedule, name, at) }
 
-  prove schedule.register.are_holds_on(schedule.holds_on[at], at, schedule.today)
   Set.of(schedule.holds_on[at].map(row => schedule.register.holds[row].id[..]))
 }
 

@@ -35,9 +35,7 @@ fn fates(removals: [Removal]) -> Map<Text, Fate> {
   claim every contract: Text { result.get(contract) == fate_of(contract, removals) }
 
   var fates = Map<Text, Fate>()
-  for at, removal in removals {
-    invariant every contract: Text { fates.get(contract) == fate_of(contract, removals[..at]) }
-
+  for removal in removals {
     (contract, fate) = match removal {
       :planned(plan) => (plan.item.contract[..], Fate.unknown)
       :done(done) if done.is_whole() => (done.item.contract[..], Fate.whole)

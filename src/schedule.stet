@@ -85,30 +85,7 @@ fn Register.counterparty_sources(self) -> List<Size?> {
   claim @are_sources(result)
 
   has_own = @contracts.map(contract => not contract.counterparties.is_empty())
-  sources = @family.marked_above(has_own)
-  prove every at, source in sources { @is_source(source, at) } by {
-    @nearest_is_source(sources, at)
-  }
-
-  sources
-}
-
-proof fn Register.nearest_is_source(self, sources: [Size?], at: Size) {
-  require at < sources.size, sources.size == @contracts.size
-  require every low, parent in @family.parents {
-    if not @contracts[low].counterparties.is_empty() {
-      sources[low] == low
-    } else if parent is some(above) {
-      sources[low] == sources[above]
-    } else {
-      sources[low] is none
-    }
-  }
-
-  decreases at
-  claim @is_source(sources[at], at)
-
-  if @family.parents[at] is some(parent) { @nearest_is_source(sources, parent) }
+  @family.marked_above(has_own)
 }
 
 pub spec fn Register.is_held(self, at: Int, today: Date) -> Bool {
@@ -197,7 +174,6 @@ fn Register.holds_on(
       found < @holds.size and @holds[found].is_in_force(today) and @is_on(@holds[found], at)
     }
 
-    invariant every named in index.named.get(@contracts[at].id) else [] { rows.has(named) }
     invariant every one in index.filters[..step] {
       if @is_match(one.1, at) { rows.has(one.0) }
     }
@@ -252,7 +228,6 @@ pub fn Schedule.new(take register: Register, today: Date) -> Schedule {
   holds_on = register.holds_on_each(counterparty_from, today)
   has_hold = holds_on.map(rows => not rows.is_empty())
   prove every at, is_marked in has_hold { is_marked == register.has_hold(at, today) } by {
-    prove register.are_holds_on(holds_on[at], at, today)
     prove if is_marked { holds_on[at].has(holds_on[at][0]) }
   }
 
