@@ -35,6 +35,7 @@ dispose show 1               # lists every file, with its size and SHA-256
 dispose approve 1 --by Ann
 echo 'H1,ORDER,,Acme dispute' >> register/holds.csv
 dispose run 1                # destroys the lease, and keeps the held order and its parent
+dispose holds                # what each hold covers, and what has become of it
 ```
 
 The record is printed, and saved as `records/batch-1/record.txt`, beside the same facts as JSON.
@@ -57,13 +58,48 @@ your own are ignored.
 | File | Columns |
 |-|-|
 | retention.csv | `category`, and `keep`, such as `7 years`, `18 months` or `permanent` |
-| contracts.csv | `contract`, its `folder` below the archive, `category`, `parent` and `starts` (both may be blank), and the original date on which it `ends` |
+| contracts.csv | `contract`, its `folder` below the archive, `category`, `parent` and `starts` (both may be blank), the original date on which it `ends`, and optionally its `counterparty` |
 | amendments.csv | `contract`, `kind` (`renewal` or `amendment`), `signed`, and the new date on which it `ends`. The one that was signed last counts |
-| holds.csv | `hold`, `contract`, `released` (blank until it is), `reason` |
+| holds.csv | `hold`, `contract`, `released` (blank until it is), `reason`, and optionally `counterparty` and `category` |
 
 Exports often write an empty date as 1900-01-01 or the like. So a date before 1971-01-01 counts as
 blank in `released`, `signed` and both `ends` columns: the hold is in force, or the contract is kept
 with its parents. **A contract that really ended before 1971 is never due.** `starts` may be any date.
+
+## Holds on a counterparty or a category
+A hold's row gives either a `contract`, or a `counterparty`, a `category` or both. It's then a hold on
+each contract that matches all that it gives, including those that are listed later.
+
+```csv
+hold,contract,released,reason,counterparty,category
+H1,,,Acme dispute,acme,
+H2,,,Lease audit,,property
+```
+
+- A category matches exactly. A counterparty matches if the contract's contains it, ignoring case, so
+  `acme` matches `Beta and ACME Ltd`. If a contract has several rows, any may match.
+- **Another spelling needs its own row.** `acme` doesn't match `A.C.M.E.` or a former name, and
+  `Muller` doesn't match `Müller`.
+- A contract with no counterparty takes that of the nearest agreement above it that has one. If none
+  has, it matches every counterparty. Leave it blank if it isn't known, since `n/a` counts as a name.
+- The register is refused if a row, even a released one, gives a contract as well as one of the others,
+  none of the three, a category that isn't in retention.csv, or a counterparty that no contract's contains.
+
+`dispose holds` lists the contracts that each hold in force names or matches, and all those under them.
+Rows with the same name are one hold. It changes nothing, and works during a run.
+
+```
+Holds in force: 1
+
+Hold "H1" covers (3):
+  "MSA" in "acme/msa": found
+  "ORDER" in "acme/order": not found, destroyed in batch 2
+  "NDA" in "acme/nda": not found
+```
+
+Each batch that removed anything under a contract's name adds a note: `destroyed`, `destroyed in part`,
+or `perhaps destroyed` while a removal has no outcome yet. So `not found` with no note means that these
+records don't account for the folder. A damaged batch refuses the command.
 
 NOTES.md has the finer rules.
 
@@ -72,7 +108,11 @@ NOTES.md has the finer rules.
 The register:
 - Once the CSV is split into rows, every hold, end date, amendment, parent and period reaches its
   contract, with the dates that were written. One before 1971 arrives as a blank, except in `starts`.
-- A folder isn't due while there's a hold on its contract, or on an agreement above it.
+- A contract has its category, and just the counterparties that its rows give. A hold has the name,
+  contract, counterparty and category of its row. Ignoring a counterparty's case, and telling that it's
+  blank, are only tested.
+- A folder isn't due while there's a hold on its contract, or on an agreement above it. That includes
+  a hold that matches by category or by counterparty, be that its own, one from above or none.
 - A parent isn't due while any contract under it, at any depth, isn't.
 - A folder isn't due until its whole period has run from its end date as last amended. Renewals alone
   never make it due before its original end date would have.
@@ -83,6 +123,13 @@ The register:
 - The list of kept folders has every overdue-looking contract that the register keeps, if its folder
   is found.
 - The list of holds that weren't found has every held contract, unless a look for its folder succeeded.
+
+`holds`:
+- It finds exactly the holds that are in force, and for each, exactly the contracts that it covers.
+- Given a batch's removals, it calls a folder perhaps destroyed exactly if one of them has no outcome.
+  Otherwise it's destroyed exactly if one was whole, and else destroyed in part exactly if one took
+  anything. Reading the removals, telling that one was whole, and printing the report are only tested.
+- It changes no file.
 
 A run:
 - Each name that's unlinked is that of an entry in an approved batch, with the path and the contents
@@ -111,6 +158,8 @@ A run:
 - Wording and printing the reasons, and listing the kept folders that are due or aren't registered.
 - Looking for a held folder, and that the list of those that weren't found has nothing else, is in
   order, and is saved and printed.
+- That `holds` lists things in order and once each, reads every batch, refuses a damaged one, and
+  agrees with the records during a run and after a crash.
 - That batches and records that an earlier version saved still open, run and match.
 
 The tests put a kill, a signal, a cancel, a second run and an edit to each of the register's files at
@@ -127,6 +176,10 @@ hashed. The program can write only in the archive and the records.
 - A hold protects the folder that the register names. It doesn't protect files that are really in
   another, whether by a misspelling, a move or a link inside the held folder. There's a warning only
   if the named folder can't be found.
+- A hold on a counterparty misses a contract that spells the name another way, with no warning so long
+  as one contract has the hold's spelling.
+- `holds` only knows of the batches in the records folder that it's given. If that folder, or a batch's
+  whole folder, is missing, what was destroyed there is just `not found`.
 - A contract's folder that's a symbolic link isn't seen if it's behind one that this user can't look
   into. One that's made during a run isn't seen until the register next changes.
 - After a crash, files that were moved out of the interrupted folder are recorded as found gone. So
@@ -137,4 +190,6 @@ hashed. The program can write only in the archive and the records.
 - The machine's clock and time zone are trusted.
 
 On a test machine, with 100,000 contracts, proposing 10,000 folders of 20 files took 7 s, and
-destroying them took 70 s.
+destroying them took 70 s. With 200 holds on counterparties, `review`, `propose` and `holds` take about
+1 s. But a contract with no counterparty is listed under every such hold, and its reason names them all.
+With 95,000 of those, all overdue, a report was up to 1.1 GB, and took about 10 s and up to 5 GB of memory.
