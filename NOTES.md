@@ -66,7 +66,8 @@ Parents
 
 The register
 - All four files and their headers have to be there. Names are compared exactly, apart from spaces
-  around them, but two folders that differ only in case count as one.
+  around them, but case doesn't count in a counterparty, and two folders that differ only in case count
+  as one.
 - A doubtful end date keeps only that contract and its parents. But while a hold, an amendment or a
   parent names an unknown contract, nothing is proposed or removed, since it may be a typo for any.
   The same goes for a hold's unknown counterparty or category, even if the hold was released.

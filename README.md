@@ -108,9 +108,9 @@ NOTES.md has the finer rules.
 The register:
 - Once the CSV is split into rows, every hold, end date, amendment, parent and period reaches its
   contract, with the dates that were written. One before 1971 arrives as a blank, except in `starts`.
-- A contract has its category, and just the counterparties that its rows give. A hold has the name,
-  contract, counterparty and category of its row. Ignoring a counterparty's case, and telling that it's
-  blank, are only tested.
+- A contract has just the category, the parent and the counterparties that its rows give. A hold has
+  the name, contract, counterparty and category of its row. Ignoring a counterparty's case, and telling
+  that it's blank, are only tested.
 - A folder isn't due while there's a hold on its contract, or on an agreement above it. That includes
   a hold that matches by category or by counterparty, be that its own, one from above or none.
 - A parent isn't due while any contract under it, at any depth, isn't.

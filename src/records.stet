@@ -111,8 +111,7 @@ const later_names: [Str] = ["approval.json", "removals", "closing.json", "record
 pub fn all_batches(records: Path) -> List<BatchNumber> {
   if not io.exists(records) { return [] }
   folder_numbers(records).filter(number => {
-    // These are saved after the proposal, so they're looked for first, in case it's being saved
-    // now.
+    // These are saved after the proposal, so they're looked for first, in case it's arriving now.
     has_more = later_names.any(name => io.exists("{batch_folder(records, number)}/{name}"))
     if has_proposal(records, number) { return true }
     if has_more {

@@ -51,7 +51,7 @@ type Reader {
   holds: List<Hold> = [],
   mistakes: List<Text> = [],
 }
-  claim every id, draft in @drafts { draft.contract.id == id }
+  claim every id, draft in @drafts { draft.contract.id == id and not id.is_empty() }
 
 pub fn parse(sheets: Sheets) -> Register {
   // No row is lost or altered on the way from its sheet to its contract.
@@ -183,9 +183,10 @@ spec fn has_own_counterparties(contract: Contract, lines: [(Text, ContractRow)])
   }
 }
 
+// A parent that isn't its own could lend a contract a counterparty, and so take it out of a hold.
 spec fn has_parent(contracts: [Contract], family: Family, at: Int, parent: Str) -> Bool {
-  parent.is_empty()
-    or (family.parents.get(at) is some(some(above)) and contracts.get(above)?.id == parent)
+  if parent.is_empty() { return family.parents.get(at) is some(none) }
+  family.parents.get(at) is some(some(above)) and contracts.get(above)?.id == parent
 }
 
 spec fn has_amendment(contract: Contract, row: AmendmentRow) -> Bool {
@@ -460,7 +461,7 @@ spec fn are_parents_listed(drafts: Map<Text, Draft>) -> Bool {
 
 // Keeps the register's order, except that a parent is moved ahead of the contracts under it.
 fn parents_first(drafts: Map<Text, Draft>) -> Register {
-  proved require every id, draft in drafts { draft.contract.id == id }
+  proved require every id, draft in drafts { draft.contract.id == id and not id.is_empty() }
   proved require are_parents_listed(drafts)
   claim if succeeds {
     are_from(drafts, result.contracts, result.family)
