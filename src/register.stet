@@ -218,7 +218,16 @@ spec fn has_period(retention: Retention?, category: Str, lines: [(Text, Retentio
 }
 
 spec fn Reader.has_own_counterparties(self, lines: [(Text, ContractRow)]) -> Bool {
+  opaque
   every _, draft in @drafts { has_own_counterparties(draft.contract, lines) }
+}
+
+spec fn Reader.has_contract(self, row: ContractRow) -> Bool {
+  opaque
+  not @mistakes.is_empty()
+    or (@drafts.get(row.contract) is some(draft)
+      and has_details(draft.contract, row)
+      and draft.parent == row.parent)
 }
 
 // These four say that the reader has taken in each of the lines, unless it has found a mistake.
@@ -234,11 +243,7 @@ spec fn Reader.has_periods(self, lines: [(Text, RetentionRow)]) -> Bool {
 }
 
 spec fn Reader.has_contracts(self, lines: [(Text, ContractRow)]) -> Bool {
-  not @mistakes.is_empty() or every line in lines {
-    @drafts.get(line.1.contract) is some(draft)
-      and has_details(draft.contract, line.1)
-      and draft.parent == line.1.parent
-  }
+  every line in lines { @has_contract(line.1) }
 }
 
 spec fn Reader.has_amendments(self, lines: [(Text, AmendmentRow)]) -> Bool {
@@ -346,6 +351,11 @@ fn is_below_archive(folder: Str) -> Bool {
 }
 
 fn Reader.add_contract(edit self, place: Str, row: ContractRow) {
+  claim @has_contract(row)
+  claim every earlier: ContractRow {
+    if (old self).has_contract(earlier) { @has_contract(earlier) }
+  }
+
   if row.contract.is_empty() { return @refuse(place, "the contract is blank") }
   folder = row.folder.trim_suffix("/")
   if not is_below_archive(folder) {
@@ -391,6 +401,14 @@ fn not_listed(id: Str) -> Text { "{quoted(id)} isn't in contracts.csv" }
 fn kind_of(row: AmendmentRow) -> AmendmentKind? { AmendmentKind.from_name(row.kind.lower_ascii()) }
 
 fn Reader.add_amendment(edit self, place: Str, row: AmendmentRow) {
+  claim every earlier: ContractRow {
+    if (old self).has_contract(earlier) { @has_contract(earlier) }
+  }
+
+  claim every lines: List<(Text, ContractRow)> {
+    if (old self).has_own_counterparties(lines) { @has_own_counterparties(lines) }
+  }
+
   kind = kind_of(row) else return @refuse(place, "the kind is neither renewal nor amendment")
   edit draft = @drafts.get(row.contract) else return @refuse(place, not_listed(row.contract))
   match (real_date(row.signed), real_date(row.ends)) {
