@@ -1,7 +1,9 @@
 # Notes
 
 ## Open questions
-None.
+- Should `run` refuse a batch before its `As of:` day? The ticket sets no such limit, so for now it
+  destroys what's due today, keeps the rest and closes the batch. The rest then needs a new approval.
+  And the proposal won't have warned of a missing folder whose hold is released before that day.
 
 ## What must always hold
 1. Nothing under a hold is removed, even if the hold arrived after approval.
@@ -19,6 +21,10 @@ None.
     contract's counterparty, was saved after approval.
 12. `holds` lists exactly the contracts that each hold covers.
 13. `holds` says that a folder was destroyed exactly when the records do.
+14. `review --on DATE` lists as due exactly the folders that `review` would on that day, given the same
+    register and archive.
+15. A batch proposed with `--on DATE` has exactly the folders that `propose` would take on that day,
+    given the same register and archive.
 
 ## Other rules
 Dates
@@ -34,6 +40,12 @@ Dates
 - A category that has no period keeps the folder. A period that runs past 9999 never ends.
 - A folder looks overdue if its period has run from any end date that it has had, if it has no
   disposal date, or if it isn't in the register.
+
+A later day
+- With `--on`, that day also decides whether a change is signed in the future, and which contracts
+  count as held in `On hold, but not found`.
+- A run goes by the day on which it starts, whether that's before or after its batch's `As of:` day.
+- A batch has an `As of:` line even if `--on` gave today's date.
 
 Holds
 - A hold on a parent agreement covers the contracts under it, whatever their counterparty or category.
@@ -101,7 +113,8 @@ Batches
 - A batch is only run with the register and the archive that it was proposed for.
 - An approval lasts until the batch is closed, by a run that reaches its end or by `cancel`. A folder
   that stayed then needs a new batch.
-- A canceled batch's record lists the other kept folders as they were when it was proposed.
+- A canceled batch's record lists the other kept folders as its proposal did, so by its `As of:` day
+  if it has one.
 - A run looks for held folders as it closes the batch, by the register as it last read it. Until
   then, `show` prints the proposal's list. A batch that was proposed before there were such lists has
   none, except in the record of a run.
