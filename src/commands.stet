@@ -31,15 +31,26 @@ fn today() -> Date {
   zone.local(system.time_zone()).to_local(Clock.now()).date
 }
 
-fn read_schedule(places: Places, top: io.Folder) -> Schedule {
-  register = register_folder.read(places.register)
-  archive.refuse_links(top, register)
-  Schedule.new(register, today())
+// Reads the date that follows `--on`.
+pub fn parse_day(given: Str) -> Date {
+  day = Date.parse(given)
+    else fail Refusal { message: "--on needs a real date as YYYY-MM-DD, and not {quoted(given)}" }
+  if day < today() {
+    fail Refusal { message: "--on needs today or a later day, and not {quoted(given)}" }
+  }
+
+  day
 }
 
-pub fn review(places: Places) -> Text {
+fn read_schedule(places: Places, top: io.Folder, as_of: Date? = none) -> Schedule {
+  register = register_folder.read(places.register)
+  archive.refuse_links(top, register)
+  Schedule.new(register, as_of else today())
+}
+
+pub fn review(places: Places, as_of: Date?) -> Text {
   top = io.Folder.open_to_read(places.archive)
-  survey.review(read_schedule(places, top), top)
+  survey.review(read_schedule(places, top, as_of), top)
 }
 
 // It takes no lock, so it works during a run.

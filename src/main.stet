@@ -3,6 +3,7 @@ import cli
 import file_details
 import io
 import sockets
+import time { Date }
 import unix
 import zone
 import ./commands { Places }
@@ -46,13 +47,22 @@ data Options {
 }
 
 type Command =
-  | review  // show each folder's disposal date, and why overdue-looking ones are kept
+  | review(Outlook)  // show each folder's disposal date, and why overdue-looking ones are kept
   | holds  // list the contracts that each hold covers, and what has become of their folders
   | propose  // save the folders that are due as a batch, for approval
   | show(batch: BatchNumber)  // print a batch or its record, with every file
   | approve(batch: BatchNumber, Approver)  // allow a batch to be destroyed
   | run(batch: BatchNumber)  // check an approved batch again, destroy it and write its record
   | cancel(batch: BatchNumber)  // close a batch without destroying any more of it
+
+// The date is kept as text, so that a refusal can repeat it.
+data Outlook {
+  on: cli.AnyText?,  // judge the register by this day, YYYY-MM-DD (default: today)
+}
+
+Outlook is cli.Cli { on as "--on DATE" }
+
+fn Outlook.day(self) -> Date? { commands.parse_day((try @on).text()) }
 
 data Approver { by: Name }
 type Name = Text where not it.is_blank(), "can't be blank"
@@ -75,7 +85,7 @@ fn run(options: Options) -> u8 {
 
   var exit_code: u8 = 0
   io.write_stdout(match options.command {
-    :review => commands.review(places)
+    :review(outlook) => commands.review(places, outlook.day())
     :holds => commands.holds(places)
     :propose => commands.propose(places)
     :show(batch) => commands.show(places, batch)

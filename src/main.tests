@@ -445,6 +445,19 @@ test "a run on the last evening of a hold keeps the folder, even past midnight" 
   })
 }
 
+test "`--on` takes today's date until local midnight" with scenarios {
+  (zone, ahead) = each_zone()
+  scenarios.run(main, autostart: false, settings: ["TZ={zone}"], () => {
+    set_up("A,a,sales,,,2020-01-07")
+    add_files(["a/1"])
+    set_local_time(ahead, "2027-01-07", 24h - 1s)
+    expect output_of("review --on 2027-01-07") == output_of("review")
+
+    set_local_time(ahead, "2027-01-08", 1ms)  // The clock only moves by whole milliseconds.
+    expect refusal_of("review --on 2027-01-07").contains("today or a later day")
+  })
+}
+
 test "an unknown time zone isn't taken for UTC" with scenarios {
   scenarios.run(main, autostart: false, settings: ["TZ=Nowhere/Town"], () => {
     set_up("A,a,sales,,,2010-01-31")

@@ -1,4 +1,4 @@
-// Which folders may go today, according to the register alone.
+// Which folders may go on a given day, according to the register alone.
 import time { Date }
 import ./family { Family }
 import ./terms { Disposal, Terms }
@@ -208,7 +208,7 @@ spec fn Register.may_go(self, at: Int, today: Date) -> Bool {
 
 pub type Schedule {
   pub readonly register: Register,
-  pub readonly today: Date,
+  pub readonly today: Date,  // the day that it's judged by, which `--on` can make a later one
   counterparty_from: List<Size?>,  // the nearest contract that has one, from each contract upward
   pub readonly holds_on: List<List<Size>>,  // each contract's holds in force, as positions in order
   pub readonly reasons: List<Reason?>,  // none for each folder that's due
