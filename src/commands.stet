@@ -68,13 +68,13 @@ fn refuse_nesting(places: Places) {
   }
 }
 
-pub fn propose(places: Places) -> Text {
+pub fn propose(places: Places, as_of: Date?) -> Text {
   refuse_nesting(places)
   top = io.Folder.open_to_read(places.archive)
   records.create(places.records)
   _lock = records.lock(places.records)
   proposing.Choice { items, kept, not_found } =
-    take proposing.choose(read_schedule(places, top), top)
+    take proposing.choose(read_schedule(places, top, as_of), top)
   if items.is_empty() {
     return "There's nothing to propose.\n"
       + survey.kept_section(kept)
@@ -88,6 +88,7 @@ pub fn propose(places: Places) -> Text {
     items,
     kept,
     not_found,
+    as_of,
   }
 
   reports.proposal(records.add_batch(places.records, proposal), lists_files: false)

@@ -1,7 +1,11 @@
 // The commands that take `--on DATE`, run on a simulated machine.
-import server/scenarios
+import io
+import server/scenarios { main_host, move_clock, read_file, remove_file, run_command }
+import ./helpers { day }
 import ./main
-import ./office { add_files, add_row, output_of, refusal_of, set_up, set_up_wide }
+import ./office {
+  add_files, add_row, destroyed_in, has_file, output_of, refusal_of, set_up, set_up_wide,
+}
 
 // SALE falls due on 2091-01-07, and LEASE a day later.
 fn with_four_contracts(scene: fn()) {
@@ -104,6 +108,76 @@ test "the last day that there is doesn't make a period that never ends run out" 
   })
 }
 
+test "a proposal for a day on which nothing is due has that day's lists" with scenarios {
+  with_two_holds(() => {
+    expect output_of("propose --on 2091-01-07") == """
+      There's nothing to propose.
+
+      Kept, though they look overdue (2):
+        "MSA" in "acme/msa": "ORDER" is under it and must stay: it's under hold "H1" ("audit")
+        "ORDER" in "acme/order": it's under hold "H1" ("audit")
+
+      On hold, but not found (1):
+        "LEASE" in "lease": it's under hold "H2" ("dispute")
+
+      """
+  })
+}
+
+fn set_date(date: Str) { move_clock(day(date).start_of_day() + 9h - Clock.now()) }
+
+test "a batch for a later day is destroyed on that day" with scenarios {
+  with_four_contracts(() => {
+    _ = output_of("propose --on 2091-01-07")
+    _ = output_of("approve 1 --by Ann")
+    set_date(each("2091-01-07", "2095-01-01"))
+    expect destroyed_in(output_of("run 1")) == ["old", "old/1", "sale", "sale/1"]
+    expect has_file("lease/1") and has_file("nda/1")
+  })
+}
+
+fn line_after_proposed(report: Str) -> Text {
+  lines = report.lines()
+  at = lines.find_where(line => line.starts_with("Proposed: ")) else panic("it has a heading")
+  lines[at + 1]
+}
+
+test "every heading of a batch has its day, but only if `--on` gave one" with scenarios {
+  (option, expected) = each(
+    ("--on 2091-01-07", "As of:    2091-01-07"),
+    ("--on 2027-01-07", "As of:    2027-01-07"),
+    ("", "Approved: "),
+  )
+
+  with_four_contracts(() => {
+    for command in ["propose {option}", "show 1", "approve 1 --by Ann", each("run 1", "cancel 1")] {
+      expect line_after_proposed(run_command(command).stdout).starts_with(expected)
+    }
+
+    record = read_file("records/batch-1/record.txt") else panic("the batch is closed")
+    expect line_after_proposed(record).starts_with(expected) and output_of("show 1") == record
+    expect record.count("As of:") == if option == "" { 0 } else { 1 }
+  })
+}
+
+test "a batch that has begun shows its day too" with scenarios {
+  with_four_contracts(() => {
+    _ = output_of("propose --on 2091-01-07")
+    _ = output_of("approve 1 --by Ann")
+    _ = run_command("run 1")
+
+    // This is how a crash just before the closing would leave it.
+    for name in ["record.txt", "closing.json"] { remove_file("records/batch-1/{name}") }
+    shown = output_of("show 1")
+    expect shown.starts_with("Batch 1 has begun.")
+    expect line_after_proposed(shown) == "As of:    2091-01-07"
+  })
+}
+
+fn has_records() -> Bool {
+  main_host().run_function(() => io.exists("records") catch e { panic("{e}") })
+}
+
 test "anything but a date is refused, and repeated" with scenarios {
   given = each(
     "2091-02-29",
@@ -122,16 +196,18 @@ test "anything but a date is refused, and repeated" with scenarios {
   )
 
   with_four_contracts(() => {
-    expect refusal_of("review --on '{given}'")
+    expect refusal_of("{each("review", "propose")} --on '{given}'")
       == "dispose: --on needs a real date as YYYY-MM-DD, and not \"{given}\"\n"
+    expect not has_records()
   })
 }
 
 test "a day that has passed is refused, and repeated" with scenarios {
   given = each("2027-01-06", "2020-01-01", "0001-01-01")
   with_four_contracts(() => {
-    expect refusal_of("review --on {given}")
+    expect refusal_of("{each("review", "propose")} --on {given}")
       == "dispose: --on needs today or a later day, and not \"{given}\"\n"
+    expect not has_records()
   })
 }
 

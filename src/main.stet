@@ -49,7 +49,7 @@ data Options {
 type Command =
   | review(Outlook)  // show each folder's disposal date, and why overdue-looking ones are kept
   | holds  // list the contracts that each hold covers, and what has become of their folders
-  | propose  // save the folders that are due as a batch, for approval
+  | propose(Outlook)  // save the folders that are due as a batch, for approval
   | show(batch: BatchNumber)  // print a batch or its record, with every file
   | approve(batch: BatchNumber, Approver)  // allow a batch to be destroyed
   | run(batch: BatchNumber)  // check an approved batch again, destroy it and write its record
@@ -87,7 +87,7 @@ fn run(options: Options) -> u8 {
   io.write_stdout(match options.command {
     :review(outlook) => commands.review(places, outlook.day())
     :holds => commands.holds(places)
-    :propose => commands.propose(places)
+    :propose(outlook) => commands.propose(places, outlook.day())
     :show(batch) => commands.show(places, batch)
     :approve(batch, approver) => commands.approve(places, batch, approver.by)
     :cancel(batch) => commands.cancel(places, batch)

@@ -3,6 +3,7 @@ import codec
 import io
 import json { Json }
 import sha256
+import time { Date }
 import unix { Process }
 import ./inventory { Entry }
 import ./survey { Kept }
@@ -24,6 +25,7 @@ pub data Proposal {
   items: List<Item>,
   kept: List<Kept>,
   not_found: List<Kept> = [],  // the held contracts whose folders couldn't be found
+  as_of: Date? = none,  // the day that `--on` gave, which is only shown: a run goes by its own
 }
 
 Proposal is Json { is_saved = true }

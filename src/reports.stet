@@ -35,10 +35,11 @@ fn heading(batch: Batch) -> Text {
     none => "no"
   }
 
+  as_of = if batch.proposal.as_of is some(day) { "\nAs of:    {day}" } else { "" }
   """
     Archive:  {quoted(batch.proposal.archive)}
     Register: {quoted(batch.proposal.register)}
-    Proposed: {signature_text(batch.proposal.signature)}, SHA-256 {batch.fingerprint}
+    Proposed: {signature_text(batch.proposal.signature)}, SHA-256 {batch.fingerprint}{as_of}
     Approved: {approval}
 
     """
