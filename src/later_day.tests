@@ -1,10 +1,9 @@
 // The commands that take `--on DATE`, run on a simulated machine.
 import io
-import server/scenarios { main_host, move_clock, read_file, remove_file, run_command }
-import ./helpers { day }
+import server/scenarios { main_host, read_file, remove_file, run_command }
 import ./main
 import ./office {
-  add_files, add_row, destroyed_in, has_file, output_of, refusal_of, set_up, set_up_wide,
+  add_files, add_row, destroyed_in, has_file, output_of, refusal_of, set_date, set_up, set_up_wide,
 }
 
 // SALE falls due on 2091-01-07, and LEASE a day later.
@@ -124,8 +123,6 @@ test "a proposal for a day on which nothing is due has that day's lists" with sc
   })
 }
 
-fn set_date(date: Str) { move_clock(day(date).start_of_day() + 9h - Clock.now()) }
-
 test "a batch for a later day is destroyed on that day" with scenarios {
   with_four_contracts(() => {
     _ = output_of("propose --on 2091-01-07")
@@ -133,6 +130,58 @@ test "a batch for a later day is destroyed on that day" with scenarios {
     set_date(each("2091-01-07", "2095-01-01"))
     expect destroyed_in(output_of("run 1")) == ["old", "old/1", "sale", "sale/1"]
     expect has_file("lease/1") and has_file("nda/1")
+  })
+}
+
+test "a batch that's run a day early keeps what isn't due yet, and is closed" with scenarios {
+  with_four_contracts(() => {
+    _ = output_of("propose --on 2091-01-07")
+    _ = output_of("approve 1 --by Ann")
+    set_date("2091-01-06")
+    result = run_command("run 1")
+    expect result.exit_code == 1 and destroyed_in(result.stdout) == ["old", "old/1"]
+    expect result.stdout.contains(`"SALE" in "sale": it isn't due until 2091-01-07`)
+
+    set_date("2091-01-07")
+    expect run_command("run 1") == result and has_file("sale/1")
+  })
+}
+
+test "a run keeps what's held on its own day, whatever day its batch is for" with scenarios {
+  // The hold either hasn't been released yet, or has been extended past the batch's day.
+  (date, late_row) = each(("2091-01-07", ""), ("2091-01-09", "H1,ORDER,2091-01-09,audit,,"))
+  with_two_holds(() => {
+    expect output_of("propose --on 2091-01-08").contains("To destroy (2):")
+    _ = output_of("approve 1 --by Ann")
+    add_row("holds.csv", late_row)
+    set_date(date)
+    result = run_command("run 1")
+    expect result.exit_code == 1 and has_file("acme/msa/1") and has_file("acme/order/1")
+    expect result.stdout.contains(`"ORDER" in "acme/order": it's under hold "H1"`)
+  })
+}
+
+test "a change that's dated ahead counts from its day, but not for a run before" with scenarios {
+  with_four_contracts(() => {
+    add_row("amendments.csv", "OLD,amendment,2030-01-01,2030-06-30")
+    doubt = `"OLD" in "old": the amendment signed on 2030-01-01 is dated in the future`
+    expect output_of("review --on 2029-12-31").contains(doubt)
+    expect not output_of("review --on 2030-01-01").contains(doubt)
+    expect output_of("propose --on 2037-07-01").contains("To destroy (1):\n  \"OLD\" in ")
+    _ = output_of("approve 1 --by Ann")
+    expect run_command("run 1").stdout.contains(doubt) and has_file("old/1")
+  })
+}
+
+test "a missing folder is warned of by the day that's judged, and by a run's own" with scenarios {
+  with_four_contracts(() => {
+    add_row("contracts.csv", "LOST,lost,sales,,,2010-01-31,Acme")
+    add_row("holds.csv", "H1,LOST,2030-01-01,,,")
+    warning = "On hold, but not found (1):\n  \"LOST\" in "
+    expect output_of("review --on 2030-01-01").contains(warning)
+    expect not output_of("propose --on 2030-01-02").contains(warning)
+    _ = output_of("approve 1 --by Ann")
+    expect output_of("run 1").contains(warning)
   })
 }
 

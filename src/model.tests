@@ -3,7 +3,7 @@ import file_details
 import io
 import server/scenarios { main_host, run_command }
 import ./main
-import ./office { add_files, add_row, destroyed_in, has_file, output_of, set_up_wide }
+import ./office { add_files, add_row, destroyed_in, has_file, output_of, set_date, set_up_wide }
 
 // What the register says about a contract. `is_over` says whether its own period has ended.
 table Case     | ends: Str    | amendment: Str                    | is_over: Bool | looks_overdue: Bool {
@@ -18,9 +18,16 @@ table Case     | ends: Str    | amendment: Str                    | is_over: Boo
   ends_in_1970 | "1970-12-31" | ""                                | false         | true
   extends_1900 | "1900-01-01" | "renewal,2009-01-01,2010-01-01"   | false         | true
   signed_1970  | "2040-01-01" | "amendment,1970-01-01,2012-01-01" | false         | true
+  signed_later | "2040-01-01" | "amendment,2027-02-01,2027-03-01" | false         | true
 }
 
-type Hold = no_hold | released | before_proposal | after_approval | released_by_placeholder
+type Hold =
+  | no_hold
+  | released
+  | released_later
+  | before_proposal
+  | after_approval
+  | released_by_placeholder
 
 type Category = sales | services
 
@@ -73,7 +80,7 @@ fn rows_of(draws: WideDraws) -> List<Wide> {
 }
 
 fn Hold.is_in_force(self) -> Bool {
-  self is :before_proposal | :after_approval | :released_by_placeholder
+  self is :released_later | :before_proposal | :after_approval | :released_by_placeholder
 }
 
 fn party_of(contracts: [Modeled], at: Int) -> Party {
@@ -134,6 +141,7 @@ fn add_holds(contracts: [Modeled], wide: [Wide], is_late: Bool) {
 
 table release_cell(hold: Hold, is_late: Bool) -> Str? {
   :released                | false => "2027-01-06"
+  :released_later          | false => "2027-06-30"
   :before_proposal         | false => ""
   :released_by_placeholder | false => "1970-01-01"
   :after_approval          | true  => ""
@@ -166,10 +174,11 @@ fn add_late_rows(contracts: [Modeled], wide: [Wide] = []) {
   }
 }
 
-fn expect_exact_run(contracts: [Modeled], wide: [Wide]) {
+fn expect_exact_run(contracts: [Modeled], wide: [Wide], proposing: Str = "propose") {
   scenarios.run(main.main, autostart: false, () => {
     write_register(contracts, wide)
-    _ = output_of("propose")
+    proposal = output_of(proposing)
+    batch = proposal.cut_text("Kept, though").0
     _ = output_of("approve 1 --by Ann")
     add_late_rows(contracts, wide)
 
@@ -180,8 +189,9 @@ fn expect_exact_run(contracts: [Modeled], wide: [Wide]) {
     for at, contract in contracts {
       stays = must_stay(contracts, wide, at)
       expect has_file("c{at}/own/1") == stays
+      is_early = proposing != "propose" and batch.contains("\"C{at}\" in ")
       expect explanations.count("\"C{at}\" in ")
-        == if stays and contract.case.looks_overdue { 1 } else { 0 }
+        == if stays and (contract.case.looks_overdue or is_early) { 1 } else { 0 }
       if not stays { destroyed.extend(["c{at}/own", "c{at}/own/1"]) }
     }
 
@@ -198,6 +208,13 @@ test "exactly the right folders go, and each overdue-looking one that stays is e
 test "that stays so with holds on counterparties and categories" (draws: Draws, wide: WideDraws)
     with scenarios {
   expect_exact_run(contracts_of(draws), rows_of(wide))
+}
+
+test "a batch for a later day that's run today takes only what may go today" (
+  draws: Draws,
+  wide: WideDraws,
+) with scenarios {
+  expect_exact_run(contracts_of(draws), rows_of(wide), "propose --on 2091-01-07")
 }
 
 // What has become of a contract's folder.
@@ -243,7 +260,7 @@ fn replace_by_file(path: Path) {
 // Finds the nearest hold in force, on the contract or above it.
 fn nearest_hold(contracts: [Modeled], at: Int, is_approved: Bool) -> Int? {
   hold = contracts[at].hold
-  if hold is :before_proposal | :released_by_placeholder { return at }
+  if hold is :released_later | :before_proposal | :released_by_placeholder { return at }
   if hold is :after_approval and is_approved { return at }
   nearest_hold(contracts, try contracts[at].parent, is_approved)
 }
@@ -287,6 +304,36 @@ test "exactly the held folders that can't be found are named, at every step" (
     recorded = if is_canceled { proposed } else { warning(contracts, places, is_approved: true) }
     expect warning_from(if is_canceled { "cancel 1" } else { "run 1" }) == recorded
     expect warning_from("show 1") == recorded
+  })
+}
+
+// Today, and both sides of each day on which a Case or a Hold turns.
+const later_days: [Str] = [
+  "2027-01-07", "2027-01-08", "2027-01-31", "2027-02-01", "2027-06-30", "2027-07-01", "2032-01-01",
+  "2032-01-02", "2034-03-01", "2034-03-02", "2091-01-07",
+]
+
+// Everything that follows a batch's heading, with each file.
+fn contents_of(batch: Int) -> Text {
+  output_of("show {batch}").cut_text("\n\n").1 else panic("a batch has sections")
+}
+
+test "`--on` gives the review and the batch that waiting for that day would" (
+  draws: Draws,
+  wide: WideDraws,
+  drawn_places: [Whereabouts?; 8],
+  pick: u8,
+) with scenarios {
+  date = later_days[Int(pick) % later_days.size]
+  scenarios.run(main.main, autostart: false, () => {
+    write_register(contracts_of(draws), rows_of(wide))
+    arrange_all(drawn_places[..draws.size].map(place => place else :in_place))
+    review = output_of("review --on {date}")
+    _ = output_of("propose --on {date}")
+
+    set_date(date)
+    _ = output_of("propose")
+    expect review == output_of("review") and contents_of(1) == contents_of(2)
   })
 }
 

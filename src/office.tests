@@ -13,12 +13,14 @@ pub fn set_up(contracts: Str, amendments: Str = "", holds: Str = "") {
 pub fn set_up_wide(contracts: Str, holds: Str = "") { set_up_sheets(wide_sheets(contracts, holds)) }
 
 fn set_up_sheets(given: Sheets) {
-  move_clock(day("2027-01-07").start_of_day() + 9h - Clock.now())
+  set_date("2027-01-07")
   write_file("register/retention.csv", given.retention)
   write_file("register/contracts.csv", given.contracts)
   write_file("register/amendments.csv", given.amendments)
   write_file("register/holds.csv", given.holds)
 }
+
+pub fn set_date(date: Str) { move_clock(day(date).start_of_day() + 9h - Clock.now()) }
 
 // Each file's contents are its own path.
 pub fn add_files(paths: [Str]) {
