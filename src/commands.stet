@@ -33,6 +33,15 @@ fn today() -> Date {
 
 // Reads the date that follows `--on`.
 pub fn parse_day(given: Str) -> Date {
+  // It takes exactly the dates from today on.
+  claim if succeeds {
+    Date.parse(given) == result and last today returned now and now <= result
+  }
+
+  claim if fails and Date.parse(given) is some(date) {
+    today failed _ or (last today returned now and date < now)
+  }
+
   day = Date.parse(given)
     else fail Refusal { message: "--on needs a real date as YYYY-MM-DD, and not {quoted(given)}" }
   if day < today() {
@@ -48,7 +57,15 @@ fn read_schedule(places: Places, top: io.Folder, as_of: Date? = none) -> Schedul
   Schedule.new(register, as_of else today())
 }
 
+// Whether the schedule is that of the register as it was read, on `as_of` or else today.
+spec fn is_judged_by(schedule: Schedule, as_of: Date?) -> Bool {
+  (last register_folder.read(_) returned register and schedule.register == register)
+    and if as_of is some(day) { schedule.today == day } else { today returned schedule.today }
+}
+
 pub fn review(places: Places, as_of: Date?) -> Text {
+  claim before survey.review(schedule, _) { is_judged_by(schedule, as_of) }
+
   top = io.Folder.open_to_read(places.archive)
   survey.review(read_schedule(places, top, as_of), top)
 }
@@ -56,6 +73,7 @@ pub fn review(places: Places, as_of: Date?) -> Text {
 // It takes no lock, so it works during a run.
 pub fn holds(places: Places) -> Text {
   claim never uses files except [files.read]
+  claim before Schedule.new(_, day) { today returned day }
 
   top = io.Folder.open_to_read(places.archive)
   coverage.report(read_schedule(places, top), top, places.records)
@@ -69,6 +87,13 @@ fn refuse_nesting(places: Places) {
 }
 
 pub fn propose(places: Places, as_of: Date?) -> Text {
+  claim before proposing.choose(schedule, _) { is_judged_by(schedule, as_of) }
+  claim before records.add_batch(_, proposal) {
+    last proposing.choose(_, _) returned choice
+      and proposal.items == choice.items
+      and proposal.as_of == as_of
+  }
+
   refuse_nesting(places)
   top = io.Folder.open_to_read(places.archive)
   records.create(places.records)
@@ -145,6 +170,10 @@ pub data Record { text: Text, is_complete: Bool }
 
 // A closed batch only has its record saved, if a crash came before that.
 pub fn run(places: Places, number: BatchNumber) -> Record {
+  // Nothing goes early. Whatever day the batch is for, every schedule is for the local date, even
+  // one that's made again in the middle of the run.
+  claim before Schedule.new(_, day) { today returned day }
+
   refuse_nesting(places)
   _lock = records.lock(places.records)
   var batch = records.load_batch(places.records, number)

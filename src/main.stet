@@ -14,8 +14,13 @@ import ./register { Mistakes }
 import ./removal
 import ./schedule
 
-// Every schedule, even one that's made again in the middle of a run, is for the local date.
-claim before schedule.Schedule.new(_, day) { commands.today returned day }
+// Every schedule is for the local date, or for the day that `--on` gave.
+claim before schedule.Schedule.new(_, day) {
+  commands.today returned day or commands.parse_day returned day
+}
+
+// Only `run` destroys anything, and it claims to keep to the local date.
+claim never uses disposal.carry_out except [commands.run]
 
 // Apart from saving its records and changing modes, the program only changes a disk by unlinking
 // one name at a time in an approved run. So it never renames, empties a file or removes a tree.
@@ -76,7 +81,21 @@ Options is cli.Cli {
   command as "COMMAND"
 }
 
+// Whether `as_of` is the day that was written after `--on`, or none if there was no such option.
+spec fn Outlook.means(self, as_of: Date?) -> Bool {
+  given = @on else return as_of is none
+  as_of is not none and as_of == Date.parse(given.text())
+}
+
 fn run(options: Options) -> u8 {
+  claim before commands.review(_, as_of) {
+    options.command is :review(outlook) and outlook.means(as_of)
+  }
+
+  claim before commands.propose(_, as_of) {
+    options.command is :propose(outlook) and outlook.means(as_of)
+  }
+
   places = Places {
     register: options.register?.path() else "register",
     archive: options.archive?.path() else "archive",

@@ -12,6 +12,9 @@ pub data Choice { items: List<Item>, kept: List<Kept>, not_found: List<Kept> }
 
 // Takes every folder that's due, except one with an obstacle on disk, and the parents above that.
 pub fn choose(schedule: Schedule, top: io.Folder) -> Choice {
+  // It only knows the day from the schedule, so it's the same on whichever day it's asked.
+  claim never uses Clock
+
   contracts = schedule.register.contracts
   registered = Set.of(contracts.map(contract => contract.folder))
   var ready = List<(Size, Item)>(), obstacles = Map<Size, Text>()

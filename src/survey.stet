@@ -100,6 +100,9 @@ pub fn not_found_section(not_found: [Kept]) -> Text {
 
 // Gives every contract's disposal date, and then the reasons for those that look overdue.
 pub fn review(schedule: Schedule, top: io.Folder) -> Text {
+  // It only knows the day from the schedule, so it's the same on whichever day it's asked.
+  claim never uses Clock
+
   var due = List<Text>(), staying = List<Text>(), absent = List<Text>()
   for at, disposal in schedule.disposal_dates() {
     contract = schedule.register.contracts[at]
