@@ -42,3 +42,11 @@ expect_count '^Hold "H[0-9]*" covers (1,100):$' 200
 expect_count ': found$' 2
 expect_count 'destroyed' 1
 expect_count '^  "C201" in "c201": not found, destroyed in batch 1$' 1
+
+# By a day on which every hold has been released, the two folders that are left are due.
+sed -i 's/,,,dispute/,,2091-01-06,dispute/' register/holds.csv
+"$PROGRAM" review --on 2091-01-07 > out
+expect_count '^Due (2):$' 1
+"$PROGRAM" propose --on 2091-01-07 > out
+expect_count '^As of:    2091-01-07$' 1
+expect_count '^To destroy (2):$' 1
