@@ -51,6 +51,23 @@ a folder that's due, they're destroyed with it. So find them before you approve.
 The exit code is 0 if all went well, 1 if a run left part of its batch undestroyed, and 2 if the
 command was refused or failed.
 
+## For a later day
+To have a list ready ahead of a meeting, give `review` or `propose` the meeting's date. It's YYYY-MM-DD,
+and has to be today or later.
+
+```sh
+dispose review --on 2091-01-07    # what will be due on that day
+dispose propose --on 2091-01-07   # saves those folders as a batch
+```
+
+They take the register and the archive as they are now, and judge by that day which periods have ended,
+which holds have been released and what looks overdue. You show, approve, run or cancel the batch as
+usual. Wherever its heading is printed, including in its record, `As of:    2091-01-07` follows the line
+`Proposed:`.
+
+**Wait for that day before you run it.** A run always goes by the day on which it starts. An early one
+destroys only the folders that are already due, and closes the batch, so the rest need a new one.
+
 ## The register
 It's four CSV files in UTF-8, which the program never changes. Dates are YYYY-MM-DD, and columns of
 your own are ignored.
@@ -118,8 +135,11 @@ The register:
   never make it due before its original end date would have.
 - A folder isn't due if a date is missing, or if there's any of the contradictions in NOTES.md.
 - A folder that none of these keeps is due.
-- Every schedule is for the machine's local date, and a run keeps to one date however often it reads
-  the register.
+- `run` and `holds` go by the machine's local date, whatever day a batch is for, and a run keeps to one
+  date however often it reads the register.
+- `review` and `propose` go by the day that `--on` gives, or else by the local date. Once they have that
+  day, they list and choose folders without looking at the clock. `--on` takes exactly the dates from
+  today on, and its day is put in the proposal.
 - The list of kept folders has every overdue-looking contract that the register keeps, if its folder
   is found.
 - The list of holds that weren't found has every held contract, unless a look for its folder succeeded.
@@ -151,6 +171,8 @@ A run:
   that a save that's under way is waited out.
 - That `propose` takes the folders that are due and that they then go, and that a parent waits for
   the folders under it to be gone.
+- That `--on` gives the same review and the same batch as waiting for that day would, that a refused
+  date saves nothing, and that `As of:` is saved and printed.
 - Recognizing links, mounts and open files, and hashing. Mounts are only simulated.
 - That a batch runs only with the register and the archive that it was proposed for, and the locks.
 - That the plan and the outcome are written and read back intact, and that damage to them is noticed.
@@ -176,6 +198,8 @@ hashed. The program can write only in the archive and the records.
 - A hold protects the folder that the register names. It doesn't protect files that are really in
   another, whether by a misspelling, a move or a link inside the held folder. There's a warning only
   if the named folder can't be found.
+- With `--on`, a missing folder isn't warned of if its hold is released before that day. If the batch
+  is run while that hold is still in force, the first warning is in the record.
 - A hold on a counterparty misses a contract that spells the name another way, with no warning so long
   as one contract has the hold's spelling.
 - `holds` only knows of the batches in the records folder that it's given. If that folder, or a batch's
