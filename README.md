@@ -115,21 +115,28 @@ Hold "H1" covers (3):
 ```
 
 Each batch that removed anything under a contract's name adds a note: `destroyed`, `destroyed in part`,
-or `perhaps destroyed` while a removal has no outcome yet. So `not found` with no note means that these
-records don't account for the folder. A damaged batch refuses the command.
+or `perhaps destroyed` while a removal has no outcome yet. A folder that was destroyed under another
+name, or as part of another contract's folder, has no note. So before you call one lost, look for its
+path in the records. A damaged batch refuses the command.
 
 NOTES.md has the finer rules.
 
 ## How sure it is
 ### Proved
+These rules are about what the program decides and removes. That its reports show those decisions,
+including the disposal dates and the list of what's due, is only tested.
+
 The register:
-- Once the CSV is split into rows, every hold, end date, amendment, parent and period reaches its
-  contract, with the dates that were written. One before 1971 arrives as a blank, except in `starts`.
+- Once the files are read and split into rows, every hold, end date, amendment, parent and period
+  reaches its contract, with the dates that were written. A date before 1971 counts as blank, except
+  in `starts`.
 - A contract has just the category, the parent and the counterparties that its rows give. A hold has
   the name, contract, counterparty and category of its row. Ignoring a counterparty's case, and telling
   that it's blank, are only tested.
+
+What's due:
 - A folder isn't due while there's a hold on its contract, or on an agreement above it. That includes
-  a hold that matches by category or by counterparty, be that its own, one from above or none.
+  a hold that matches by category or by counterparty, by the rules above.
 - A parent isn't due while any contract under it, at any depth, isn't.
 - A folder isn't due until its whole period has run from its end date as last amended. Renewals alone
   never make it due before its original end date would have.
@@ -141,25 +148,28 @@ The register:
   day, they list and choose folders without looking at the clock. `--on` takes exactly the dates from
   today on, and its day is put in the proposal.
 - The list of kept folders has every overdue-looking contract that the register keeps, if its folder
-  is found.
-- The list of holds that weren't found has every held contract, unless a look for its folder succeeded.
+  is found. A record's version of that list is only tested.
+- `On hold, but not found` has every held contract whose folder wasn't seen.
 
 `holds`:
 - It finds exactly the holds that are in force, and for each, exactly the contracts that it covers.
-- Given a batch's removals, it calls a folder perhaps destroyed exactly if one of them has no outcome.
-  Otherwise it's destroyed exactly if one was whole, and else destroyed in part exactly if one took
-  anything. Reading the removals, telling that one was whole, and printing the report are only tested.
+- A batch's note follows from its removals under that contract's name. It's `perhaps destroyed` if one
+  has no outcome yet, or else `destroyed` if one took the whole folder, or else `destroyed in part` if
+  one took anything. Otherwise there's no note. Reading the removals, and telling that one took the
+  whole folder, are only tested.
 - It changes no file.
 
 A run:
-- Each name that's unlinked is that of an entry in an approved batch, with the path and the contents
-  that were approved, as the run has just read them. The approval carries that batch's hash.
-- That entry is inside the folder that the register has just said is due. Each entry needs its own
-  answer, which ends with a look at all four files to see that they haven't changed.
+- It only removes a file, link or folder that an approved batch lists, and only if it has read the same
+  contents at that path. That it refuses a batch that was edited after approval is only tested.
+- Before each removal, it checks that the register's four files look unchanged, and that by them the
+  contract's folder is still due. What it then removes is inside that folder.
 - Whenever a run reads the register, it looks at every contract's folder for a symbolic link, and
   goes no further if it finds one.
-- A plan that lists the entry is saved before it's removed. The outcome that a run saves for a folder
-  lists every entry that it unlinked, and none that it didn't try to.
+- Nothing is removed until a plan that lists it is saved. Once a folder is gone, an outcome is saved.
+  Saving one for a removal that stops partway, as for a late hold, is only tested.
+- An outcome lists all that was removed from its folder, and nothing that the run didn't try to remove.
+  One that's worked out after a crash is only tested.
 - Nothing else in the program removes or renames a file, and only the code that keeps the records
   saves one.
 
@@ -195,13 +205,15 @@ hashed. The program can write only in the archive and the records.
 ### What can still get past
 - A hold that's saved in the instant between a check and the removal that follows comes too late for
   that one file. It saves the rest, and the record shows what went.
+- A register file that's been cut short can look whole, and the holds or renewals that it lost then
+  protect nothing.
 - A hold protects the folder that the register names. It doesn't protect files that are really in
   another, whether by a misspelling, a move or a link inside the held folder. There's a warning only
   if the named folder can't be found.
 - With `--on`, a missing folder isn't warned of if its hold is released before that day. If the batch
   is run while that hold is still in force, the first warning is in the record.
-- A hold on a counterparty misses a contract that spells the name another way, with no warning so long
-  as one contract has the hold's spelling.
+- A hold on a counterparty misses a contract that spells the name another way, even by an extra or a
+  no-break space. There's no warning so long as one contract has the hold's spelling.
 - `holds` only knows of the batches in the records folder that it's given. If that folder, or a batch's
   whole folder, is missing, what was destroyed there is just `not found`.
 - A contract's folder that's a symbolic link isn't seen if it's behind one that this user can't look
