@@ -104,3 +104,84 @@ README.md or NOTES.md already names these:
 - An immutable file leaves its folder destroyed in part.
 - With a mistyped `--records`, `holds` shows a destroyed folder as just `not found`.
 - Whoever proposed a batch can approve it, under any name.
+
+## 2027-01-07, second review, of 2469e4f
+The code is the same as above, so those bugs and gaps still stand. This one looked elsewhere, in the built
+program on ext4. For ordinary permissions it ran as root with no capabilities, by `setpriv`, on files with
+other owners and groups. A real second user, mounts and power cuts weren't tried.
+
+These showed no fault:
+- Replacing the register's whole folder in the middle of a run, by a rename, a copy or a link, with a new
+  hold in it. The run stopped each time. Replacing the records' folder with a copy left the record whole.
+- `nohup`, a full or closed output, a limit on file size, running from inside the folder that's being
+  destroyed, a signal while a 3 GB file is hashed, and 24 signals around the closing of a batch.
+- A file that another program has leased or keeps reopening, 101 hard links to one file, paths of 6,000
+  bytes, an archive whose own path isn't UTF-8, and names that look like the program's escapes.
+- A chain of 2,000 parents, and a contract with 5,000 renewals.
+
+### Bugs, worst first
+Both should be rare, and neither takes a folder that's held or isn't due. Each starts from the first
+script in the review above.
+
+**1. A file that's opened for writing while its folder is being checked is removed, and the work is lost.**
+
+```sh
+dispose cancel 1
+truncate -s 5G archive/a/scans    # so that checking the folder takes a few seconds
+dispose propose
+dispose approve 2 --by Ann
+dispose run 2 &
+sleep 3
+exec 3>> archive/a/a.txt          # nothing has been removed yet
+wait $!
+echo 'new work' >&3
+```
+
+- Right: A is kept and the run exits with 1, as it does if a.txt is opened before the run. NOTES.md keeps a
+  folder whole if a file in it "is open for writing", and this one was from before the first removal on.
+- Seen: A is destroyed, with exit code 0. The write succeeds, but goes to a file that no longer has a name.
+  The same happens to a file that's opened while the ones ahead of it are being removed.
+
+**2. A read-only folder that stays is left writable, if it's setgid and its owner isn't in its group.**
+
+```sh
+chgrp 4242 archive    # any group that this user isn't in
+chmod 2555 archive
+setpriv --bounding-set=-all --inh-caps=-all dispose run 1
+stat -c %a archive
+```
+
+- Right: the archive is read-only afterwards, as it is when the group is the user's own. Or else A is kept,
+  with the reason.
+- Seen: its mode is 755, so it has gained write permission and lost setgid. The run exits with 0 and says
+  nothing of it. The folder of an agreement that runs until 2030 was left in the same way, when an
+  expired order inside it went.
+
+### Gaps for the owner to decide
+Each of these was seen. These are new:
+- **Restoring from a backup after a crash hides what was destroyed.** A kill came after about 8,000 files
+  had gone, and then a hold. The files were put back, and `cancel` recorded `Destroyed (0)`. `holds` then
+  said just `found`. NOTES.md warns against moving files out before `run` or `cancel`, but not against this.
+- **`holds` doesn't wait for a save.** While holds.csv was being written, it said `Holds in force: 0`.
+- **With the usual umask of 022, a second person can't approve or cancel.** In a records folder that a group
+  may write, a new batch's folder is still writable only by whoever proposed it. NOTES.md says that anyone
+  who may write the records folder may approve. A umask of 002 gives the group that right.
+- **`propose` takes folders that this user can't remove,** such as another owner's read-only ones, so that's
+  only learned after approval. If the archive itself is the cause, the reason is `"" can't be made writable`.
+- **After a crash, a batch can't be canceled** while its archive has another path, even with a link at the
+  old one, or while the interrupted folder is a link or can't be looked into. The messages give no way out.
+- **A folder that's moved to safety during its removal stays writable.** The run does stop.
+- **A batch's number is used again** if the latest batch's folder has been filed elsewhere, so two disposal
+  records can have one number.
+- **An agreement with many counterparties is slow.** With 1,000 of them, 20,000 orders under it that give
+  none, and 200 holds on other counterparties, `review` took 32 s.
+
+NOTES.md already names these:
+- **A held folder is destroyed if holds.csv is another user's and its save pauses for over 2 s.** It's the
+  first review's bug 1 with no link, and with exit code 0. NOTES.md allows it, by "where Linux can tell".
+  But the holds may well belong to someone other than whoever runs the batch, so this is the gap here
+  that's most worth closing. README.md doesn't list it under "What can still get past".
+- After a crash, the archive was renamed and an empty one made in its place. Following the refusal's advice
+  to make an empty folder then recorded 20,000 files as destroyed, though all were in the renamed archive.
+- If the archive is append-only, or is sticky and another user's, a contract's folder is emptied and then
+  can't be removed. The record says IN PART.
