@@ -1,7 +1,10 @@
 // White space and invisible characters in a counterparty's name.
 import server/scenarios
+import ./helpers { day, wide_sheets }
 import ./main
 import ./office { add_files, output_of, set_up_wide }
+import ./register
+import ./schedule { Schedule }
 
 fn with_tool(scene: fn()) { scenarios.run(main.main, autostart: false, scene) }
 
@@ -76,4 +79,53 @@ test "a counterparty with nothing to see is blank" with scenarios {
 
       """
   })
+}
+
+// A piece of a name, and what a person reads there.
+table Piece       | written: Str     | read: Str {
+  letter          | "a"              | "a"
+  capital         | "B"              | "b"
+  accented        | "é"              | "é"
+  accent_apart    | "E\u{ad}\u{301}" | "é"
+  space           | " "              | " "
+  no_break_space  | "\u{a0}"         | " "
+  narrow_space    | "\u{202f}"       | " "
+  wide_space      | "\u{3000}"       | " "
+  tab             | "\t"             | " "
+  line_break      | "\r\n"           | " "
+  line_separator  | "\u{2028}"       | " "
+  zero_width      | "\u{200b}"       | ""
+  byte_order_mark | "\u{feff}"       | ""
+  soft_hyphen     | "\u{ad}"         | ""
+}
+
+type Name = List<Piece> where it.size <= 6
+
+fn cell(name: [Piece]) -> Text { "\"{name.map(piece => piece.written).join("")}\"" }
+
+fn as_read(name: [Piece]) -> Text {
+  name.map(piece => piece.read).join("").words().list().join(" ")
+}
+
+fn expect_match_as_read(in_contract: [Piece], in_hold: [Piece]) {
+  // The second contract makes the hold's counterparty a known one.
+  contracts = "A,a,sales,,,2010-01-31,{cell(in_contract)}\nB,b,sales,,,,{as_read(in_hold)}"
+  given = wide_sheets(contracts, "H1,,,,{cell(in_hold)},sales")
+  is_held = as_read(in_contract).is_empty() or as_read(in_contract).contains(as_read(in_hold))
+  expect Schedule.new(register.parse(given), day("2027-01-07")).is_due(0) == not is_held
+}
+
+test "a hold keeps a contract exactly if their counterparties read as a match" (
+  in_contract: Name,
+  in_hold: Name,
+) {
+  expect_match_as_read(in_contract, in_hold)
+}
+
+test "two spacings of two words are one name, unless just one of them leaves a gap" {
+  gaps = Piece.all.filter(piece => piece.read.is_blank())
+  (first, second, third) = (each(gaps), each(gaps), each(gaps))
+  (twice, once) = ([Piece.letter, first, second, :capital], [Piece.letter, third, :capital])
+  expect_match_as_read(twice, once)
+  expect_match_as_read(once, twice)
 }
