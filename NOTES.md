@@ -25,6 +25,7 @@
     register and archive.
 15. A batch proposed with `--on DATE` has exactly the folders that `propose` would take on that day,
     given the same register and archive.
+16. Nothing under a hold is removed because of how a counterparty's name is spaced.
 
 ## Other rules
 Dates
@@ -51,8 +52,7 @@ Holds
 - A hold on a parent agreement covers the contracts under it, whatever their counterparty or category.
 - A row with a counterparty or a category is a hold on each contract that it matches, by the register
   as it is then.
-- A contract has no counterparty only if it's blank in all of its rows. A cell with only white space,
-  such as a no-break space, is blank.
+- A contract has no counterparty only if it's blank in all of its rows.
 - Ignoring case follows Unicode, so `STRASSE` matches `Straße`. It doesn't matter whether an accented
   letter was typed as one character or two, but `e` doesn't match `é`, nor `i` the Turkish `İ`.
 - A reason names the holds on the nearest held contract, in the order of holds.csv, and leaves out one
@@ -78,8 +78,8 @@ Parents
 
 The register
 - All four files and their headers have to be there. Names are compared exactly, apart from spaces
-  around them, but case doesn't count in a counterparty, and two folders that differ only in case count
-  as one.
+  around them, but case and spacing don't count in a counterparty, and two folders that differ only in
+  case count as one.
 - A doubtful end date keeps only that contract and its parents. But while a hold, an amendment or a
   parent names an unknown contract, nothing is proposed or removed, since it may be a typo for any.
   The same goes for a hold's unknown counterparty or category, even if the hold was released.

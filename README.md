@@ -95,8 +95,11 @@ H2,,,Lease audit,,property
 
 - A category matches exactly. A counterparty matches if the contract's contains it, ignoring case, so
   `acme` matches `Beta and ACME Ltd`. If a contract has several rows, any may match.
-- **Another spelling needs its own row.** `acme` doesn't match `A.C.M.E.` or a former name, and
-  `Muller` doesn't match `Müller`.
+- In a hold's counterparty and a contract's alike, the invisible characters U+200B, U+FEFF and U+00AD
+  are dropped. Then any run of white space, such as a no-break space or a line break, counts as one
+  space, and is ignored at either end. If nothing is left, the cell is blank.
+- **Another spelling needs its own row.** `acme` doesn't match `A.C.M.E.` or a former name, `Acme Ltd`
+  doesn't match `AcmeLtd`, and `Muller` doesn't match `Müller`.
 - A contract with no counterparty takes that of the nearest agreement above it that has one. If none
   has, it matches every counterparty. Leave it blank if it isn't known, since `n/a` counts as a name.
 - The register is refused if a row, even a released one, gives a contract as well as one of the others,
@@ -131,8 +134,8 @@ The register:
   reaches its contract, with the dates that were written. A date before 1971 counts as blank, except
   in `starts`.
 - A contract has just the category, the parent and the counterparties that its rows give. A hold has
-  the name, contract, counterparty and category of its row. Ignoring a counterparty's case, and telling
-  that it's blank, are only tested.
+  the name, contract, counterparty and category of its row. Ignoring a counterparty's case and spacing,
+  and telling that it's blank, are only tested.
 
 What's due:
 - A folder isn't due while there's a hold on its contract, or on an agreement above it. That includes
@@ -212,8 +215,9 @@ hashed. The program can write only in the archive and the records.
   if the named folder can't be found.
 - With `--on`, a missing folder isn't warned of if its hold is released before that day. If the batch
   is run while that hold is still in force, the first warning is in the record.
-- A hold on a counterparty misses a contract that spells the name another way, even by an extra or a
-  no-break space. There's no warning so long as one contract has the hold's spelling.
+- A hold on a counterparty misses a contract that spells the name another way, even by a missing
+  space or by an invisible character other than the three above. There's no warning so long as one
+  contract has the hold's spelling.
 - `holds` only knows of the batches in the records folder that it's given. If that folder, or a batch's
   whole folder, is missing, what was destroyed there is just `not found`.
 - A contract's folder that's a symbolic link isn't seen if it's behind one that this user can't look

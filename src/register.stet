@@ -344,7 +344,11 @@ fn unless_blank(cell: Str) -> Text? {
   if cell.is_empty() { none } else { cell }
 }
 
-fn counterparty_in(cell: Str) -> Text? { unless_blank(unicode.name_key(cell)) }
+// The form in which counterparties are matched, so that neither case nor spacing counts.
+fn counterparty_in(cell: Str) -> Text? {
+  visible = cell.replace("\u{200b}", "").replace("\u{feff}", "").replace("\u{ad}", "")
+  unless_blank(unicode.name_key(unicode.words(visible).join(" ")))
+}
 
 fn is_below_archive(folder: Str) -> Bool {
   not folder.has('\0') and folder.split('/').all(name => name is not "" | "." | "..")

@@ -7,7 +7,7 @@ import ./terms { Disposal, Terms }
 pub type Scope = named(Text) | matching(Filter)
 
 // A contract has to match each part that's given. Here and in a Contract, a counterparty is kept as
-// its `unicode.name_key`, so that case doesn't count.
+// `register.counterparty_in` gives it, so that case and spacing don't count.
 pub data Filter { counterparty: Text?, category: Text? }
 
 // A row of holds.csv.
