@@ -76,3 +76,78 @@ test "a run waits for a hold that's being saved in another user's file" with sce
     expect run_during_save("holds.csv", 6s).exit_code == 1 and has_file("a/1")
   })
 }
+
+// A last row that keeps A. Two periods for one category refuse the register.
+table Sheet  | file_name: Str   | row: Str                          | exit_code: Int {
+  retention  | "retention.csv"  | "sales,permanent"                 | 2
+  contracts  | "contracts.csv"  | "A,a,sales,,,2090-01-31"          | 1
+  amendments | "amendments.csv" | "A,renewal,2010-01-04,2090-01-31" | 1
+  holds      | "holds.csv"      | "H1,A,,dispute"                   | 1
+}
+
+// How a register file is kept, and whether Linux can then tell that it's open for writing.
+table Kept                    | can_tell: Bool {
+  plain                       | true
+  behind_a_link               | true
+  behind_a_full_path          | true
+  behind_two_links            | true
+  another_users               | false
+  another_users_behind_a_link | false
+}
+
+fn arrange(name: Str, kept: Kept) {
+  if not kept.can_tell { give_away(name) }
+  match kept {
+    :plain | :another_users => {}
+    :behind_a_link | :another_users_behind_a_link => link(name, "2027.csv")
+    :behind_a_full_path => link(name, "/here/register/2027.csv")
+    :behind_two_links => {
+      link(name, "links/latest.csv")
+      on_disk(() => {
+        io.make_folders("register/links")
+        file_details.make_symlink("../2027.csv", "register/links/latest.csv")
+      })
+    }
+  }
+}
+
+test "however a file is kept, a run goes by the whole of a save that pauses" with scenarios {
+  (sheet, kept) = (each(Sheet.all), each(Kept.all))
+  pause = each(4s, if kept.can_tell { 50s } else { 20s })
+  with_approved_batch(() => {
+    add_row(sheet.file_name, sheet.row)
+    arrange(sheet.file_name, kept)
+    expect run_during_save(sheet.file_name, pause).exit_code == sheet.exit_code and has_file("a/1")
+  })
+}
+
+test "a run waits 2 s if Linux can tell that nobody is writing, and else 20 s" with scenarios {
+  (sheet, kept) = (each(Sheet.all), each(Kept.all))
+  with_approved_batch(() => {
+    arrange(sheet.file_name, kept)
+    (started, wait) = (Clock.now(), if kept.can_tell { 2s } else { 20s })
+    expect run_command("run 1").exit_code == 0 and not has_file("a/1")
+    expect wait <= Clock.now() - started < wait + 1s
+  })
+}
+
+test "the 20 s begin again at each change, and a run still gives up after a minute" with scenarios {
+  (pauses, exit_code) = each((2, 1), (3, 2))
+  with_approved_batch(() => {
+    give_away("holds.csv")
+    (_, result) = tasks.all(
+      () => on_disk(() => {
+        for number in 1..=pauses {
+          _ = tasks.sleep(17s)
+          io.append_lines(
+            "register/holds.csv",
+            "H1,A,{if number < pauses { "2020-01-01" } else { "" }},\n",
+          )
+        }
+      }),
+      () => run_command("run 1"),
+    )
+
+    expect result.exit_code == exit_code and has_file("a/1")
+  })
+}
