@@ -25,7 +25,8 @@
     register and archive.
 15. A batch proposed with `--on DATE` has exactly the folders that `propose` would take on that day,
     given the same register and archive.
-16. Nothing under a hold is removed because of how a counterparty's name is spaced.
+16. Nothing under a hold is removed because of how a counterparty's name is spaced, or because the
+    register is reached by a link.
 
 ## Other rules
 Dates
@@ -90,8 +91,10 @@ The register
   of a contract that it isn't under, and for a folder that's reached by a symbolic link. Links are
   looked for each time that it's read, and a disk error in doing so stops the command. So a run
   doesn't see a link that's made in its middle, unless the register changes too.
-- A run reads it only once it has been unchanged for 2 s and no program has it open for writing
-  (where Linux can tell), and gives up after a minute.
+- A run reads it only once it has been unchanged for 2 s and no program has it open for writing. If
+  Linux can't tell that of any one file, all four have to be unchanged for 20 s. The run watches them for
+  that long itself, however old they look, and gives up after a minute.
+- One of its files may be a symbolic link, but only to a file inside the register's folder.
 
 The archive
 - A folder is kept whole if it has a mount, a pipe, a socket or a device in it, or a file that can't

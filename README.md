@@ -181,7 +181,7 @@ A run:
   quotes or overlapping folders.
 - That a contract gets no amendment or period that isn't its own.
 - That an edit changes what the program sees of a file, which is its identity, size and times, and
-  that a save that's under way is waited out.
+  that a save that's under way is waited out, even behind a link or in another user's file.
 - That `propose` takes the folders that are due and that they then go, and that a parent waits for
   the folders under it to be gone.
 - That `--on` gives the same review and the same batch as waiting for that day would, that a refused
@@ -208,6 +208,10 @@ hashed. The program can write only in the archive and the records.
 ### What can still get past
 - A hold that's saved in the instant between a check and the removal that follows comes too late for
   that one file. It saves the rest, and the record shows what went.
+- Linux can't tell whether a register file is open for writing if it's on a network disk, or if it's
+  another user's and you aren't root. A run then waits until the register has been unchanged for 20 s, in
+  place of 2. **A save that pauses for longer can still get past,** and the holds or renewals that it
+  hasn't written yet protect nothing.
 - A register file that's been cut short can look whole, and the holds or renewals that it lost then
   protect nothing.
 - A hold protects the folder that the register names. It doesn't protect files that are really in

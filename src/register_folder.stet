@@ -11,6 +11,9 @@ import ./schedule { Register }
 const quiet_time = 2s
 const max_waits = 30
 
+// Where Linux can't tell whether a file is open for writing, a save may just have paused.
+const blind_quiet_time = 20s
+
 // What changes when a file is edited or replaced.
 data Stamp { device: Int, inode: Int, size: Int, modified: FileTime, changed: FileTime }
 
@@ -65,6 +68,19 @@ pub fn Version.is_current(self, folder: Path) -> Bool {
   self == version_of(folder)
 }
 
+// Returns none if Linux can't tell, as for another user's file.
+fn is_open_for_writing(folder: Path, sheet: Sheet) -> Bool? {
+  if io.is_open_for_writing(path_of(folder, sheet)) is some(is_open) { return is_open }
+
+  // There's no answer for a link, but there may be one for the file that it leads to.
+  target = file_details.resolve_inside(folder, sheet.file_name, :follow) catch e {
+    if e.reason is not :missing { fail e }
+    return false
+  }
+
+  io.is_open_for_writing(target)
+}
+
 // Reads the register once nobody is changing it. A half-written list of holds may look like a whole
 // one that's shorter, so it mustn't be acted on.
 pub fn read_settled(folder: Path) -> (Register, Version) {
@@ -82,10 +98,15 @@ pub fn read_settled(folder: Path) -> (Register, Version) {
     last register.parse(_) returned parsed and parsed == result.0
   }
 
+  var previous: Version? = none, unchanged_for = 0s
   for _ in 0..max_waits {
     version = version_of(folder)
+    if previous != version { (previous, unchanged_for) = (version, 0s) }
     if tasks.sleep(quiet_time) is not :woke { fail io.error(folder, :canceled) }
-    if Sheet.all.any(sheet => io.is_open_for_writing(path_of(folder, sheet)) == true) { continue }
+    unchanged_for += quiet_time
+    are_open = Sheet.all.map(sheet => is_open_for_writing(folder, sheet))
+    if are_open.has(true) { continue }
+    if are_open.has(none) and unchanged_for < blind_quiet_time { continue }
     if not version.is_current(folder) { continue }
     sheets = read_sheets(folder)
     if version.is_current(folder) { return (register.parse(sheets), version) }

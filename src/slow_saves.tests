@@ -2,7 +2,7 @@
 import file_details
 import io
 import tasks
-import server/scenarios { main_host, run_command }
+import server/scenarios { main_host, run_command, start_command, write_file }
 import ./main
 import ./office { add_files, add_row, approve_batch, has_file, set_up }
 
@@ -149,5 +149,18 @@ test "the 20 s begin again at each change, and a run still gives up after a minu
     )
 
     expect result.exit_code == exit_code and has_file("a/1")
+  })
+}
+
+test "a link to nothing isn't taken for an empty file, but its file may arrive" with scenarios {
+  with_approved_batch(() => {
+    link("holds.csv", "2028.csv")
+    expect run_command("run 1").stderr
+      .ends_with(`"register/holds.csv": no such file or folder` + "\n")
+
+    process = start_command("run 1")
+    _ = tasks.sleep(1s)
+    write_file("register/2028.csv", "hold,contract,released,reason\nH1,A,,\n")
+    expect process.wait_for_exit(1m) == 1 and has_file("a/1")
   })
 }
