@@ -1,6 +1,6 @@
 // The commands that take `--on DATE`, run on a simulated machine.
 import io
-import server/scenarios { main_host, read_file, remove_file, run_command }
+import server/scenarios { main_host, read_file, remove_file, run_command, write_file }
 import ./main
 import ./office {
   add_files, add_row, destroyed_in, has_file, output_of, refusal_of, set_date, set_up, set_up_wide,
@@ -182,6 +182,56 @@ test "a missing folder is warned of by the day that's judged, and by a run's own
     expect not output_of("propose --on 2030-01-02").contains(warning)
     _ = output_of("approve 1 --by Ann")
     expect output_of("run 1").contains(warning)
+  })
+}
+
+test "a batch can't be run while a hold that its proposal passed over is in force" with scenarios {
+  scenarios.run(main.main, autostart: false, () => {
+    set_up("A,a,sales,,,2010-01-31\nH,misfiled,sales,,,2010-01-31", holds: "H1,H,2030-01-01,")
+    add_files(["a/1", "a/misfiled/1"])
+    _ = output_of("propose --on 2091-01-07")
+    _ = output_of("approve 1 --by Ann")
+    result = run_command("run 1")
+    expect has_file("a/misfiled/1")
+    expect result.exit_code == 2 and result.stdout == "" and result.stderr.contains("2091-01-07")
+  })
+}
+
+// These were saved for another register and another archive.
+const saved_proposal = `{"signature":{"at":"2027-01-04T09:00:00Z","user":1000},`
+  + `"register":"/office/register","archive":"/office/archive","items":[{"contract":"A",`
+  + `"folder":"a","basis":"end date 2010-01-31, retention 7 years","entries":[{"path":"a",`
+  + `"content":"folder","has_other_links":false},{"path":"a/signed.txt","content":{"file":{`
+  + `"size":7,"sha256":"ad093de033f89b590459503f94d25ea4a36fd044f7ce6d674f43e0d8412161f9"}},`
+  + `"has_other_links":false}]}],"kept":[],"not_found":[],"as_of":"2091-01-07"}`
+
+const saved_approval = `{"by":"Ann","signature":{"at":"2027-01-04T10:00:00Z","user":1000},`
+  + `"fingerprint":"bf0fe0a21ffc8cec8cb289c8ba72d7fea60890ae1775731da09b739069d6903c"}`
+
+test "an early run is refused for its day before its places, and the approval stands"
+    with scenarios {
+  scenarios.run(main.main, autostart: false, () => {
+    set_up("A,a,sales,,,2010-01-31")
+    write_file("archive/a/signed.txt", "signed\n")
+    write_file("records/batch-1/proposal.json", saved_proposal)
+    write_file("records/batch-1/approval.json", saved_approval)
+    expect refusal_of("run 1") == "dispose: batch 1 can't be run before 2091-01-07\n"
+    expect output_of("show 1") == """
+      Batch 1 is approved.
+      Archive:  "/office/archive"
+      Register: "/office/register"
+      Proposed: 2027-01-04T09:00:00.000Z (user 1000), SHA-256 bf0fe0a21ffc8cec8cb289c8ba72d7fea60890ae1775731da09b739069d6903c
+      As of:    2091-01-07
+      Approved: 2027-01-04T10:00:00.000Z (user 1000), by "Ann"
+
+      To destroy (1):
+        "A" in "a": 1 file, 7 bytes (end date 2010-01-31, retention 7 years)
+          "a": folder
+          "a/signed.txt": 7 bytes, SHA-256 ad093de033f89b590459503f94d25ea4a36fd044f7ce6d674f43e0d8412161f9
+
+      Kept, though they look overdue (0):
+
+      """
   })
 }
 
