@@ -1,9 +1,7 @@
 # Notes
 
 ## Open questions
-- Should `run` refuse a batch before its `As of:` day? The ticket sets no such limit, so for now it
-  destroys what's due today, keeps the rest and closes the batch. The rest then needs a new approval.
-  And the proposal won't have warned of a missing folder whose hold is released before that day.
+None.
 
 ## What must always hold
 1. Nothing under a hold is removed, even if the hold arrived after approval.
@@ -27,6 +25,7 @@
     given the same register and archive.
 16. Nothing under a hold is removed because of how a counterparty's name is spaced, or because the
     register is reached by a link.
+17. Nothing is removed for a batch before its `As of:` day.
 
 ## Other rules
 Dates
@@ -46,7 +45,9 @@ Dates
 A later day
 - With `--on`, that day also decides whether a change is signed in the future, and which contracts
   count as held in `On hold, but not found`.
-- A run goes by the day on which it starts, whether that's before or after its batch's `As of:` day.
+- An early run is refused even if the batch has begun, and then doesn't record an interrupted removal,
+  though `cancel` does. The refusal comes before that for another register or archive, and names the day
+  even if the batch isn't approved either.
 - A batch has an `As of:` line even if `--on` gave today's date.
 
 Holds

@@ -61,12 +61,13 @@ dispose propose --on 2091-01-07   # saves those folders as a batch
 ```
 
 They take the register and the archive as they are now, and judge by that day which periods have ended,
-which holds have been released and what looks overdue. You show, approve, run or cancel the batch as
-usual. Wherever its heading is printed, including in its record, `As of:    2091-01-07` follows the line
+which holds have been released and what looks overdue. You can show, approve or cancel the batch on
+any day. Wherever its heading is printed, including in its record, `As of:    2091-01-07` follows the line
 `Proposed:`.
 
-**Wait for that day before you run it.** A run always goes by the day on which it starts. An early one
-destroys only the folders that are already due, and closes the batch, so the rest need a new one.
+**It can't be run before that day.** An early `run` exits with 2, names the day and changes nothing, so
+the approval stands. From that day on, a run goes by the day on which it starts. Once the batch is closed,
+`run` prints its record on any day.
 
 ## The register
 It's four CSV files in UTF-8, which the program never changes. Dates are YYYY-MM-DD, and columns of
@@ -165,6 +166,8 @@ What's due:
 A run:
 - It only removes a file, link or folder that an approved batch lists, and only if it has read the same
   contents at that path. That it refuses a batch that was edited after approval is only tested.
+- It removes nothing unless the local date has reached its batch's `As of:` day. That an early run
+  changes nothing else either is only tested.
 - Before each removal, it checks that the register's four files look unchanged, and that by them the
   contract's folder is still due. What it then removes is inside that folder.
 - Whenever a run reads the register, it looks at every contract's folder for a symbolic link, and
@@ -217,8 +220,8 @@ hashed. The program can write only in the archive and the records.
 - A hold protects the folder that the register names. It doesn't protect files that are really in
   another, whether by a misspelling, a move or a link inside the held folder. There's a warning only
   if the named folder can't be found.
-- With `--on`, a missing folder isn't warned of if its hold is released before that day. If the batch
-  is run while that hold is still in force, the first warning is in the record.
+- With `--on`, a missing folder isn't warned of if its hold is released before that day. If that hold is
+  then extended, the first warning is in the record, as it is for any hold that comes after the proposal.
 - A hold on a counterparty misses a contract that spells the name another way, even by a missing
   space or by an invisible character other than the three above. There's no warning so long as one
   contract has the hold's spelling.

@@ -139,6 +139,19 @@ pub fn show(places: Places, number: BatchNumber) -> Text {
   reports.progress(batch, journal.destructions(), journal.unfinished())
 }
 
+// A proposal for a later day hasn't warned of the holds that are released before then.
+fn refuse_unready(batch: Batch, day: Date) {
+  var reasons = List<Text>()
+  if batch.approval is none { reasons.push("isn't approved") }
+  if batch.proposal.as_of is some(first) and day < first {
+    reasons.push("can't be run before {first}")
+  }
+
+  if not reasons.is_empty() {
+    fail Refusal { message: "batch {batch.number} {reasons.join(", and ")}" }
+  }
+}
+
 // Another register wouldn't have the holds, and another archive isn't what was approved.
 fn refuse_other_place(given: Path, proposed: Str) {
   if io.real_path(given) != proposed {
@@ -178,12 +191,13 @@ pub fn run(places: Places, number: BatchNumber) -> Record {
   _lock = records.lock(places.records)
   var batch = records.load_batch(places.records, number)
   if batch.closing is none {
-    if batch.approval is none { fail Refusal { message: "batch {number} isn't approved" } }
+    day = today()
+    refuse_unready(batch, day)
     refuse_other_place(places.register, batch.proposal.register)
     _archive_lock = records.lock(places.archive)
     top = open_recovered(places, batch)
     {
-      var recheck = Recheck.new(places.register, top, today())
+      var recheck = Recheck.new(places.register, top, day)
       batch.close(disposal.carry_out(batch, top, edit recheck))
     } catch e {
       io.print_error(

@@ -133,27 +133,44 @@ test "a batch for a later day is destroyed on that day" with scenarios {
   })
 }
 
-test "a batch that's run a day early keeps what isn't due yet, and is closed" with scenarios {
+test "a run that's a day early changes nothing, and the batch runs on its day" with scenarios {
   with_four_contracts(() => {
     _ = output_of("propose --on 2091-01-07")
     _ = output_of("approve 1 --by Ann")
     set_date("2091-01-06")
-    result = run_command("run 1")
-    expect result.exit_code == 1 and destroyed_in(result.stdout) == ["old", "old/1"]
-    expect result.stdout.contains(`"SALE" in "sale": it isn't due until 2091-01-07`)
+    before = main_host().edit_disk(disk => disk.files)
+    expect refusal_of("{each("", "--register other", "--archive other")} run 1")
+      == "dispose: batch 1 can't be run before 2091-01-07\n"
+    expect main_host().edit_disk(disk => disk.files) == before
 
     set_date("2091-01-07")
-    expect run_command("run 1") == result and has_file("sale/1")
+    expect destroyed_in(output_of("run 1")) == ["old", "old/1", "sale", "sale/1"]
+  })
+}
+
+test "an early run of a batch that isn't approved gives both reasons" with scenarios {
+  with_four_contracts(() => {
+    _ = output_of("propose --on 2091-01-07")
+    expect refusal_of("run 1")
+      == "dispose: batch 1 isn't approved, and can't be run before 2091-01-07\n"
+  })
+}
+
+test "before its day, a batch can be canceled, and a run then prints its record" with scenarios {
+  with_four_contracts(() => {
+    _ = output_of("propose --on 2091-01-07")
+    _ = output_of("approve 1 --by Ann")
+    record = output_of("cancel 1")
+    expect run_command("run 1") == scenarios.CommandResult { exit_code: 1, stdout: record }
   })
 }
 
 test "a run keeps what's held on its own day, whatever day its batch is for" with scenarios {
-  // The hold either hasn't been released yet, or has been extended past the batch's day.
-  (date, late_row) = each(("2091-01-07", ""), ("2091-01-09", "H1,ORDER,2091-01-09,audit,,"))
+  date = each("2091-01-08", "2091-01-09")
   with_two_holds(() => {
     expect output_of("propose --on 2091-01-08").contains("To destroy (2):")
     _ = output_of("approve 1 --by Ann")
-    add_row("holds.csv", late_row)
+    add_row("holds.csv", "H1,ORDER,{date},audit,,")
     set_date(date)
     result = run_command("run 1")
     expect result.exit_code == 1 and has_file("acme/msa/1") and has_file("acme/order/1")
@@ -169,7 +186,7 @@ test "a change that's dated ahead counts from its day, but not for a run before"
     expect not output_of("review --on 2030-01-01").contains(doubt)
     expect output_of("propose --on 2037-07-01").contains("To destroy (1):\n  \"OLD\" in ")
     _ = output_of("approve 1 --by Ann")
-    expect run_command("run 1").stdout.contains(doubt) and has_file("old/1")
+    expect refusal_of("run 1").contains("2037-07-01") and has_file("old/1")
   })
 }
 
@@ -181,6 +198,8 @@ test "a missing folder is warned of by the day that's judged, and by a run's own
     expect output_of("review --on 2030-01-01").contains(warning)
     expect not output_of("propose --on 2030-01-02").contains(warning)
     _ = output_of("approve 1 --by Ann")
+    add_row("holds.csv", "H1,LOST,2030-01-03,,,")
+    set_date("2030-01-03")
     expect output_of("run 1").contains(warning)
   })
 }
@@ -250,6 +269,7 @@ test "every heading of a batch has its day, but only if `--on` gave one" with sc
 
   with_four_contracts(() => {
     for command in ["propose {option}", "show 1", "approve 1 --by Ann", each("run 1", "cancel 1")] {
+      if command == "run 1" { set_date("2091-01-07") }
       expect line_after_proposed(run_command(command).stdout).starts_with(expected)
     }
 
@@ -263,7 +283,8 @@ test "a batch that has begun shows its day too" with scenarios {
   with_four_contracts(() => {
     _ = output_of("propose --on 2091-01-07")
     _ = output_of("approve 1 --by Ann")
-    _ = run_command("run 1")
+    set_date("2091-01-07")
+    _ = output_of("run 1")
 
     // This is how a crash just before the closing would leave it.
     for name in ["record.txt", "closing.json"] { remove_file("records/batch-1/{name}") }

@@ -458,6 +458,21 @@ test "`--on` takes today's date until local midnight" with scenarios {
   })
 }
 
+test "a batch can't be run until local midnight at the start of its day" with scenarios {
+  (zone, ahead) = each_zone()
+  scenarios.run(main, autostart: false, settings: ["TZ={zone}"], () => {
+    set_up("A,a,sales,,,2010-01-31")
+    add_files(["a/1"])
+    _ = output_of("propose --on 2027-01-09")
+    _ = output_of("approve 1 --by Ann")
+    set_local_time(ahead, "2027-01-08", 24h - 1s)
+    expect refusal_of("run 1").contains("2027-01-09") and has_file("a/1")
+
+    set_local_time(ahead, "2027-01-09", 1ms)
+    expect destroyed_in(output_of("run 1")) == ["a", "a/1"]
+  })
+}
+
 test "an unknown time zone isn't taken for UTC" with scenarios {
   scenarios.run(main, autostart: false, settings: ["TZ=Nowhere/Town"], () => {
     set_up("A,a,sales,,,2010-01-31")

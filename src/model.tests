@@ -3,7 +3,9 @@ import file_details
 import io
 import server/scenarios { main_host, run_command }
 import ./main
-import ./office { add_files, add_row, destroyed_in, has_file, output_of, set_date, set_up_wide }
+import ./office {
+  add_files, add_row, destroyed_in, has_file, output_of, refusal_of, set_date, set_up_wide,
+}
 
 // What the register says about a contract. `is_over` says whether its own period has ended.
 table Case     | ends: Str    | amendment: Str                    | is_over: Bool | looks_overdue: Bool {
@@ -174,13 +176,20 @@ fn add_late_rows(contracts: [Modeled], wide: [Wide] = []) {
   }
 }
 
-fn expect_exact_run(contracts: [Modeled], wide: [Wide], proposing: Str = "propose") {
+// With `is_ahead`, the batch is proposed years before its day, and a run is tried on the eve too.
+fn expect_exact_run(contracts: [Modeled], wide: [Wide], is_ahead: Bool = false) {
   scenarios.run(main.main, autostart: false, () => {
     write_register(contracts, wide)
-    proposal = output_of(proposing)
-    batch = proposal.cut_text("Kept, though").0
+    if is_ahead { set_date("2016-01-01") }
+    _ = output_of(if is_ahead { "propose --on 2027-01-07" } else { "propose" })
     _ = output_of("approve 1 --by Ann")
     add_late_rows(contracts, wide)
+    if is_ahead {
+      set_date("2027-01-06")
+      expect refusal_of("run 1").contains("2027-01-07") and has_file("spare/1")
+      for at in 0..contracts.size { expect has_file("c{at}/own/1") }
+      set_date("2027-01-07")
+    }
 
     record = run_command("run 1").stdout
     explanations =
@@ -189,9 +198,8 @@ fn expect_exact_run(contracts: [Modeled], wide: [Wide], proposing: Str = "propos
     for at, contract in contracts {
       stays = must_stay(contracts, wide, at)
       expect has_file("c{at}/own/1") == stays
-      is_early = proposing != "propose" and batch.contains("\"C{at}\" in ")
       expect explanations.count("\"C{at}\" in ")
-        == if stays and (contract.case.looks_overdue or is_early) { 1 } else { 0 }
+        == if stays and contract.case.looks_overdue { 1 } else { 0 }
       if not stays { destroyed.extend(["c{at}/own", "c{at}/own/1"]) }
     }
 
@@ -210,11 +218,11 @@ test "that stays so with holds on counterparties and categories" (draws: Draws, 
   expect_exact_run(contracts_of(draws), rows_of(wide))
 }
 
-test "a batch for a later day that's run today takes only what may go today" (
+test "a batch for a later day takes nothing before that day, and then just what may go" (
   draws: Draws,
   wide: WideDraws,
 ) with scenarios {
-  expect_exact_run(contracts_of(draws), rows_of(wide), "propose --on 2091-01-07")
+  expect_exact_run(contracts_of(draws), rows_of(wide), is_ahead: true)
 }
 
 // What has become of a contract's folder.

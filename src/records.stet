@@ -25,7 +25,7 @@ pub data Proposal {
   items: List<Item>,
   kept: List<Kept>,
   not_found: List<Kept> = [],  // the held contracts whose folders couldn't be found
-  as_of: Date? = none,  // the day that `--on` gave, which is only shown: a run goes by its own
+  as_of: Date? = none,         // the day that `--on` gave, before which it can't be run
 }
 
 Proposal is Json { is_saved = true }

@@ -50,3 +50,8 @@ expect_count '^Due (2):$' 1
 "$PROGRAM" propose --on 2091-01-07 > out
 expect_count '^As of:    2091-01-07$' 1
 expect_count '^To destroy (2):$' 1
+"$PROGRAM" approve 2 --by Ann > out
+code=0
+"$PROGRAM" run 2 2> out || code=$?
+[ "$code" = 2 ] || fail "an early run ended with $code"
+expect_count "can't be run before 2091-01-07$" 1
