@@ -306,6 +306,35 @@ test "a hold between two ditto marks isn't taken for part of a reason" with scen
   })
 }
 
+test "a stray quote in a header can't hide a hold or a renewal" with scenarios {
+  (name, text) = each(
+    (
+      "holds.csv",
+      "hold,contract,released,reason,\"notes\nH1,LEASE,,dispute,\nH2,LEASE,,audit,\"\n",
+    ),
+    (
+      "amendments.csv",
+      "contract,kind,signed,ends,\"notes\nLEASE,renewal,2010-01-04,2090-01-31,\"\n",
+    ),
+  )
+
+  with_approved_batch(() => {
+    write_file("register/{name}", text)
+    expect refusal_of(each("run 1", "holds", "propose")).contains(name) and has_file("lease/1")
+  })
+}
+
+test "a heading may have two lines" with scenarios {
+  with_approved_batch(() => {
+    write_file(
+      "register/holds.csv",
+      "hold,contract,released,reason,\"Date\nreceived\"\nH1,LEASE,,dispute,2020-01-01\n",
+    )
+    expect output_of("holds")
+      == "Holds in force: 1\n\nHold \"H1\" covers (1):\n  \"LEASE\" in \"lease\": found\n"
+  })
+}
+
 test "a link that's made after approval can't lead a held contract into the batch" with scenarios {
   with_approved_batch(() => {
     add_row("contracts.csv", "HELD,{each("held", "held/order")},sales,,,2010-01-31")
