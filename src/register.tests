@@ -131,35 +131,57 @@ table Typed  | header: Str                                         | line: Str {
   holds      | "hold,contract,released,reason"                     | "H1,A,,x"
   released   | "hold,notes,contract,reason,released"               | "H1,x,A,x, 2020-01-01"
   wide       | "hold,contract,released,reason,counterparty,category" | "H1,,,x,x,sales"
+  unnamed    | "hold,contract,released,reason,notes,"              | "H1,A,,x,x,"
+  noted      | "contract,kind,signed,ends,notes"                   | "A,renewal,2009-01-01,2012-01-01,x"
+  retention  | "category,keep,notes,owner"                         | "sales,7 years,x,"
 }
 
-fn count_rows(typed: Typed, body: Str) -> Int {
-  text = "{typed.header}\n{body}"
+fn count_rows(typed: Typed, text: Str) -> Int {
   match typed {
+    :retention => rows<RetentionRow>(:retention, text).size
     :contracts => rows<ContractRow>(:contracts, text).size
-    :amendments => rows<AmendmentRow>(:amendments, text).size
-    :holds | :released | :wide => rows<HoldRow>(:holds, text).size
+    :amendments | :noted => rows<AmendmentRow>(:amendments, text).size
+    :holds | :released | :wide | :unnamed => rows<HoldRow>(:holds, text).size
   }
 }
 
 test "wherever two stray quotes fall, each line is read as a row or the sheet is refused" {
-  typed = each(Typed.all)
-  body = (typed.line + each("\n", "\r\n")).repeat(3)
-  edges = List.filled_by(body.size, at => at).filter(at => {
-    at == 0 or body[at - 1] is ',' | '\n' or body[at] is ',' | '\r' | '\n'
+  (typed, ending) = (each(Typed.all), each("\n", "\r\n"))
+  text = typed.header + ending + (typed.line + ending).repeat(3)
+  edges = List.filled_by(text.size, at => at).filter(at => {
+    at == 0 or text[at - 1] is ',' | '\n' or text[at] is ',' | '\r' | '\n'
   })
 
   first = each(edges)
   second = each(edges.filter(at => at >= first))
-  damaged = "{body[..first]}\"{body[first..second]}\"{body[second..]}"
+  damaged = "{text[..first]}\"{text[first..second]}\"{text[second..]}"
   expect (count_rows(typed, damaged) catch Mistakes(_) { return }) == 3
+}
+
+test "a heading of two lines may be anywhere, even beside columns that have no name" {
+  typed = each(Typed.all)
+  var names = typed.header.split(',').list(), cells = typed.line.split(',').list()
+  at = each(0..=names.size)
+  names.insert(at, each("\"Date\nreceived\"", "\"Signed by,\r\nif known\""))
+  cells.insert(at, "x")
+  unnamed = ",".repeat(each(0..=8))
+  text = "{names.join(",")}{unnamed}\n" + "{cells.join(",")}{unnamed}\n".repeat(3)
+  expect count_rows(typed, text) == 3
+}
+
+test "a sheet with no rows may have a heading of two lines too" {
+  typed = each(Typed.all)
+  var names = typed.header.split(',').list()
+  names.insert(each(0..=names.size), "\"Date\nreceived\"")
+  expect count_rows(typed, "{names.join(",")}{each("", ",")}\n") == 0
 }
 
 test "a spreadsheet's cell may have several lines of prose" {
   typed = each(Typed.all)
   prose =
     "Smith v. Us, filed 2019-05-01\n\nKeep mail, letters, drafts, bills, notes, maps, and tapes"
-  expect count_rows(typed, "{typed.line.replace("x", "\"{prose}\"")}\n".repeat(3)) == 3
+  line = typed.line.replace("x", "\"{prose}\"")
+  expect count_rows(typed, "{typed.header}\n" + "{line}\n".repeat(3)) == 3
 }
 
 test "a folder has to be below the archive" {
