@@ -88,6 +88,8 @@ The register
 - A contract's rows may give different counterparties, and that's no mistake.
 - A quoted cell may have several lines. But it's refused if two of a row's lines look like rows, with
   enough commas and a blank or a date between them, since stray quotes could hide a hold that way.
+  So is a header with one such line after its first, unless that line names a required column that the
+  first doesn't. In a file with no rows, it's enough for the line to have as many commas as the first.
 - It's refused for a circle of parents, for two contracts with one folder, for a folder inside that
   of a contract that it isn't under, and for a folder that's reached by a symbolic link. Links are
   looked for each time that it's read, and a disk error in doing so stops the command. So a run

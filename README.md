@@ -217,6 +217,8 @@ hashed. The program can write only in the archive and the records.
   hasn't written yet protect nothing.
 - A register file that's been cut short can look whole, and the holds or renewals that it lost then
   protect nothing.
+- Stray quotes that join two rows, or a header and a row, are refused if the lines look like rows. But
+  stray quotes in a cell of several lines can still hide a row, and so a hold or a renewal.
 - A hold protects the folder that the register names. It doesn't protect files that are really in
   another, whether by a misspelling, a move or a link inside the held folder. There's a warning only
   if the named folder can't be found.

@@ -266,7 +266,8 @@ fn rows<T: csv.Csv + Owned>(sheet: Sheet, text: Str) -> List<(Text, T)> {
   var found = List<(Text, T)>()
   {
     var reader = csv.named_reader(text, ',')
-    reader.rename_columns(name => name.trim().lower_ascii())
+    headings = copy reader.names
+    reader.rename_columns(column_name)
     required = csv.column_names<T>().filter(name => not sheet.optional_columns.has(name))
     if required.first_where(name => not reader.names.has(name)) is some(name) {
       fail Mistakes { lines: ["{sheet.file_name}: there's no column {quoted(name)}"] }
@@ -282,6 +283,12 @@ fn rows<T: csv.Csv + Owned>(sheet: Sheet, text: Str) -> List<(Text, T)> {
 
       found.push((place, reader.decode<T>(options)))
     }
+
+    if header_takes_in_row(headings, required, has_rows: not found.is_empty()) {
+      fail Mistakes {
+        lines: ["{sheet.file_name}: a quote in the header takes in a line that looks like a row"],
+      }
+    }
   } catch e {
     match e {
       Mistakes(mistakes) => fail mistakes
@@ -293,16 +300,39 @@ fn rows<T: csv.Csv + Owned>(sheet: Sheet, text: Str) -> List<(Text, T)> {
   found
 }
 
-// Two stray quotes, such as ditto marks, make one valid cell of the rows between them. Prose may
-// have line breaks and commas too, but seldom just a date or nothing between its commas.
-fn looks_like_several_rows(cells: [Text]) -> Bool {
-  row_count = cells.join(",").lines().count(line => {
-    parts = line.split(',').list()
-    parts.size >= cells.size
-      and parts.any(part => part.is_blank() or Date.parse(part.trim()) is not none)
-  })
+fn column_name(heading: Str) -> Text { heading.trim().lower_ascii() }
 
-  row_count > 1
+// Prose may have line breaks and commas too, but seldom just a date or nothing between its commas.
+fn looks_like_row(line: Str, columns: Int) -> Bool {
+  parts = line.split(',').list()
+  parts.size >= columns
+    and parts.any(part => part.is_blank() or Date.parse(part.trim()) is not none)
+}
+
+// Two stray quotes, such as ditto marks, make one valid cell of the rows between them.
+fn looks_like_several_rows(cells: [Text]) -> Bool {
+  cells.join(",").lines().count(line => looks_like_row(line, cells.size)) > 1
+}
+
+fn names_column(line: Str, name: Str) -> Bool {
+  line.split(',').any(part => column_name(part) == name)
+}
+
+// Whether stray quotes have made a heading of the rows below it.
+fn header_takes_in_row(headings: [Text], required: [Text], has_rows: Bool) -> Bool {
+  text = headings.join(",")
+  (first, some(rest)) = text.cut('\n') else return false
+
+  // If the second quote is early in a row, that row's other cells pass for more headings. So their
+  // number is only trusted if there's a row to confirm it.
+  fewest = max(first.count(",") + 1, required.size)
+  columns = if has_rows { headings.size } else { min(headings.size, fewest) }
+
+  // A line that names one of these is the header's own, though it may have blanks too.
+  named_later = required.filter(name => not names_column(first, name))
+  rest.lines().any(line => {
+    looks_like_row(line, columns) and not named_later.any(name => names_column(line, name))
+  })
 }
 
 fn Reader.refuse(edit self, place: Str, mistake: Str) { @mistakes.push("{place}: {mistake}") }

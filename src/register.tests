@@ -158,6 +158,19 @@ test "wherever two stray quotes fall, each line is read as a row or the sheet is
   expect (count_rows(typed, damaged) catch Mistakes(_) { return }) == 3
 }
 
+test "a header that takes in a row is refused, however its heading begins and ends" {
+  header = each(
+    "hold,contract,released,reason,\"\nH1,A,,dispute,\"",
+    "hold,contract,released,reason,\"notes\nH1\",A,,dispute,",
+    "hold,contract,released,reason,\"notes\nH1,A,,hold,\n\"",
+    "\"notes\n,H1,A,,dispute\n\",hold,contract,released,reason",
+    "\"Date\nreceived\",hold,contract,released,reason,\"notes\n,H1,A,,dispute,\"",
+  )
+
+  expect mistakes(Sheets { ..sheets(one), holds: header + "\n" })
+    == "holds.csv: a quote in the header takes in a line that looks like a row"
+}
+
 test "a heading of two lines may be anywhere, even beside columns that have no name" {
   typed = each(Typed.all)
   var names = typed.header.split(',').list(), cells = typed.line.split(',').list()
@@ -173,7 +186,14 @@ test "a sheet with no rows may have a heading of two lines too" {
   typed = each(Typed.all)
   var names = typed.header.split(',').list()
   names.insert(each(0..=names.size), "\"Date\nreceived\"")
-  expect count_rows(typed, "{names.join(",")}{each("", ",")}\n") == 0
+  header = names.join(",") + each("", ",")
+
+  // With no row below it, this can't be told from a header and the row `received,notes,owner,`.
+  if header == "category,keep,\"Date\nreceived\",notes,owner," {
+    expect count_rows(typed, header + "\n") fails Mistakes { .. }
+  } else {
+    expect count_rows(typed, header + "\n") == 0
+  }
 }
 
 test "a spreadsheet's cell may have several lines of prose" {
