@@ -1,0 +1,35 @@
+// What `propose` does to the batches that are already in the records.
+import server/scenarios { main_host, remove_file }
+import ./main
+import ./office { add_files, approve_batch, destroyed_in, output_of, refusal_of, set_up }
+
+fn with_contract(scene: fn()) {
+  scenarios.run(main.main, autostart: false, () => {
+    set_up("A,a,sales,,,2010-01-31")
+    add_files(["a/1"])
+    scene()
+  })
+}
+
+fn files_of(batch: Int) -> List<(Text, List<u8>)> {
+  main_host().edit_disk(disk => {
+    disk.files
+      .map((path, bytes) => (copy path, copy bytes))
+      .filter(file => file.0.starts_with("records/batch-{batch}/"))
+      .sorted()
+  })
+}
+
+test "a batch that has lost its proposal keeps its number, and stays damaged" with scenarios {
+  with_contract(() => {
+    approve_batch()
+    if each(false, true) { _ = output_of("cancel 1") }
+    remove_file("records/batch-1/proposal.json")
+    before = files_of(1)
+    expect output_of("propose").starts_with("Batch 2 is waiting for approval.\n")
+    _ = output_of("approve 2 --by Ann")
+    expect destroyed_in(output_of("run 2")) == ["a", "a/1"]
+    expect files_of(1) == before and not before.is_empty()
+    expect refusal_of("holds") == "dispose: batch 1 is damaged: its proposal.json is missing\n"
+  })
+}
