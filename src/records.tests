@@ -1,4 +1,5 @@
 // What `propose` does to the batches that are already in the records.
+import io
 import server/scenarios { main_host, remove_file }
 import ./main
 import ./office { add_files, approve_batch, destroyed_in, output_of, refusal_of, set_up }
@@ -31,5 +32,33 @@ test "a batch that has lost its proposal keeps its number, and stays damaged" wi
     expect destroyed_in(output_of("run 2")) == ["a", "a/1"]
     expect files_of(1) == before and not before.is_empty()
     expect refusal_of("holds") == "dispose: batch 1 is damaged: its proposal.json is missing\n"
+  })
+}
+
+test "whichever files a batch has lost, a proposal changes none, and can be run" with scenarios {
+  names: List<Text> = ["proposal.json", "approval.json", "removals", "closing.json", "record.txt"]
+  var lost = List<Text>()
+  for name in names {
+    if each(false, true) { lost.push(name) }
+  }
+
+  with_contract(() => {
+    _ = output_of("propose")
+    _ = output_of("propose")
+    _ = output_of("approve 2 --by Ann")
+    _ = output_of("run 2")
+    for name in lost {
+      if name == "removals" { remove_file("records/batch-2/removals/1.json") }
+      main_host().run_function(() => io.remove("records/batch-2/{name}") catch e { panic("{e}") })
+    }
+
+    // An empty folder isn't a batch. A crash leaves one if it comes before the proposal is saved.
+    number = if lost == names { 2 } else { 3 }
+    before = files_of(1) + files_of(2)
+    add_files(["a/2"])
+    expect output_of("propose").starts_with("Batch {number} ")
+    _ = output_of("approve {number} --by Ann")
+    expect destroyed_in(output_of("run {number}")) == ["a", "a/2"]
+    expect List.filled_by(number - 1, at => files_of(at + 1)).flat_map(files => files) == before
   })
 }
