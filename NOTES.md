@@ -26,6 +26,7 @@ None.
 16. Nothing under a hold is removed because of how a counterparty's name is spaced, or because the
     register is reached by a link.
 17. Nothing is removed for a batch before its `As of:` day.
+18. `propose` never adds to or changes an earlier batch.
 
 ## Other rules
 Dates
@@ -116,6 +117,10 @@ The archive
 
 Batches
 - Anyone who may write the records folder may approve, even the person who proposed.
+- A new batch's number follows that of the last folder that has any of a batch's files. One with none,
+  as a crash can leave, is used again.
+- A batch that has lost its proposal.json doesn't stop later runs, and they leave it as it is, even if
+  it has an interrupted removal.
 - A batch is only run with the register and the archive that it was proposed for.
 - An approval lasts until the batch is closed, by a run that reaches its end or by `cancel`. A folder
   that stayed then needs a new batch.

@@ -191,6 +191,7 @@ A run:
   date saves nothing, and that `As of:` is saved and printed.
 - Recognizing links, mounts and open files, and hashing. Mounts are only simulated.
 - That a batch runs only with the register and the archive that it was proposed for, and the locks.
+- That `propose` leaves earlier batches as they are, even damaged ones.
 - That the plan and the outcome are written and read back intact, and that damage to them is noticed.
 - The record after a crash, a power cut or a failing disk, and how it's printed.
 - Wording and printing the reasons, and listing the kept folders that are due or aren't registered.

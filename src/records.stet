@@ -102,11 +102,12 @@ fn has_proposal(records: Path, number: BatchNumber) -> Bool {
   io.exists("{batch_folder(records, number)}/proposal.json")
 }
 
-fn batch_numbers(records: Path) -> List<BatchNumber> {
-  folder_numbers(records).filter(number => has_proposal(records, number))
-}
-
 const later_names: [Str] = ["approval.json", "removals", "closing.json", "record.txt"]
+
+// Whether the batch has any of the files that are saved after its proposal.
+fn has_later_files(records: Path, number: BatchNumber) -> Bool {
+  later_names.any(name => io.exists("{batch_folder(records, number)}/{name}"))
+}
 
 // Every batch, oldest first. It refuses to pass over one that has lost its proposal, since that may
 // have destroyed something.
@@ -114,7 +115,7 @@ pub fn all_batches(records: Path) -> List<BatchNumber> {
   if not io.exists(records) { return [] }
   folder_numbers(records).filter(number => {
     // These are saved after the proposal, so they're looked for first, in case it's arriving now.
-    has_more = later_names.any(name => io.exists("{batch_folder(records, number)}/{name}"))
+    has_more = has_later_files(records, number)
     if has_proposal(records, number) { return true }
     if has_more {
       fail Refusal { message: "batch {number} is damaged: its proposal.json is missing" }
@@ -126,16 +127,20 @@ pub fn all_batches(records: Path) -> List<BatchNumber> {
 
 // The batches that may have begun to be destroyed, and aren't closed.
 pub fn open_batches(records: Path) -> List<BatchNumber> {
-  batch_numbers(records).filter(number => {
+  folder_numbers(records).filter(number => {
     folder = batch_folder(records, number)
-    io.exists("{folder}/approval.json")
+    has_proposal(records, number)
+      and io.exists("{folder}/approval.json")
       and not io.exists("{folder}/closing.json")
       and not io.exists(record_path(folder))
   })
 }
 
 pub fn add_batch(records: Path, take proposal: Proposal) -> Batch {
-  number = (batch_numbers(records).last() else 0) + 1
+  // A batch that has lost its proposal still has its number.
+  taken = folder_numbers(records)
+    .filter(number => has_proposal(records, number) or has_later_files(records, number))
+  number = (taken.last() else 0) + 1
   folder = batch_folder(records, number)
   text = json.encode(proposal)
   io.make_folders(folder)
