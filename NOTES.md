@@ -1,7 +1,9 @@
 # Notes
 
 ## Open questions
-None.
+- Should spacing be ignored in a category too? The ticket only asks that of counterparties, so a category
+  still matches exactly. A contract whose category has a stray no-break space has no period, and is kept.
+  But a hold on that category misses it, and so doesn't cover a contract of another category under it.
 
 ## What must always hold
 1. Nothing under a hold is removed, even if the hold arrived after approval.
