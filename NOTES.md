@@ -1,10 +1,5 @@
 # Notes
 
-## Open questions
-- Should spacing be ignored in a category too? The ticket only asks that of counterparties, so a category
-  still matches exactly. A contract whose category has a stray no-break space has no period, and is kept.
-  But a hold on that category misses it, and so doesn't cover a contract of another category under it.
-
 ## What must always hold
 1. Nothing under a hold is removed, even if the hold arrived after approval.
 2. No folder is removed before its retention period is over, counted from the end date as last
@@ -106,6 +101,7 @@ The archive
 - A folder is kept whole if it has a mount, a pipe, a socket or a device in it, or a file that can't
   be read or is open for writing, or if this user may not change its folders or list the one above.
   Linux tells only root and a file's owner whether it's open for writing, and only on a local disk.
+  A file that's opened for writing after the run has hashed it is still removed, unless it has changed.
 - A contract's folder that's behind one that this user can't look into counts as being there, apart
   from the warning if it's held. It doesn't stop other disposals, though it could be a link.
 - A held contract's folder also counts as not found if a file has its name, or if a disk error hides
@@ -113,12 +109,15 @@ The archive
 - A symbolic link is removed, and never followed.
 - A file with other hard links loses only this name, and the record says that it had others.
 - Files are unlinked. They aren't overwritten, and backups and snapshots aren't touched.
-- If a removal stops partway, the rest stays in place with its modes as they were, and the record
-  says IN PART. That includes a file that can't be unlinked, such as an immutable one or another
-  user's in a sticky folder, which is only found out at its turn.
+- If a removal stops partway, the rest stays in place, and the record says IN PART. That includes a
+  file that can't be unlinked, such as an immutable one or another user's in a sticky folder, which
+  is only found out at its turn.
+- A read-only folder is made writable for a removal, and gets its mode back if it stays. But it's left
+  writable if it's setgid and its owner isn't in its group, or if it's moved during its removal.
 
 Batches
-- Anyone who may write the records folder may approve, even the person who proposed.
+- Approving or canceling takes the right to write the batch's own folder, which gets the umask of
+  whoever proposed it. So with a umask of 022, a second person can't approve or cancel.
 - A new batch's number follows that of the last folder that has any of a batch's files. One with none,
   as a crash can leave, is used again.
 - A batch that has lost its proposal.json doesn't stop later runs, and they leave it as it is, even if

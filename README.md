@@ -228,6 +228,8 @@ hashed. The program can write only in the archive and the records.
 - A hold on a counterparty misses a contract that spells the name another way, even by a missing
   space or by an invisible character other than the three above. There's no warning so long as one
   contract has the hold's spelling.
+- A hold on a category misses a contract whose category is mistyped. That contract has no period, and is
+  kept. But the hold can then miss the contracts under it too, and those may be destroyed.
 - `holds` only knows of the batches in the records folder that it's given. If that folder, or a batch's
   whole folder, is missing, what was destroyed there is just `not found`.
 - A contract's folder that's a symbolic link isn't seen if it's behind one that this user can't look
@@ -235,7 +237,7 @@ hashed. The program can write only in the archive and the records.
 - After a crash, files that were moved out of the interrupted folder are recorded as found gone. So
   are all of them if another disk that looks like the archive is mounted in its place.
 - A file that can't be unlinked, such as an immutable one, leaves its folder destroyed in part.
-- Anyone who may write the records folder may approve a batch, even the person who proposed it.
+- Anyone who may write a batch's folder may approve it, even the person who proposed it.
 - A file that's lost from the records is only sure to be noticed while the batch's record.txt is there.
 - The machine's clock and time zone are trusted.
 
