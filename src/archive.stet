@@ -2,7 +2,7 @@
 // and follows no link.
 import io
 import ./display { quoted }
-import ./register { Mistakes }
+import ./failures { Mistakes }
 import ./schedule { Contract, Register }
 
 // What can't be examined counts as being there, so that it keeps its parent.

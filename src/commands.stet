@@ -7,10 +7,11 @@ import ./archive
 import ./coverage
 import ./display { quoted }
 import ./disposal
+import ./failures { Refusal }
 import ./journal { Journal }
 import ./proposing
 import ./recheck { Recheck }
-import ./records { Batch, BatchNumber, Closing, Proposal, Refusal }
+import ./records { Batch, BatchNumber, Closing, Proposal }
 import ./register_folder
 import ./removal
 import ./reports
@@ -79,6 +80,13 @@ pub fn holds(places: Places) -> Text {
   coverage.report(read_schedule(places, top), top, places.records)
 }
 
+// Keeps other commands from changing anything in `folder` until the result is dropped.
+fn lock(folder: Path) -> io.Lock {
+  io.lock("{folder}/", wait: 0s) catch io.Error { reason: :busy, .. } {
+    fail Refusal { message: "it's busy: another command is at work in {folder.display()}" }
+  }
+}
+
 // Otherwise a disposal could take the register or the records with it.
 fn refuse_nesting(places: Places) {
   if io.is_within(places.register, places.archive) or io.is_within(places.records, places.archive) {
@@ -97,7 +105,7 @@ pub fn propose(places: Places, as_of: Date?) -> Text {
   refuse_nesting(places)
   top = io.Folder.open_to_read(places.archive)
   records.create(places.records)
-  _lock = records.lock(places.records)
+  _lock = lock(places.records)
   proposing.Choice { items, kept, not_found } =
     take proposing.choose(read_schedule(places, top, as_of), top)
   if items.is_empty() {
@@ -120,7 +128,7 @@ pub fn propose(places: Places, as_of: Date?) -> Text {
 }
 
 pub fn approve(places: Places, number: BatchNumber, by: Str) -> Text {
-  _lock = records.lock(places.records)
+  _lock = lock(places.records)
   var batch = records.load_batch(places.records, number)
   batch.approve(by)
   reports.proposal(batch, lists_files: false)
@@ -188,13 +196,13 @@ pub fn run(places: Places, number: BatchNumber) -> Record {
   claim before Schedule.new(_, day) { today returned day }
 
   refuse_nesting(places)
-  _lock = records.lock(places.records)
+  _lock = lock(places.records)
   var batch = records.load_batch(places.records, number)
   if batch.closing is none {
     day = today()
     refuse_unready(batch, day)
     refuse_other_place(places.register, batch.proposal.register)
-    _archive_lock = records.lock(places.archive)
+    _archive_lock = lock(places.archive)
     top = open_recovered(places, batch)
     {
       var recheck = Recheck.new(places.register, top, day)
@@ -211,13 +219,13 @@ pub fn run(places: Places, number: BatchNumber) -> Record {
 }
 
 pub fn cancel(places: Places, number: BatchNumber) -> Text {
-  _lock = records.lock(places.records)
+  _lock = lock(places.records)
   var batch = records.load_batch(places.records, number)
   batch.refuse_closed()
   journal = Journal.open(batch)
   journal.sync()
   if journal.unfinished() is not none {
-    _archive_lock = records.lock(places.archive)
+    _archive_lock = lock(places.archive)
     _ = open_recovered(places, batch)
   }
 

@@ -9,8 +9,8 @@ import zone
 import ./commands { Places }
 import ./display { quoted }
 import ./disposal
-import ./records { BatchNumber, Refusal }
-import ./register { Mistakes }
+import ./failures { Mistakes, Refusal }
+import ./records { BatchNumber }
 import ./removal
 import ./schedule
 

@@ -1,8 +1,8 @@
 import file_details
 import system { FakeDisk }
 import tasks
+import ./failures { Mistakes }
 import ./helpers { day, disk_with_register, sheets }
-import ./register { Mistakes }
 
 const contracts = "A,a,sales,,,2010-01-31\nB,b,sales,A,,2010-01-31\nC,c,sales,B,,2010-01-31\n"
 

@@ -5,11 +5,9 @@ import json { Json }
 import sha256
 import time { Date }
 import unix { Process }
+import ./failures { Refusal }
 import ./inventory { Entry }
 import ./survey { Kept }
-
-// The failure for a command that can't go ahead.
-pub data Refusal { message: Text }
 
 // When a step was taken, and the ID of the user whose process took it.
 pub data Signature { at: Moment, user: Int }
@@ -62,13 +60,6 @@ pub type Batch {
   claim if @approval is some(approval) { approval.fingerprint == @fingerprint }
 
 pub fn sign() -> Signature { Signature { at: Clock.now(), user: Process.user() } }
-
-// Keeps other commands from changing anything in `folder` until the result is dropped.
-pub fn lock(folder: Path) -> io.Lock {
-  io.lock("{folder}/", wait: 0s) catch io.Error { reason: :busy, .. } {
-    fail Refusal { message: "it's busy: another command is at work in {folder.display()}" }
-  }
-}
 
 pub fn create(records: Path) { io.make_folders(records) }
 

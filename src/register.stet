@@ -4,6 +4,7 @@ import csv
 import time { Date }
 import unicode
 import ./display { quoted }
+import ./failures { Mistakes }
 import ./family { Family }
 import ./schedule { Contract, Filter, Hold, Register, Scope }
 import ./terms { Amendment, AmendmentKind, MissingDate, Months, Retention, Terms, first_real_year }
@@ -16,9 +17,6 @@ pub table Sheet | file_name: Str   | optional_columns: [Str] {
 }
 
 pub data Sheets { retention: Text, contracts: Text, amendments: Text, holds: Text }
-
-// The failure for a register that can't be trusted. It has a line for each mistake.
-pub data Mistakes { lines: List<Text> }
 
 data RetentionRow is csv.Csv { category: Text, keep: Text }
 data AmendmentRow is csv.Csv { contract: Text, kind: Text, signed: Text, ends: Text }

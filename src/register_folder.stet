@@ -3,7 +3,8 @@ import file_details
 import io
 import system { FileTime }
 import tasks
-import ./register { Mistakes, Sheet, Sheets }
+import ./failures { Mistakes }
+import ./register { Sheet, Sheets }
 import ./schedule { Register }
 
 // No disk's clock ticks more slowly than FAT's, so any edit that comes this long after the last one

@@ -4,10 +4,11 @@ import io
 import tasks
 import unix { FileControl }
 import ./display { quoted }
+import ./failures { Refusal }
 import ./inventory { Entry, Found, Obstacle, is_untouched }
 import ./journal { Destruction, Journal, Plan, ReadOnlyFolder }
 import ./recheck { Recheck }
-import ./records { Item, Refusal }
+import ./records { Item }
 
 const owner_may_write = 0o200
 
