@@ -1,5 +1,6 @@
 import ./helpers { day, sheets, wide_sheets }
-import ./register { Sheets }
+import ./register
+import ./sheet { Sheets }
 
 fn reasons(contracts: Str, amendments: Str = "", holds: Str = "") -> List<Text> {
   reasons_in(sheets(contracts, amendments, holds, retention: "deeds,permanent\nnda,18 months"))

@@ -1,7 +1,8 @@
 // Helpers that several test files share.
 import system { FakeDisk }
 import time { Date }
-import ./register { Sheets }
+import ./register
+import ./sheet { Sheets }
 
 pub fn day(text: Str) -> Date { Date.parse(text) else panic("not a date") }
 
@@ -39,4 +40,10 @@ pub fn disk_with_register(contracts: Str, files: [Str]) -> FakeDisk {
   disk.write_file("register/holds.csv", given.holds)
   for path in files { disk.write_file("archive/{path}", path) }
   disk
+}
+
+// What the register is refused for, or "" if it's read.
+pub fn mistakes(given: Sheets) -> Text {
+  _ = register.parse(given) catch e { return e.lines.join("\n") }
+  ""
 }

@@ -1,7 +1,7 @@
 // A simulated machine with a register and an archive, for the tests that run `main`.
 import server/scenarios { main_host, move_clock, read_file, run_command, write_file }
 import ./helpers { day, sheets, wide_sheets }
-import ./register { Sheets }
+import ./sheet { Sheets }
 
 // Sets the date to 2027-01-07, and writes a register with these rows.
 pub fn set_up(contracts: Str, amendments: Str = "", holds: Str = "") {

@@ -1,44 +1,13 @@
 // Reads the register's four CSV files. A doubtful end date only keeps its own contract, but any
 // other mistake refuses the whole register, since there's no telling which folder it was to keep.
-import csv
 import time { Date }
 import unicode
 import ./display { quoted }
 import ./failures { Mistakes }
 import ./family { Family }
 import ./schedule { Contract, Filter, Hold, Register, Scope }
+import ./sheet { AmendmentRow, ContractRow, HoldRow, RetentionRow, Sheets, rows }
 import ./terms { Amendment, AmendmentKind, MissingDate, Months, Retention, Terms, first_real_year }
-
-pub table Sheet | file_name: Str   | optional_columns: [Str] {
-  retention     | "retention.csv"  | []
-  contracts     | "contracts.csv"  | ["counterparty"]
-  amendments    | "amendments.csv" | []
-  holds         | "holds.csv"      | ["counterparty", "category"]
-}
-
-pub data Sheets { retention: Text, contracts: Text, amendments: Text, holds: Text }
-
-data RetentionRow is csv.Csv { category: Text, keep: Text }
-data AmendmentRow is csv.Csv { contract: Text, kind: Text, signed: Text, ends: Text }
-
-data HoldRow is csv.Csv {
-  hold: Text,
-  contract: Text,
-  released: Text,
-  reason: Text,
-  counterparty: Text = "",
-  category: Text = "",
-}
-
-data ContractRow is csv.Csv {
-  contract: Text,
-  folder: Text,
-  category: Text,
-  parent: Text,
-  starts: Text,
-  ends: Text,
-  counterparty: Text = "",
-}
 
 // A contract whose parent is still only a name. `place` is where it was first listed.
 data Draft { contract: Contract, parent: Text, place: Text }
@@ -256,81 +225,6 @@ spec fn Reader.has_holds(self, lines: [(Text, HoldRow)]) -> Bool {
       (line.1.contract.is_empty() or @drafts.has(line.1.contract))
         and is_hold_of(@holds[at], line.1)
     })
-}
-
-// Returns each row with its place, such as "holds.csv line 2". The header is required even if there
-// are no rows, so a file that was emptied isn't taken for one with no holds.
-fn rows<T: csv.Csv + Owned>(sheet: Sheet, text: Str) -> List<(Text, T)> {
-  var found = List<(Text, T)>()
-  {
-    var reader = csv.named_reader(text, ',')
-    headings = copy reader.names
-    reader.rename_columns(column_name)
-    required = csv.column_names<T>().filter(name => not sheet.optional_columns.has(name))
-    if required.first_where(name => not reader.names.has(name)) is some(name) {
-      fail Mistakes { lines: ["{sheet.file_name}: there's no column {quoted(name)}"] }
-    }
-
-    options = csv.RecordOptions { allow_missing: sheet.optional_columns, trim_cells: true }
-    while reader.next() {
-      if reader.row.all(cell => cell.is_blank()) { continue }
-      place = "{sheet.file_name} line {reader.line}"
-      if looks_like_several_rows(reader.row) {
-        fail Mistakes { lines: ["{place}: a quote takes in a later line that looks like a row"] }
-      }
-
-      found.push((place, reader.decode<T>(options)))
-    }
-
-    if header_takes_in_row(headings, required, has_rows: not found.is_empty()) {
-      fail Mistakes {
-        lines: ["{sheet.file_name}: a quote in the header takes in a line that looks like a row"],
-      }
-    }
-  } catch e {
-    match e {
-      Mistakes(mistakes) => fail mistakes
-      csv.ParseError(error) => fail Mistakes { lines: ["{sheet.file_name}: {error}"] }
-      csv.RecordError(error) => fail Mistakes { lines: ["{sheet.file_name}: {error}"] }
-    }
-  }
-
-  found
-}
-
-fn column_name(heading: Str) -> Text { heading.trim().lower_ascii() }
-
-// Prose may have line breaks and commas too, but seldom just a date or nothing between its commas.
-fn looks_like_row(line: Str, columns: Int) -> Bool {
-  parts = line.split(',').list()
-  parts.size >= columns
-    and parts.any(part => part.is_blank() or Date.parse(part.trim()) is not none)
-}
-
-// Two stray quotes, such as ditto marks, make one valid cell of the rows between them.
-fn looks_like_several_rows(cells: [Text]) -> Bool {
-  cells.join(",").lines().count(line => looks_like_row(line, cells.size)) > 1
-}
-
-fn names_column(line: Str, name: Str) -> Bool {
-  line.split(',').any(part => column_name(part) == name)
-}
-
-// Whether stray quotes have made a heading of the rows below it.
-fn header_takes_in_row(headings: [Text], required: [Text], has_rows: Bool) -> Bool {
-  text = headings.join(",")
-  (first, some(rest)) = text.cut('\n') else return false
-
-  // If the second quote is early in a row, that row's other cells pass for more headings. So their
-  // number is only trusted if there's a row to confirm it.
-  fewest = max(first.count(",") + 1, required.size)
-  columns = if has_rows { headings.size } else { min(headings.size, fewest) }
-
-  // A line that names one of these is the header's own, though it may have blanks too.
-  named_later = required.filter(name => not names_column(first, name))
-  rest.lines().any(line => {
-    looks_like_row(line, columns) and not named_later.any(name => names_column(line, name))
-  })
 }
 
 fn Reader.refuse(edit self, place: Str, mistake: Str) { @mistakes.push("{place}: {mistake}") }

@@ -4,8 +4,9 @@ import io
 import system { FileTime }
 import tasks
 import ./failures { Mistakes }
-import ./register { Sheet, Sheets }
+import ./register
 import ./schedule { Register }
+import ./sheet { Sheet, Sheets }
 
 // No disk's clock ticks more slowly than FAT's, so any edit that comes this long after the last one
 // changes the file's times. The wait also lets a save that's under way finish.
