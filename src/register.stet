@@ -2,12 +2,15 @@
 // other mistake refuses the whole register, since there's no telling which folder it was to keep.
 import time { Date }
 import unicode
+import ./cells {
+  counterparty_in, is_below_archive, is_placeholder, kind_of, period_of, real_date, scope_of,
+}
 import ./display { quoted }
 import ./failures { Mistakes }
 import ./family { Family }
-import ./schedule { Contract, Filter, Hold, Register, Scope }
+import ./schedule { Contract, Hold, Register }
 import ./sheet { AmendmentRow, ContractRow, HoldRow, RetentionRow, Sheets, rows }
-import ./terms { Amendment, AmendmentKind, MissingDate, Months, Retention, Terms, first_real_year }
+import ./terms { Amendment, MissingDate, Retention, Terms }
 
 // A contract whose parent is still only a name. `place` is where it was first listed.
 data Draft { contract: Contract, parent: Text, place: Text }
@@ -229,21 +232,6 @@ spec fn Reader.has_holds(self, lines: [(Text, HoldRow)]) -> Bool {
 
 fn Reader.refuse(edit self, place: Str, mistake: Str) { @mistakes.push("{place}: {mistake}") }
 
-fn parse_retention(text: Str) -> Retention? {
-  if text == "permanent" { return :permanent }
-  (digits, unit) = text.cut(' ')
-  count = try digits.parse_digits(10)
-  months = match try unit {
-    "year" | "years" => try count.checked_mul(12)
-    "month" | "months" => count
-    else => return none
-  }
-
-  :months(try Months.of(months))
-}
-
-fn period_of(row: RetentionRow) -> Retention? { parse_retention(row.keep.lower_ascii()) }
-
 fn Reader.add_period(edit self, place: Str, row: RetentionRow) {
   period = period_of(row)
     else return @refuse(place, "write a period as \"7 years\", \"18 months\" or \"permanent\"")
@@ -251,29 +239,6 @@ fn Reader.add_period(edit self, place: Str, row: RetentionRow) {
   if @periods.get_or_insert(row.category, period) != period {
     @refuse(place, "{quoted(row.category)} already has another period")
   }
-}
-
-// Exports often write an empty date as 1900-01-01, 1899-12-30, 1970-01-01 or 0001-01-01.
-fn is_placeholder(cell: Str) -> Bool {
-  Date.parse(cell) is some(date) and date.year < first_real_year
-}
-
-fn real_date(cell: Str) -> Date? {
-  if is_placeholder(cell) { none } else { Date.parse(cell) }
-}
-
-fn unless_blank(cell: Str) -> Text? {
-  if cell.is_empty() { none } else { cell }
-}
-
-// The form in which counterparties are matched, so that neither case nor spacing counts.
-fn counterparty_in(cell: Str) -> Text? {
-  visible = cell.replace("\u{200b}", "").replace("\u{feff}", "").replace("\u{ad}", "")
-  unless_blank(unicode.name_key(unicode.words(visible).join(" ")))
-}
-
-fn is_below_archive(folder: Str) -> Bool {
-  not folder.has('\0') and folder.split('/').all(name => name is not "" | "." | "..")
 }
 
 fn Reader.add_contract(edit self, place: Str, row: ContractRow) {
@@ -324,8 +289,6 @@ fn Reader.add_contract(edit self, place: Str, row: ContractRow) {
 
 fn not_listed(id: Str) -> Text { "{quoted(id)} isn't in contracts.csv" }
 
-fn kind_of(row: AmendmentRow) -> AmendmentKind? { AmendmentKind.from_name(row.kind.lower_ascii()) }
-
 fn Reader.add_amendment(edit self, place: Str, row: AmendmentRow) {
   claim every earlier: ContractRow {
     if (old self).has_contract(earlier) { @has_contract(earlier) }
@@ -356,19 +319,6 @@ fn Reader.add_hold(edit self, place: Str, row: HoldRow) {
     else return @refuse(place, "give either a contract, or a counterparty, a category or both")
   if @unknown_name(row) is some(mistake) { return @refuse(place, mistake) }
   @holds.push(Hold { id: row.hold, scope, released: real_date(row.released), reason: row.reason })
-}
-
-fn scope_of(row: HoldRow) -> Scope? {
-  filter = Filter {
-    counterparty: counterparty_in(row.counterparty),
-    category: unless_blank(row.category),
-  }
-
-  match (row.contract.is_empty(), filter.counterparty is none and filter.category is none) {
-    (false, true) => :named(row.contract)
-    (true, false) => :matching(filter)
-    else => none
-  }
 }
 
 // A mistyped hold would protect nothing.

@@ -7,7 +7,7 @@ import ./terms { Disposal, Terms }
 pub type Scope = named(Text) | matching(Filter)
 
 // A contract has to match each part that's given. Here and in a Contract, a counterparty is kept as
-// `register.counterparty_in` gives it, so that case and spacing don't count.
+// `cells.counterparty_in` gives it, so that case and spacing don't count.
 pub data Filter { counterparty: Text?, category: Text? }
 
 // A row of holds.csv.
