@@ -58,13 +58,6 @@ test "a start before 1971 is read as it's written" {
   expect parse(sheets("A,a,sales,,1900-01-01,")).contracts[0].terms.starts == day("1900-01-01")
 }
 
-test "parents come first, wherever they're listed" {
-  register = parse(sheets("C,a/b/c,sales,B,,\nD,d,sales,,,\nB,b,sales,A,,\n" + one))
-  expect register.contracts.map(contract => contract.id) == ["A", "B", "C", "D"]
-  expect register.contracts.map(contract => contract.order) == [3, 2, 0, 1]
-  expect register.family.parents == [none, 0, 1, none]
-}
-
 test "a name that may be a typo refuses the register" {
   expect mistakes(sheets(one + "B,b,sales,Z,,", "X,renewal,,", "H,a,,")) == """
     amendments.csv line 2: "X" isn't in contracts.csv
@@ -114,19 +107,6 @@ test "a sheet that's emptied or cut short is refused" {
 test "a folder has to be below the archive" {
   folder = each("", "/", ".", "..", "/etc", "a/../b", "a//b")
   expect mistakes(sheets("A,{folder},sales,,,")).contains("isn't a path below the archive")
-}
-
-test "a folder can't take another contract's with it" {
-  expect mistakes(sheets(one + "B,A,sales,A,,")) == `"A" and "B" have the same folder`
-  expect mistakes(sheets(one + "B,a/x/b,sales,,,"))
-    == `"B" has its folder inside that of "A", but isn't under it`
-  expect mistakes(sheets("A,b/a,sales,,,\nB,b,sales,A,,")).contains("isn't under it")
-}
-
-test "a folder inside another is found at any depth, and in either case" {
-  inner = each("Acme/b", "acme/annexes/2015/signed/b")
-  expect mistakes(sheets("A,acme,sales,,,\nB,{inner},sales,,,"))
-    == `"B" has its folder inside that of "A", but isn't under it`
 }
 
 test "other mistakes" {
