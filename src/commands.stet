@@ -4,6 +4,7 @@ import system
 import time { Date }
 import zone
 import ./archive
+import ./batch_folders { BatchNumber }
 import ./coverage
 import ./display { quoted }
 import ./disposal
@@ -11,7 +12,7 @@ import ./failures { Refusal }
 import ./journal { Journal }
 import ./proposing
 import ./recheck { Recheck }
-import ./records { Batch, BatchNumber, Closing, Proposal }
+import ./records { Batch, Closing, Proposal }
 import ./register_folder
 import ./removal
 import ./reports
@@ -156,7 +157,7 @@ fn refuse_unready(batch: Batch, day: Date) {
   }
 
   if not reasons.is_empty() {
-    fail Refusal { message: "batch {batch.number} {reasons.join(", and ")}" }
+    fail Refusal { message: "batch {batch.number()} {reasons.join(", and ")}" }
   }
 }
 
@@ -175,8 +176,8 @@ fn open_recovered(places: Places, batch: Batch) -> io.Folder {
   refuse_other_place(places.archive, batch.proposal.archive)
   top = io.Folder.open_to_edit(places.archive)
   removal.recover(top, Journal.open(batch))
-  for number in records.open_batches(places.records) {
-    if number == batch.number { continue }
+  for number in batch_folders.open_batches(places.records) {
+    if number == batch.number() { continue }
     other = records.load_batch(places.records, number)
     if other.proposal.archive == batch.proposal.archive {
       removal.recover(top, Journal.open(other))

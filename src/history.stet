@@ -1,4 +1,5 @@
 // What the batches have done to each contract's folder, according to their records.
+import ./batch_folders
 import ./journal { Journal, Removal, destructions_in }
 import ./records
 import ./reports
@@ -13,7 +14,7 @@ table Fate | words: Str {
 // Returns the notes to put after each contract, such as ", destroyed in batch 2", oldest first.
 pub fn notes(folder: Path) -> Map<Text, Text> {
   var notes = Map<Text, Text>()
-  for number in records.all_batches(folder) {
+  for number in batch_folders.all_batches(folder) {
     batch = records.load_batch(folder, number)
 
     // They're read just once, or one that a run finished between two readings could be missed.

@@ -29,7 +29,7 @@ Removal is Json { is_saved = true }
 pub type Journal { folder: Path, count: Int }
 
 pub fn Journal.open(batch: Batch) -> Journal {
-  folder: Path = "{batch.folder}/removals"
+  folder = batch.folder.path_of(:removals)
   names = io.list_names(folder) catch io.Error { reason: :missing, .. } { [] }
   numbers = names.filter_map(name => name.strip_suffix(".json")?.parse_digits(10))
   Journal { folder, count: numbers.max() else 0 }

@@ -6,11 +6,11 @@ import sockets
 import time { Date }
 import unix
 import zone
+import ./batch_folders { BatchNumber }
 import ./commands { Places }
 import ./display { quoted }
 import ./disposal
 import ./failures { Mistakes, Refusal }
-import ./records { BatchNumber }
 import ./removal
 import ./schedule
 

@@ -5,6 +5,7 @@ import json { Json }
 import sha256
 import time { Date }
 import unix { Process }
+import ./batch_folders { BatchFile, BatchFolder, BatchNumber }
 import ./failures { Refusal }
 import ./inventory { Entry }
 import ./survey { Kept }
@@ -45,12 +46,9 @@ pub data Closing {
 
 Closing is Json { is_saved = true }
 
-pub type BatchNumber = Int where it >= 1
-
 // `fingerprint` is the SHA-256 of proposal.json.
 pub type Batch {
-  pub readonly folder: Path,
-  pub readonly number: BatchNumber,
+  pub readonly folder: BatchFolder,
   pub readonly proposal: Proposal,
   pub readonly fingerprint: Text,
   pub readonly approval: Approval? = none,
@@ -59,13 +57,11 @@ pub type Batch {
   // An approval is only ever taken for the proposal that it was given to.
   claim if @approval is some(approval) { approval.fingerprint == @fingerprint }
 
+pub fn Batch.number(self) -> BatchNumber { @folder.number }
+
 pub fn sign() -> Signature { Signature { at: Clock.now(), user: Process.user() } }
 
 pub fn create(records: Path) { io.make_folders(records) }
-
-fn batch_folder(records: Path, number: BatchNumber) -> Path { "{records}/batch-{number}" }
-
-fn record_path(folder: Path) -> Path { "{folder}/record.txt" }
 
 fn fingerprint(bytes: [u8]) -> Text { codec.hex(sha256.sha256(bytes)) }
 
@@ -80,74 +76,23 @@ fn load_if_saved<T: Json + Owned>(path: Path) -> T? {
   decode<T>(path, bytes)
 }
 
-fn folder_numbers(records: Path) -> List<BatchNumber> {
-  var numbers = io.list_names(records)
-    .filter_map(name => BatchNumber.of(try name.strip_prefix("batch-")?.parse_digits(10)))
-  numbers.sort()
-  numbers.dedup()  // A stray batch-01 has the same number as batch-1.
-  numbers
-}
-
-// A batch's folder may be empty, if a crash came before its proposal was saved.
-fn has_proposal(records: Path, number: BatchNumber) -> Bool {
-  io.exists("{batch_folder(records, number)}/proposal.json")
-}
-
-const later_names: [Str] = ["approval.json", "removals", "closing.json", "record.txt"]
-
-// Whether the batch has any of the files that are saved after its proposal.
-fn has_later_files(records: Path, number: BatchNumber) -> Bool {
-  later_names.any(name => io.exists("{batch_folder(records, number)}/{name}"))
-}
-
-// Every batch, oldest first. It refuses to pass over one that has lost its proposal, since that may
-// have destroyed something.
-pub fn all_batches(records: Path) -> List<BatchNumber> {
-  if not io.exists(records) { return [] }
-  folder_numbers(records).filter(number => {
-    // These are saved after the proposal, so they're looked for first, in case it's arriving now.
-    has_more = has_later_files(records, number)
-    if has_proposal(records, number) { return true }
-    if has_more {
-      fail Refusal { message: "batch {number} is damaged: its proposal.json is missing" }
-    }
-
-    false
-  })
-}
-
-// The batches that may have begun to be destroyed, and aren't closed.
-pub fn open_batches(records: Path) -> List<BatchNumber> {
-  folder_numbers(records).filter(number => {
-    folder = batch_folder(records, number)
-    has_proposal(records, number)
-      and io.exists("{folder}/approval.json")
-      and not io.exists("{folder}/closing.json")
-      and not io.exists(record_path(folder))
-  })
-}
-
 pub fn add_batch(records: Path, take proposal: Proposal) -> Batch {
-  // A batch that has lost its proposal still has its number.
-  taken = folder_numbers(records)
-    .filter(number => has_proposal(records, number) or has_later_files(records, number))
-  number = (taken.last() else 0) + 1
-  folder = batch_folder(records, number)
+  folder = BatchFolder.new(records, batch_folders.next_number(records))
   text = json.encode(proposal)
-  io.make_folders(folder)
-  io.save_new("{folder}/proposal.json", text)
-  Batch { folder, number, proposal, fingerprint: fingerprint(text) }
+  io.make_folders(folder.path)
+  io.save_new(folder.path_of(:proposal), text)
+  Batch { folder, proposal, fingerprint: fingerprint(text) }
 }
 
 pub fn load_batch(records: Path, number: BatchNumber) -> Batch {
-  folder = batch_folder(records, number)
-  path: Path = "{folder}/proposal.json"
+  folder = BatchFolder.new(records, number)
+  path = folder.path_of(:proposal)
   bytes = io.read(path) catch io.Error { reason: :missing, .. } {
     fail Refusal { message: "there's no batch {number}" }
   }
 
   actual = fingerprint(bytes)
-  approval = load_if_saved<Approval>("{folder}/approval.json")
+  approval = load_if_saved<Approval>(folder.path_of(:approval))
   if approval is some(given) and given.fingerprint != actual {
     fail Refusal { message: "{path.display()} has changed since it was approved" }
   }
@@ -155,43 +100,44 @@ pub fn load_batch(records: Path, number: BatchNumber) -> Batch {
   proposal = decode<Proposal>(path, bytes)
 
   // The record is saved after the closing, so it's looked for first, in case a run is ending now.
-  has_record = io.exists(record_path(folder))
-  closing = load_if_saved<Closing>("{folder}/closing.json")
+  has_record = folder.has(:record)
+  closing = load_if_saved<Closing>(folder.path_of(:closing))
   if has_record and closing is none {
-    fail Refusal { message: "batch {number} has a record, but its closing.json is missing" }
+    missing = BatchFile.closing.file_name
+    fail Refusal { message: "batch {number} has a record, but its {missing} is missing" }
   }
 
-  Batch { folder, number, proposal, fingerprint: actual, approval, closing }
+  Batch { folder, proposal, fingerprint: actual, approval, closing }
 }
 
 pub fn Batch.refuse_closed(self) {
   if @closing is not none {
     // Whoever closed it may have been killed before that was durable.
-    io.sync(@folder)
-    fail Refusal { message: "batch {@number} is already closed" }
+    io.sync(@folder.path)
+    fail Refusal { message: "batch {@number()} is already closed" }
   }
 }
 
 pub fn Batch.approve(edit self, by: Str) {
   @refuse_closed()
   if @approval is not none {
-    fail Refusal { message: "batch {@number} is already approved" }
+    fail Refusal { message: "batch {@number()} is already approved" }
   }
 
   approval = Approval { by, signature: sign(), fingerprint: @fingerprint }
-  io.save_new("{@folder}/approval.json", json.encode(approval))
+  io.save_new(@folder.path_of(:approval), json.encode(approval))
   @approval = approval
 }
 
 pub fn Batch.close(edit self, take closing: Closing) {
-  io.save_new("{@folder}/closing.json", json.encode(closing))
+  io.save_new(@folder.path_of(:closing), json.encode(closing))
   @closing = closing
 }
 
 // Returns false if no record is saved yet. One that differs from `text` means that a file has been
 // lost or altered, and there's no telling which.
 pub fn Batch.confirm_record(self, text: Str) -> Bool {
-  path = record_path(@folder)
+  path = @folder.path_of(:record)
   saved = io.read(path) catch io.Error { reason: :missing, .. } { return false }
   if saved != text.bytes {
     fail Refusal { message: "{path.display()} doesn't match the files beside it: one is damaged" }
@@ -202,6 +148,6 @@ pub fn Batch.confirm_record(self, text: Str) -> Bool {
 
 pub fn Batch.save_record(self, text: Str) {
   // Whoever closed it, or saved its record, may have been killed before that was durable.
-  io.sync(@folder)
-  if not @confirm_record(text) { io.save_new(record_path(@folder), text) }
+  io.sync(@folder.path)
+  if not @confirm_record(text) { io.save_new(@folder.path_of(:record), text) }
 }

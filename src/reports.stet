@@ -52,7 +52,7 @@ pub fn proposal(batch: Batch, lists_files: Bool) -> Text {
   })
 
   state = if batch.approval is none { "waiting for approval" } else { "approved" }
-  "Batch {batch.number} is {state}.\n"
+  "Batch {batch.number()} is {state}.\n"
     + heading(batch)
     + section("To destroy", lines)
     + kept_section(batch.proposal.kept)
@@ -82,7 +82,7 @@ fn destroyed_section(destructions: [Destruction]) -> Text {
 pub fn progress(batch: Batch, destructions: [Destruction], unfinished: Plan?) -> Text {
   var under_way = List<Text>()
   if unfinished is some(plan) { under_way.push(title(plan.item.contract, plan.item.folder)) }
-  "Batch {batch.number} has begun. If it isn't running now, run it again or cancel it.\n"
+  "Batch {batch.number()} has begun. If it isn't running now, run it again or cancel it.\n"
     + heading(batch)
     + destroyed_section(destructions)
     + section("Begun, and perhaps partly destroyed", under_way)
@@ -91,7 +91,7 @@ pub fn progress(batch: Batch, destructions: [Destruction], unfinished: Plan?) ->
 
 // Saved records are compared with this text, so a new wording has to keep the old for old batches.
 pub fn record(batch: Batch, closing: Closing, destructions: [Destruction]) -> Text {
-  "Disposal record of batch {batch.number}\n"
+  "Disposal record of batch {batch.number()}\n"
     + heading(batch)
     + "{if closing.was_canceled { "Canceled:" } else { "Closed:  " }} {signature_text(closing.signature)}\n"
     + destroyed_section(destructions)
