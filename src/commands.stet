@@ -10,14 +10,15 @@ import ./display { quoted }
 import ./disposal
 import ./failures { Refusal }
 import ./journal { Journal }
+import ./layout
 import ./proposing
 import ./recheck { Recheck }
 import ./records { Batch, Closing, Proposal }
 import ./register_folder
 import ./removal
 import ./reports
+import ./reviewing
 import ./schedule { Schedule }
-import ./survey
 
 pub data Places { register: Path, archive: Path, records: Path }
 
@@ -66,10 +67,10 @@ spec fn is_judged_by(schedule: Schedule, as_of: Date?) -> Bool {
 }
 
 pub fn review(places: Places, as_of: Date?) -> Text {
-  claim before survey.review(schedule, _) { is_judged_by(schedule, as_of) }
+  claim before reviewing.report(schedule, _) { is_judged_by(schedule, as_of) }
 
   top = io.Folder.open_to_read(places.archive)
-  survey.review(read_schedule(places, top, as_of), top)
+  reviewing.report(read_schedule(places, top, as_of), top)
 }
 
 // It takes no lock, so it works during a run.
@@ -111,8 +112,8 @@ pub fn propose(places: Places, as_of: Date?) -> Text {
     take proposing.choose(read_schedule(places, top, as_of), top)
   if items.is_empty() {
     return "There's nothing to propose.\n"
-      + survey.kept_section(kept)
-      + survey.not_found_section(not_found)
+      + layout.kept_section(kept)
+      + layout.not_found_section(not_found)
   }
 
   proposal = Proposal {

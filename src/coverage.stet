@@ -3,8 +3,8 @@ import io
 import ./archive
 import ./display { quoted }
 import ./history
+import ./layout { section, title }
 import ./schedule { Schedule }
-import ./survey { section, title }
 
 // Each hold in force, by its name and in the order of holds.csv, with the positions of the
 // contracts that it covers, in the order of contracts.csv.

@@ -2,8 +2,8 @@
 import ./display { quoted }
 import ./inventory { Entry }
 import ./journal { Destruction, Plan }
+import ./layout { kept_section, not_found_section, section, title }
 import ./records { Batch, Closing, Signature }
-import ./survey { kept_section, not_found_section, section, title }
 
 fn signature_text(signature: Signature) -> Text { "{signature.at} (user {signature.user})" }
 

@@ -1,15 +1,12 @@
-// Sets the schedule beside what's in the archive, and accounts for the folders that stay.
+// Sets the schedule beside what's in the archive, and finds the folders that need explaining.
 import io
 import time { Date }
 import ./archive
-import ./display { quoted }
-import ./explanations { basis, disposal_text, why_kept }
+import ./explanations { why_kept }
 import ./schedule { Contract, Schedule }
 
 // A folder that has to stay, and why. `contract` is none if the register doesn't list it.
 pub data Kept { contract: Text?, folder: Text, reason: Text }
-
-pub fn title(contract: Str, folder: Str) -> Text { "{quoted(contract)} in {quoted(folder)}" }
 
 // Lists every folder that looks overdue and isn't going. For one that the register would let go,
 // `obstacle` says what else keeps it, if anything does.
@@ -78,48 +75,4 @@ spec fn is_found_or_named(contract: Contract, named: [Kept]) -> Bool {
   archive.can_find_folder(contract: contract) returned true or any one in named {
     one.contract == contract.id and one.folder == contract.folder
   }
-}
-
-pub fn section(heading: Str, lines: [Text]) -> Text {
-  var text = "\n{heading} ({lines.size.with_commas()}):\n"
-  for line in lines { text.add("  {line}\n") }
-  text
-}
-
-pub fn kept_section(kept: [Kept], heading: Str = "Kept, though they look overdue") -> Text {
-  section(heading, kept.map(one => {
-    name = if one.contract is some(id) { title(id, one.folder) } else { quoted(one.folder) }
-    "{name}: {one.reason}"
-  }))
-}
-
-// It's left out if it's empty, which also keeps the records of older batches as they were saved.
-pub fn not_found_section(not_found: [Kept]) -> Text {
-  if not_found.is_empty() { "" } else { kept_section(not_found, "On hold, but not found") }
-}
-
-// Gives every contract's disposal date, and then the reasons for those that look overdue.
-pub fn review(schedule: Schedule, top: io.Folder) -> Text {
-  // It only knows the day from the schedule, so it's the same on whichever day it's asked.
-  claim never uses Clock
-
-  var due = List<Text>(), staying = List<Text>(), absent = List<Text>()
-  for at, disposal in schedule.disposal_dates() {
-    contract = schedule.register.contracts[at]
-    line = "{title(contract.id, contract.folder)}: {disposal_text(disposal)}"
-    if not archive.has_folder(top, contract) {
-      absent.push(line)
-    } else if schedule.is_due(at) {
-      due.push("{line} ({basis(schedule, at)})")
-    } else {
-      staying.push(if schedule.reasons[at] is some(:held(_)) { "{line}, on hold" } else { line })
-    }
-  }
-
-  "Review of {schedule.today}\n"
-    + section("Due", due)
-    + section("Staying", staying)
-    + section("Not in the archive", absent)
-    + kept_section(kept_folders(schedule, top, _ => none))
-    + not_found_section(held_but_not_found(schedule, top))
 }
