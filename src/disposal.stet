@@ -8,7 +8,7 @@ import ./recheck { Recheck }
 import ./records { Batch, Closing, Item }
 import ./removal
 import ./schedule { Schedule }
-import ./survey { Kept }
+import ./survey { Finding }
 
 pub fn carry_out(batch: Batch, top: io.Folder, edit recheck: Recheck) -> Closing {
   proved require batch.approval is not none and batch.closing is none
@@ -32,11 +32,11 @@ pub fn carry_out(batch: Batch, top: io.Folder, edit recheck: Recheck) -> Closing
       }
   }
 
-  var journal = Journal.open(batch), stayed = List<Kept>()
+  var journal = Journal.open(batch), stayed = List<Finding>()
   for item in reverse unfinished_items(batch, journal) {
     dispose_of(item, top, edit recheck, edit journal) catch Obstacle(obstacle) {
       removal.stop_if_signaled()  // A read that was cut short is no reason to keep a folder.
-      stayed.push(Kept { contract: item.contract, folder: item.folder, reason: obstacle.reason })
+      stayed.push(Finding { contract: item.contract, folder: item.folder, reason: obstacle.reason })
     }
   }
 
@@ -53,10 +53,10 @@ pub fn carry_out(batch: Batch, top: io.Folder, edit recheck: Recheck) -> Closing
 // it.
 pub fn cancel(batch: Batch) -> Closing {
   stayed = unfinished_items(batch, Journal.open(batch)).map(item => {
-    Kept { contract: item.contract, folder: item.folder, reason: "the batch was canceled" }
+    Finding { contract: item.contract, folder: item.folder, reason: "the batch was canceled" }
   })
 
-  kept = batch.proposal.kept.map(one => Kept { ..one, reason: left_out(one.reason) })
+  kept = batch.proposal.kept.map(one => Finding { ..one, reason: left_out(one.reason) })
   Closing {
     signature: records.sign(),
     stayed,
@@ -134,7 +134,12 @@ fn left_out(reason: Str) -> Text {
 }
 
 // Accounts for the overdue-looking folders that aren't among those that `stayed`.
-fn other_kept(batch: Batch, schedule: Schedule, top: io.Folder, stayed: [Kept]) -> List<Kept> {
+fn other_kept(
+  batch: Batch,
+  schedule: Schedule,
+  top: io.Folder,
+  stayed: [Finding],
+) -> List<Finding> {
   earlier = Map.of(batch.proposal.kept, one => (one.folder, one.reason))
   explained = Set.of(stayed.map(one => one.folder))
   approved = Set.of(batch.proposal.items.map(item => item.folder))

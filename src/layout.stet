@@ -1,6 +1,6 @@
 // The titles and sections that the reports have in common.
 import ./display { quoted }
-import ./survey { Kept }
+import ./survey { Finding }
 
 pub fn title(contract: Str, folder: Str) -> Text { "{quoted(contract)} in {quoted(folder)}" }
 
@@ -10,14 +10,18 @@ pub fn section(heading: Str, lines: [Text]) -> Text {
   text
 }
 
-pub fn kept_section(kept: [Kept], heading: Str = "Kept, though they look overdue") -> Text {
-  section(heading, kept.map(one => {
+pub fn findings_section(heading: Str, findings: [Finding]) -> Text {
+  section(heading, findings.map(one => {
     name = if one.contract is some(id) { title(id, one.folder) } else { quoted(one.folder) }
     "{name}: {one.reason}"
   }))
 }
 
+pub fn kept_section(kept: [Finding]) -> Text {
+  findings_section("Kept, though they look overdue", kept)
+}
+
 // It's left out if it's empty, which also keeps the records of older batches as they were saved.
-pub fn not_found_section(not_found: [Kept]) -> Text {
-  if not_found.is_empty() { "" } else { kept_section(not_found, "On hold, but not found") }
+pub fn not_found_section(not_found: [Finding]) -> Text {
+  if not_found.is_empty() { "" } else { findings_section("On hold, but not found", not_found) }
 }

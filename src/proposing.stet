@@ -6,9 +6,9 @@ import ./explanations { basis }
 import ./inventory { Obstacle }
 import ./records { Item }
 import ./schedule { Schedule }
-import ./survey { Kept }
+import ./survey { Finding }
 
-pub data Choice { items: List<Item>, kept: List<Kept>, not_found: List<Kept> }
+pub data Choice { items: List<Item>, kept: List<Finding>, not_found: List<Finding> }
 
 // Takes every folder that's due, except one with an obstacle on disk, and the parents above that.
 pub fn choose(schedule: Schedule, top: io.Folder) -> Choice {

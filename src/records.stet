@@ -8,7 +8,7 @@ import unix { Process }
 import ./batch_folders { BatchFile, BatchFolder, BatchNumber }
 import ./failures { Refusal }
 import ./inventory { Entry }
-import ./survey { Kept }
+import ./survey { Finding }
 
 // When a step was taken, and the ID of the user whose process took it.
 pub data Signature { at: Moment, user: Int }
@@ -22,9 +22,9 @@ pub data Proposal {
   register: Text,
   archive: Text,
   items: List<Item>,
-  kept: List<Kept>,
-  not_found: List<Kept> = [],  // the held contracts whose folders couldn't be found
-  as_of: Date? = none,         // the day that `--on` gave, before which it can't be run
+  kept: List<Finding>,
+  not_found: List<Finding> = [],  // the held contracts whose folders couldn't be found
+  as_of: Date? = none,            // the day that `--on` gave, before which it can't be run
 }
 
 Proposal is Json { is_saved = true }
@@ -38,9 +38,9 @@ Approval is Json { is_saved = true }
 // folders that weren't destroyed, and `kept` the other folders that look overdue.
 pub data Closing {
   signature: Signature,
-  stayed: List<Kept>,
-  kept: List<Kept>,
-  not_found: List<Kept> = [],  // as the run found it, or if it was canceled, as it was proposed
+  stayed: List<Finding>,
+  kept: List<Finding>,
+  not_found: List<Finding> = [],  // as the run found it, or if it was canceled, as it was proposed
   was_canceled: Bool = false,
 }
 

@@ -2,7 +2,7 @@
 import ./display { quoted }
 import ./inventory { Entry }
 import ./journal { Destruction, Plan }
-import ./layout { kept_section, not_found_section, section, title }
+import ./layout { findings_section, kept_section, not_found_section, section, title }
 import ./records { Batch, Closing, Signature }
 
 fn signature_text(signature: Signature) -> Text { "{signature.at} (user {signature.user})" }
@@ -95,7 +95,7 @@ pub fn record(batch: Batch, closing: Closing, destructions: [Destruction]) -> Te
     + heading(batch)
     + "{if closing.was_canceled { "Canceled:" } else { "Closed:  " }} {signature_text(closing.signature)}\n"
     + destroyed_section(destructions)
-    + kept_section(closing.stayed, "In the batch, but not destroyed")
+    + findings_section("In the batch, but not destroyed", closing.stayed)
     + kept_section(closing.kept)
     + not_found_section(closing.not_found)
 }

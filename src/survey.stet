@@ -5,12 +5,17 @@ import ./archive
 import ./explanations { why_kept }
 import ./schedule { Contract, Schedule }
 
-// A folder that has to stay, and why. `contract` is none if the register doesn't list it.
-pub data Kept { contract: Text?, folder: Text, reason: Text }
+// A folder that a report names, and why it's kept or held. A held one may not have been found.
+// `contract` is none if the register doesn't list the folder.
+pub data Finding { contract: Text?, folder: Text, reason: Text }
 
 // Lists every folder that looks overdue and isn't going. For one that the register would let go,
 // `obstacle` says what else keeps it, if anything does.
-pub fn kept_folders(schedule: Schedule, top: io.Folder, obstacle: fn(Size) -> Text?) -> List<Kept> {
+pub fn kept_folders(
+  schedule: Schedule,
+  top: io.Folder,
+  obstacle: fn(Size) -> Text?,
+) -> List<Finding> {
   // Each overdue-looking contract that the register keeps is listed, unless its folder isn't there.
   claim if succeeds {
     every at, contract in schedule.register.contracts {
@@ -18,7 +23,7 @@ pub fn kept_folders(schedule: Schedule, top: io.Folder, obstacle: fn(Size) -> Te
     }
   }
 
-  var kept = List<Kept>()
+  var kept = List<Finding>()
   for at, contract in schedule.register.contracts {
     invariant every done in 0..at {
       if schedule.reasons[done] is not none {
@@ -29,14 +34,14 @@ pub fn kept_folders(schedule: Schedule, top: io.Folder, obstacle: fn(Size) -> Te
     if not contract.terms.looks_overdue(schedule.today) { continue }
     if not archive.has_folder(top, contract) { continue }
     reason = why_kept(schedule, at) else obstacle(at) else continue
-    kept.push(Kept { contract: contract.id, folder: contract.folder, reason })
+    kept.push(Finding { contract: contract.id, folder: contract.folder, reason })
   }
 
   kept + archive.unregistered(top, schedule.register)
-    .map(((folder, reason)) => { Kept { contract: none, folder, reason } })
+    .map(((folder, reason)) => { Finding { contract: none, folder, reason } })
 }
 
-spec fn is_accounted_for(contract: Contract, today: Date, kept: [Kept]) -> Bool {
+spec fn is_accounted_for(contract: Contract, today: Date, kept: [Finding]) -> Bool {
   not contract.terms.looks_overdue(today)
     or archive.has_folder(contract: contract) returned false
     or any one in kept {
@@ -46,7 +51,7 @@ spec fn is_accounted_for(contract: Contract, today: Date, kept: [Kept]) -> Bool 
 
 // Lists the held contracts whose folders can't be found, in the order of contracts.csv. Their files
 // may really be in a folder that's due, where the hold doesn't protect them.
-pub fn held_but_not_found(schedule: Schedule, top: io.Folder) -> List<Kept> {
+pub fn held_but_not_found(schedule: Schedule, top: io.Folder) -> List<Finding> {
   // Every held contract is listed, whatever its dates, unless its folder has been seen.
   claim every at, contract in schedule.register.contracts {
     if schedule.register.is_held(at, schedule.today) { is_found_or_named(contract, result) }
@@ -67,11 +72,11 @@ pub fn held_but_not_found(schedule: Schedule, top: io.Folder) -> List<Kept> {
 
   lost.sorted_by(at => contracts[at].order).map(at => {
     reason = why_kept(schedule, at) else panic("a hold is a reason")
-    Kept { contract: contracts[at].id, folder: contracts[at].folder, reason }
+    Finding { contract: contracts[at].id, folder: contracts[at].folder, reason }
   })
 }
 
-spec fn is_found_or_named(contract: Contract, named: [Kept]) -> Bool {
+spec fn is_found_or_named(contract: Contract, named: [Finding]) -> Bool {
   archive.can_find_folder(contract: contract) returned true or any one in named {
     one.contract == contract.id and one.folder == contract.folder
   }
