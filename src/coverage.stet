@@ -108,7 +108,7 @@ fn holds_on(schedule: Schedule, at: Size) -> Set<Str> {
 pub fn report(schedule: Schedule, top: io.Folder, records: Path) -> Text {
   var lines = Map<Size, Text>()
   for at, contract in schedule.register.contracts {
-    if schedule.reasons[at] is not some(:held(_)) { continue }
+    if not schedule.is_held(at) { continue }
     state = if archive.can_find_folder(top, contract) { "found" } else { "not found" }
     lines[at] = "{title(contract.id, contract.folder)}: {state}"
   }

@@ -20,7 +20,7 @@ pub fn report(schedule: Schedule, top: io.Folder) -> Text {
     } else if schedule.is_due(at) {
       due.push("{line} ({basis(schedule, at)})")
     } else {
-      staying.push(if schedule.reasons[at] is some(:held(_)) { "{line}, on hold" } else { line })
+      staying.push(if schedule.is_held(at) { "{line}, on hold" } else { line })
     }
   }
 

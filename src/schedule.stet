@@ -252,6 +252,14 @@ pub fn Schedule.is_presumed(self, hold: Hold, at: Size) -> Bool {
     and @counterparty_from[at] is none
 }
 
+// Whether there's a hold on this contract, or on an agreement above it.
+pub fn Schedule.is_held(self, at: Size) -> Bool {
+  require at < @reasons.size
+  claim result == @register.is_held(at, @today)
+
+  @reasons[at] is some(:held(_))
+}
+
 pub fn Schedule.is_due(self, at: Size) -> Bool {
   require at < @reasons.size
   claim result == @register.may_go(at, @today)

@@ -61,13 +61,12 @@ pub fn held_but_not_found(schedule: Schedule, top: io.Folder) -> List<Finding> {
   var lost = List<Size>()
   for at, contract in contracts {
     invariant every done in 0..at {
-      if schedule.reasons[done] is some(:held(_)) {
+      if schedule.is_held(done) {
         lost.has(done) or archive.can_find_folder(contract: contracts[done]) returned true
       }
     }
 
-    is_held = schedule.reasons[at] is some(:held(_))
-    if is_held and not archive.can_find_folder(top, contract) { lost.push(at) }
+    if schedule.is_held(at) and not archive.can_find_folder(top, contract) { lost.push(at) }
   }
 
   lost.sorted_by(at => contracts[at].order).map(at => {
