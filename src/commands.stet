@@ -63,7 +63,7 @@ fn read_schedule(places: Places, top: io.Folder, as_of: Date? = none) -> Schedul
 // Whether the schedule is that of the register as it was read, on `as_of` or else today.
 spec fn is_judged_by(schedule: Schedule, as_of: Date?) -> Bool {
   (last register_folder.read(_) returned register and schedule.register == register)
-    and if as_of is some(day) { schedule.today == day } else { today returned schedule.today }
+    and if as_of is some(day) { schedule.day == day } else { today returned schedule.day }
 }
 
 pub fn review(places: Places, as_of: Date?) -> Text {

@@ -18,7 +18,7 @@ pub fn covered(schedule: Schedule) -> Map<Text, List<Size>> {
   for hold in schedule.register.holds {
     invariant every _, positions in covered { positions.is_empty() }
 
-    if hold.is_in_force(schedule.today) { covered[hold.id] = [] }
+    if hold.is_in_force(schedule.day) { covered[hold.id] = [] }
   }
 
   contracts = schedule.register.contracts
@@ -59,7 +59,7 @@ fn add_to_each(edit covered: Map<Text, List<Size>>, names: Set<Str>, at: Size) {
 }
 
 spec fn is_in_force(schedule: Schedule, name: Str) -> Bool {
-  any hold in schedule.register.holds { hold.id == name and hold.is_in_force(schedule.today) }
+  any hold in schedule.register.holds { hold.id == name and hold.is_in_force(schedule.day) }
 }
 
 // Whether a row in force with this name is on the contract, or on an agreement above it.
@@ -73,7 +73,7 @@ spec fn covers(schedule: Schedule, name: Str, at: Int) -> Bool {
 spec fn is_on(schedule: Schedule, name: Str, at: Int) -> Bool {
   opaque
   any hold in schedule.register.holds {
-    hold.id == name and hold.is_in_force(schedule.today) and schedule.register.is_on(hold, at)
+    hold.id == name and hold.is_in_force(schedule.day) and schedule.register.is_on(hold, at)
   }
 }
 

@@ -14,7 +14,7 @@ pub fn carry_out(batch: Batch, top: io.Folder, edit recheck: Recheck) -> Closing
   proved require batch.approval is not none and batch.closing is none
 
   // The proposal's warnings only hold from its own day on.
-  proved require if batch.proposal.as_of is some(day) { day <= recheck.schedule.today }
+  proved require if batch.proposal.as_of is some(day) { day <= recheck.schedule.day }
   claim before dispose_of(item, _, _, _) { batch.proposal.items.has(item) }
   claim never uses removal.destroy except [dispose_of]
 

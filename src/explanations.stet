@@ -40,7 +40,7 @@ fn retention_text(retention: Retention) -> Text {
 // Says how the contract's own disposal date comes about, or why it has none.
 pub fn basis(schedule: Schedule, at: Size) -> Text {
   terms = schedule.register.contracts[at].terms
-  if terms.disposal(schedule.today) is :unknown(doubt) { return doubt_text(doubt) }
+  if terms.disposal(schedule.day) is :unknown(doubt) { return doubt_text(doubt) }
   (some(end), some(retention)) = (terms.end_date(), terms.retention)
     else panic("a contract with no doubt has an end date and a period")
   source = if terms.latest_amendment() is some(last) { " by {amendment_text(last)}" } else { "" }
@@ -83,7 +83,7 @@ pub fn why_kept(schedule: Schedule, at: Size) -> Text? {
 }
 
 fn own_term_text(schedule: Schedule, at: Size) -> Text {
-  match schedule.register.contracts[at].terms.disposal(schedule.today) {
+  match schedule.register.contracts[at].terms.disposal(schedule.day) {
     :from(date) => "it isn't due until {date} ({basis(schedule, at)})"
     :permanent => "its period never ends ({basis(schedule, at)})"
     :unknown(doubt) => doubt_text(doubt)

@@ -18,7 +18,7 @@ pub type Recheck {
 
 pub fn Recheck.new(folder: Path, top: io.Folder, today: Date) -> Recheck {
   claim if succeeds {
-    result.schedule.today == today and identical(result.folder, folder)
+    result.schedule.day == today and identical(result.folder, folder)
   }
 
   // Its schedule and its version are from one reading of the register, which had no linked folder.
@@ -62,7 +62,7 @@ pub fn Recheck.objection(edit self, top: io.Folder, contract: Str, folder: Str) 
   }
 
   // However often it's read again, it's the same register on the same day.
-  claim @schedule.today == old @schedule.today and identical(@folder, old @folder)
+  claim @schedule.day == old @schedule.day and identical(@folder, old @folder)
 
   // A new version always comes with its own schedule.
   claim (@version == old @version and @schedule == old @schedule)
@@ -74,7 +74,7 @@ pub fn Recheck.objection(edit self, top: io.Folder, contract: Str, folder: Str) 
   loop {
     answer = @objection_as_read(top, contract, folder)
     if @version.is_current(@folder) { return answer }
-    self = Recheck.new(@folder, top, @schedule.today)
+    self = Recheck.new(@folder, top, @schedule.day)
   }
 }
 

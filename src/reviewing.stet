@@ -24,7 +24,7 @@ pub fn report(schedule: Schedule, top: io.Folder) -> Text {
     }
   }
 
-  "Review of {schedule.today}\n"
+  "Review of {schedule.day}\n"
     + section("Due", due)
     + section("Staying", staying)
     + section("Not in the archive", absent)

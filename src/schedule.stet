@@ -34,10 +34,10 @@ pub type Reason =
   | needed_by(Size)  // That contract is under this one, and is held or hasn't expired.
 
 // A hold lasts through the day of its release.
-pub fn Hold.is_in_force(self, today: Date) -> Bool {
-  claim result == not (@released is some(date) and date < today)
+pub fn Hold.is_in_force(self, day: Date) -> Bool {
+  claim result == not (@released is some(date) and date < day)
 
-  @released is none or (@released is some(date) and today <= date)
+  @released is none or (@released is some(date) and day <= date)
 }
 
 // Whether the hold is on this very contract, and not just on an agreement above it.
@@ -88,44 +88,44 @@ fn Register.counterparty_sources(self) -> List<Size?> {
   @family.marked_above(has_own)
 }
 
-pub spec fn Register.is_held(self, at: Int, today: Date) -> Bool {
-  any above in 0..@contracts.size { @family.is_within(at, above) and @has_hold(above, today) }
+pub spec fn Register.is_held(self, at: Int, day: Date) -> Bool {
+  any above in 0..@contracts.size { @family.is_within(at, above) and @has_hold(above, day) }
 }
 
-spec fn Register.has_hold(self, at: Int, today: Date) -> Bool {
+spec fn Register.has_hold(self, at: Int, day: Date) -> Bool {
   opaque
-  any hold in @holds { hold.is_in_force(today) and @is_on(hold, at) }
+  any hold in @holds { hold.is_in_force(day) and @is_on(hold, at) }
 }
 
 // Whether these are the positions of all the holds in force on the contract, and of no others.
-pub spec fn Register.are_holds_on(self, rows: [Size], at: Int, today: Date) -> Bool {
+pub spec fn Register.are_holds_on(self, rows: [Size], at: Int, day: Date) -> Bool {
   opaque
   (every row in rows { row < @holds.size }) and every row, hold in @holds {
-    rows.has(row) == (hold.is_in_force(today) and @is_on(hold, at))
+    rows.has(row) == (hold.is_in_force(day) and @is_on(hold, at))
   }
 }
 
 // For each contract, finds the holds in force that are on it.
-fn Register.holds_on_each(self, counterparty_from: [Size?], today: Date) -> List<List<Size>> {
+fn Register.holds_on_each(self, counterparty_from: [Size?], day: Date) -> List<List<Size>> {
   proved require @are_sources(counterparty_from)
   claim result.size == @contracts.size
-  claim every at, rows in result { @are_holds_on(rows, at, today) }
+  claim every at, rows in result { @are_holds_on(rows, at, day) }
 
-  index = index_of(@holds, today)
-  List.filled_by(@contracts.size, at => @holds_on(at, counterparty_from[at], index, today))
+  index = index_of(@holds, day)
+  List.filled_by(@contracts.size, at => @holds_on(at, counterparty_from[at], index, day))
 }
 
 // The positions of the holds in force: by the contract that they name, or else with their filters.
 data HoldIndex { named: Map<Text, List<Size>> = Map(), filters: List<(Size, Filter)> = [] }
 
-fn index_of(holds: [Hold], today: Date) -> HoldIndex {
-  claim result.is_of(holds, today)
+fn index_of(holds: [Hold], day: Date) -> HoldIndex {
+  claim result.is_of(holds, day)
 
   var index = HoldIndex {}
   for row, hold in holds {
-    invariant index.is_of(holds[..row], today)
+    invariant index.is_of(holds[..row], day)
 
-    if not hold.is_in_force(today) { continue }
+    if not hold.is_in_force(day) { continue }
     match hold.scope {
       :named(id) => index.named.get_or_insert(id, []).push(row)
       :matching(filter) => index.filters.push((row, filter))
@@ -135,19 +135,19 @@ fn index_of(holds: [Hold], today: Date) -> HoldIndex {
   index
 }
 
-spec fn HoldIndex.is_of(self, holds: [Hold], today: Date) -> Bool {
+spec fn HoldIndex.is_of(self, holds: [Hold], day: Date) -> Bool {
   (every id, rows in @named {
     every row in rows {
-      row < holds.size and holds[row].is_in_force(today) and holds[row].scope == :named(id)
+      row < holds.size and holds[row].is_in_force(day) and holds[row].scope == :named(id)
     }
   })
     and (every one in @filters {
       one.0 < holds.size
-        and holds[one.0].is_in_force(today)
+        and holds[one.0].is_in_force(day)
         and holds[one.0].scope == :matching(one.1)
     })
     and every row, hold in holds {
-      if hold.is_in_force(today) {
+      if hold.is_in_force(day) {
         match hold.scope {
           :named(id) => @named.get(id) is some(rows) and rows.has(row)
           :matching(_) => any one in @filters { one.0 == row }
@@ -161,17 +161,17 @@ fn Register.holds_on(
   at: Size,
   counterparty_from: Size?,
   index: HoldIndex,
-  today: Date,
+  day: Date,
 ) -> List<Size> {
   proved require at < @contracts.size
     and @is_source(counterparty_from, at)
-    and index.is_of(@holds, today)
-  claim @are_holds_on(result, at, today)
+    and index.is_of(@holds, day)
+  claim @are_holds_on(result, at, day)
 
   var rows: List<Size> = index.named.get(@contracts[at].id) else []
   for step, (row, filter) in index.filters {
     invariant every found in rows {
-      found < @holds.size and @holds[found].is_in_force(today) and @is_on(@holds[found], at)
+      found < @holds.size and @holds[found].is_in_force(day) and @is_on(@holds[found], at)
     }
 
     invariant every one in index.filters[..step] {
@@ -198,45 +198,45 @@ pub fn Contract.has_counterparty(self, name: Str) -> Bool {
   @counterparties.any(written => written.contains(name))
 }
 
-spec fn Register.may_go(self, at: Int, today: Date) -> Bool {
+spec fn Register.may_go(self, at: Int, day: Date) -> Bool {
   every under in 0..@contracts.size {
     if @family.is_within(under, at) {
-      @contracts[under].terms.is_expired(today) and not @is_held(under, today)
+      @contracts[under].terms.is_expired(day) and not @is_held(under, day)
     }
   }
 }
 
 pub type Schedule {
   pub readonly register: Register,
-  pub readonly today: Date,  // the day that it's judged by, which `--on` can make a later one
+  pub readonly day: Date,  // what it's judged by: today, or with `--on`, perhaps years ahead
   counterparty_from: List<Size?>,  // the nearest contract that has one, from each contract upward
   pub readonly holds_on: List<List<Size>>,  // each contract's holds in force, as positions in order
   pub readonly reasons: List<Reason?>,  // none for each folder that's due
 }
   claim @reasons.size == @register.contracts.size
   claim @holds_on.size == @register.contracts.size
-  claim every at, rows in @holds_on { @register.are_holds_on(rows, at, @today) }
+  claim every at, rows in @holds_on { @register.are_holds_on(rows, at, @day) }
   // A folder is due exactly when its contract and all those under it have expired and aren't held.
-  claim every at, reason in @reasons { (reason is none) == @register.may_go(at, @today) }
+  claim every at, reason in @reasons { (reason is none) == @register.may_go(at, @day) }
   // A hold comes before any other reason.
-  claim every at, reason in @reasons { (reason is some(:held(_))) == @register.is_held(at, @today) }
+  claim every at, reason in @reasons { (reason is some(:held(_))) == @register.is_held(at, @day) }
 
-pub fn Schedule.new(take register: Register, today: Date) -> Schedule {
-  claim result.register == old register and result.today == today
+pub fn Schedule.new(take register: Register, day: Date) -> Schedule {
+  claim result.register == old register and result.day == day
 
   counterparty_from = register.counterparty_sources()
-  holds_on = register.holds_on_each(counterparty_from, today)
+  holds_on = register.holds_on_each(counterparty_from, day)
   has_hold = holds_on.map(rows => not rows.is_empty())
-  prove every at, is_marked in has_hold { is_marked == register.has_hold(at, today) } by {
+  prove every at, is_marked in has_hold { is_marked == register.has_hold(at, day) } by {
     prove if is_marked { holds_on[at].has(holds_on[at][0]) }
   }
 
   held_by = register.family.marked_above(has_hold)
-  is_expired = register.contracts.map(contract => contract.terms.is_expired(today))
+  is_expired = register.contracts.map(contract => contract.terms.is_expired(day))
   must_stay = List.filled_by(held_by.size, at => held_by[at] is not none or not is_expired[at])
   needed_by = register.family.marked_below(must_stay)
   reasons = List.filled_by(held_by.size, at => reason(held_by[at], is_expired[at], needed_by[at]))
-  Schedule { register, today, counterparty_from, holds_on, reasons }
+  Schedule { register, day: day, counterparty_from, holds_on, reasons }
 }
 
 fn reason(held_by: Size?, is_expired: Bool, needed_by: Size?) -> Reason? {
@@ -255,25 +255,25 @@ pub fn Schedule.is_presumed(self, hold: Hold, at: Size) -> Bool {
 // Whether there's a hold on this contract, or on an agreement above it.
 pub fn Schedule.is_held(self, at: Size) -> Bool {
   require at < @reasons.size
-  claim result == @register.is_held(at, @today)
+  claim result == @register.is_held(at, @day)
 
   @reasons[at] is some(:held(_))
 }
 
 pub fn Schedule.is_due(self, at: Size) -> Bool {
   require at < @reasons.size
-  claim result == @register.may_go(at, @today)
+  claim result == @register.may_go(at, @day)
 
   // Nothing under a hold is due.
   claim if result {
     every hold in @register.holds {
-      if @register.is_on(hold, at) { not hold.is_in_force(@today) }
+      if @register.is_on(hold, at) { not hold.is_in_force(@day) }
     }
   }
 
   // Nor is a contract whose own counterparty is on hold, whatever the agreements above it say.
   claim every hold in @register.holds {
-    if hold.is_in_force(@today)
+    if hold.is_in_force(@day)
         and hold.scope is :matching(Filter { counterparty: some(name), category: none }) {
       if @register.contracts[at].counterparties.any(written => written.contains(name)) {
         not result
@@ -291,15 +291,15 @@ pub fn Schedule.is_due(self, at: Size) -> Bool {
   prove every child, parent in @register.family.parents {
     if parent == at and @reasons[at] is none { @reasons[child] is none }
   } by {
-    @register.goes_with_its_parent(child, at, @today)
+    @register.goes_with_its_parent(child, at, @day)
   }
 
   @reasons[at] is none
 }
 
-proof fn Register.goes_with_its_parent(self, child: Size, parent: Size, today: Date) {
-  claim if @family.parents.get(child) == some(some(parent)) and @may_go(parent, today) {
-    @may_go(child, today)
+proof fn Register.goes_with_its_parent(self, child: Size, parent: Size, day: Date) {
+  claim if @family.parents.get(child) == some(some(parent)) and @may_go(parent, day) {
+    @may_go(child, day)
   }
 
   if @family.parents.get(child) == some(some(parent)) {
@@ -311,7 +311,7 @@ proof fn Register.goes_with_its_parent(self, child: Size, parent: Size, today: D
 
 // Returns each folder's disposal date, holds aside: the latest of its own and those under it.
 pub fn Schedule.disposal_dates(self) -> List<Disposal> {
-  var dates = @register.contracts.map(contract => contract.terms.disposal(@today))
+  var dates = @register.contracts.map(contract => contract.terms.disposal(@day))
   for at, parent in reverse @register.family.parents {
     if parent is some(above) { dates[above] = later(dates[above], dates[at]) }
   }

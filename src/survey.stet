@@ -19,7 +19,7 @@ pub fn kept_folders(
   // Each overdue-looking contract that the register keeps is listed, unless its folder isn't there.
   claim if succeeds {
     every at, contract in schedule.register.contracts {
-      if schedule.reasons[at] is not none { is_accounted_for(contract, schedule.today, result) }
+      if schedule.reasons[at] is not none { is_accounted_for(contract, schedule.day, result) }
     }
   }
 
@@ -27,11 +27,11 @@ pub fn kept_folders(
   for at, contract in schedule.register.contracts {
     invariant every done in 0..at {
       if schedule.reasons[done] is not none {
-        is_accounted_for(schedule.register.contracts[done], schedule.today, kept)
+        is_accounted_for(schedule.register.contracts[done], schedule.day, kept)
       }
     }
 
-    if not contract.terms.looks_overdue(schedule.today) { continue }
+    if not contract.terms.looks_overdue(schedule.day) { continue }
     if not archive.has_folder(top, contract) { continue }
     reason = why_kept(schedule, at) else obstacle(at) else continue
     kept.push(Finding { contract: contract.id, folder: contract.folder, reason })
@@ -41,8 +41,8 @@ pub fn kept_folders(
     .map(((folder, reason)) => { Finding { contract: none, folder, reason } })
 }
 
-spec fn is_accounted_for(contract: Contract, today: Date, kept: [Finding]) -> Bool {
-  not contract.terms.looks_overdue(today)
+spec fn is_accounted_for(contract: Contract, day: Date, kept: [Finding]) -> Bool {
+  not contract.terms.looks_overdue(day)
     or archive.has_folder(contract: contract) returned false
     or any one in kept {
       one.contract == contract.id and one.folder == contract.folder
@@ -54,7 +54,7 @@ spec fn is_accounted_for(contract: Contract, today: Date, kept: [Finding]) -> Bo
 pub fn held_but_not_found(schedule: Schedule, top: io.Folder) -> List<Finding> {
   // Every held contract is listed, whatever its dates, unless its folder has been seen.
   claim every at, contract in schedule.register.contracts {
-    if schedule.register.is_held(at, schedule.today) { is_found_or_named(contract, result) }
+    if schedule.register.is_held(at, schedule.day) { is_found_or_named(contract, result) }
   }
 
   contracts = schedule.register.contracts

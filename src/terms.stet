@@ -1,4 +1,5 @@
-// When one contract ends, and when its own retention period is over.
+// When one contract ends, and when its own retention period is over. `day` is the day that it's
+// judged by, which needn't be today.
 import time { Date }
 
 // A renewal can only extend a contract, while an amendment can also cut it short.
@@ -62,12 +63,12 @@ fn Terms.is_shortened_by(self, renewal: Amendment, original_end: Date) -> Bool {
   renewal.ends < (earlier.max_by(amendment => amendment.signed)?.ends else original_end)
 }
 
-fn Terms.doubt_about(self, amendment: Amendment, original_end: Date, today: Date) -> Doubt? {
-  claim if @is_credible(amendment, original_end, today) { result is none }
+fn Terms.doubt_about(self, amendment: Amendment, original_end: Date, day: Date) -> Doubt? {
+  claim if @is_credible(amendment, original_end, day) { result is none }
   claim if result is none { @agrees_with_its_day(amendment) }
-  claim if result is none and @has_one_end_a_day() { @is_credible(amendment, original_end, today) }
+  claim if result is none and @has_one_end_a_day() { @is_credible(amendment, original_end, day) }
 
-  if amendment.signed > today { return :signed_in_future(amendment) }
+  if amendment.signed > day { return :signed_in_future(amendment) }
   if amendment.ends < amendment.signed { return :ends_before_signed(amendment) }
   if @starts is some(start) and amendment.ends < start { return :ends_before_start(amendment.ends) }
   if @amendments.any(other => other.signed == amendment.signed and other.ends != amendment.ends) {
@@ -78,8 +79,8 @@ fn Terms.doubt_about(self, amendment: Amendment, original_end: Date, today: Date
 }
 
 // Returns the first thing that's missing or contradictory about the end date.
-fn Terms.doubt(self, today: Date) -> Doubt? {
-  claim (result is none) == @is_consistent(today)
+fn Terms.doubt(self, day: Date) -> Doubt? {
+  claim (result is none) == @is_consistent(day)
 
   if @missing_dates.first() is some(missing) { return :missing_date(missing) }
   original_end = @ends.first() else return :no_end_date
@@ -89,7 +90,7 @@ fn Terms.doubt(self, today: Date) -> Doubt? {
 
   if @starts is some(start) and original_end < start { return :ends_before_start(original_end) }
   for amendment in @amendments {
-    if @doubt_about(amendment, original_end, today) is some(doubt) { return doubt }
+    if @doubt_about(amendment, original_end, day) is some(doubt) { return doubt }
   }
 
   none
@@ -99,77 +100,77 @@ fn Terms.doubt(self, today: Date) -> Doubt? {
 // one does from the common placeholder 9999-12-31, never ends.
 fn disposal_after(end: Date, retention: Retention) -> Disposal {
   claim result is not :unknown(_)
-  claim every today: Date { result.has_come(today) == has_run(retention, end, today) }
+  claim every day: Date { result.has_come(day) == has_run(retention, end, day) }
 
   :months(months) = retention else return :permanent
   last_day = end.plus_months(months) else return :permanent
   :from(last_day.plus_days(1) else return :permanent)
 }
 
-pub fn Terms.disposal(self, today: Date) -> Disposal {
-  if @doubt(today) is some(doubt) { return :unknown(doubt) }
+pub fn Terms.disposal(self, day: Date) -> Disposal {
+  if @doubt(day) is some(doubt) { return :unknown(doubt) }
   end = @end_date() else return :unknown(:no_end_date)
   disposal_after(end, @retention else return :unknown(:no_retention_period))
 }
 
-pub fn Disposal.has_come(self, today: Date) -> Bool { self is :from(date) and date <= today }
+pub fn Disposal.has_come(self, day: Date) -> Bool { self is :from(date) and date <= day }
 
-pub fn Terms.is_expired(self, today: Date) -> Bool {
+pub fn Terms.is_expired(self, day: Date) -> Bool {
   // A date that's missing keeps the folder, and so do dates that disagree.
-  claim if result { @is_consistent(today) }
+  claim if result { @is_consistent(day) }
 
   // The whole period has run from the end date as last amended.
-  claim if result { @is_period_over(today) }
+  claim if result { @is_period_over(day) }
 
   // Nothing else holds it back.
-  claim if @is_consistent(today) and @is_period_over(today) { result }
+  claim if @is_consistent(day) and @is_period_over(day) { result }
 
   // Renewals never bring a disposal forward, in whatever order they're signed or listed.
   claim if result and @has_only_renewals() {
-    every end in @ends { has_run(@retention, end, today) }
+    every end in @ends { has_run(@retention, end, day) }
   }
 
   prove every renewal in @amendments {
-    if @is_consistent(today) and @has_only_renewals() {
+    if @is_consistent(day) and @has_only_renewals() {
       every end in @ends { end <= renewal.ends }
     }
   } by {
-    @renewals_extend_original(renewal, today)
+    @renewals_extend_original(renewal, day)
   }
 
-  @disposal(today).has_come(today)
+  @disposal(day).has_come(day)
 }
 
 spec fn Terms.has_only_renewals(self) -> Bool {
   every change in @amendments { change.kind is :renewal }
 }
 
-proof fn Terms.renewals_extend_original(self, renewal: Amendment, today: Date) {
+proof fn Terms.renewals_extend_original(self, renewal: Amendment, day: Date) {
   require @amendments.has(renewal)
   decreases (renewal.signed.year * 12 + renewal.signed.month) * 31 + renewal.signed.day
-  claim if @is_consistent(today) and @has_only_renewals() {
+  claim if @is_consistent(day) and @has_only_renewals() {
     every end in @ends { end <= renewal.ends }
   }
 
   earlier = @amendments.filter(other => other.signed < renewal.signed)
   if earlier.max_by(other => other.signed) is some(previous) {
-    @renewals_extend_original(previous, today)
+    @renewals_extend_original(previous, day)
   }
 }
 
 // No date is missing, and there's none of the contradictions that NOTES.md lists.
-spec fn Terms.is_consistent(self, today: Date) -> Bool {
+spec fn Terms.is_consistent(self, day: Date) -> Bool {
   original_end = @ends.first() else return false
   @missing_dates.is_empty()
     and @ends.all(end => end == original_end)
     and not @is_before_start(original_end)
-    and every change in @amendments { @is_credible(change, original_end, today) }
+    and every change in @amendments { @is_credible(change, original_end, day) }
 }
 
 spec fn Terms.is_before_start(self, end: Date) -> Bool { @starts is some(start) and end < start }
 
-spec fn Terms.is_credible(self, change: Amendment, original_end: Date, today: Date) -> Bool {
-  change.signed <= today
+spec fn Terms.is_credible(self, change: Amendment, original_end: Date, day: Date) -> Bool {
+  change.signed <= day
     and change.signed <= change.ends
     and not @is_before_start(change.ends)
     and not (change.kind is :renewal and @moves_end_back(change, original_end))
@@ -200,39 +201,37 @@ spec fn Terms.is_last_before(self, change: Amendment, day: Date) -> Bool {
   }
 }
 
-spec fn Terms.is_period_over(self, today: Date) -> Bool {
+spec fn Terms.is_period_over(self, day: Date) -> Bool {
   if @amendments.is_empty() {
-    return every end in @ends { has_run(@retention, end, today) }
+    return every end in @ends { has_run(@retention, end, day) }
   }
 
   every last in @amendments {
-    if @amendments.all(other => other.signed <= last.signed) {
-      has_run(@retention, last.ends, today)
-    }
+    if @amendments.all(other => other.signed <= last.signed) { has_run(@retention, last.ends, day) }
   }
 }
 
 // Counts calendar months by itself, so that it shares no date arithmetic with the code.
-spec fn has_run(retention: Retention?, end: Date, today: Date) -> Bool {
+spec fn has_run(retention: Retention?, end: Date, day: Date) -> Bool {
   some(:months(months)) = retention else return false
-  passed = (today.year - end.year) * 12 + today.month - end.month
-  passed > months or (passed == months and today.day > end.day)
+  passed = (day.year - end.year) * 12 + day.month - end.month
+  passed > months or (passed == months and day.day > end.day)
 }
 
 // Whether someone could think that the folder should be gone: the period has run from one of the
 // end dates that it has ever had, or there's no telling.
-pub fn Terms.looks_overdue(self, today: Date) -> Bool {
+pub fn Terms.looks_overdue(self, day: Date) -> Bool {
   claim result
-    == (not @is_consistent(today)
+    == (not @is_consistent(day)
       or @retention is none
-      or (any end in @ends { has_run(@retention, end, today) })
-      or any change in @amendments { has_run(@retention, change.ends, today) })
+      or (any end in @ends { has_run(@retention, end, day) })
+      or any change in @amendments { has_run(@retention, change.ends, day) })
 
   // So a folder that's due, and stays after all, is among those that are explained.
-  claim if @is_expired(today) { result }
+  claim if @is_expired(day) { result }
 
-  if @disposal(today) is :unknown(_) { return true }
+  if @disposal(day) is :unknown(_) { return true }
   retention = @retention else return true
   ends = @ends + @amendments.map(amendment => amendment.ends)
-  ends.any(end => disposal_after(end, retention).has_come(today))
+  ends.any(end => disposal_after(end, retention).has_come(day))
 }
