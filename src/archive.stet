@@ -6,12 +6,12 @@ import ./failures { Mistakes }
 import ./schedule { Contract, Register }
 
 // What can't be examined counts as being there, so that it keeps its parent.
-pub fn has_folder(archive: io.Folder, contract: Contract) -> Bool {
+pub fn may_have_folder(archive: io.Folder, contract: Contract) -> Bool {
   archive.exists(contract.folder) catch _ { true }
 }
 
-// Unlike `has_folder`, this is only true if a folder is seen there.
-pub fn can_find_folder(archive: io.Folder, contract: Contract) -> Bool {
+// What can't be examined counts as not seen, so that it's warned of if it's held.
+pub fn is_folder_seen(archive: io.Folder, contract: Contract) -> Bool {
   (archive.stat(contract.folder)?.kind == :folder) catch _ { false }
 }
 

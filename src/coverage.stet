@@ -22,7 +22,7 @@ pub fn covered(schedule: Schedule) -> Map<Text, List<Size>> {
   }
 
   contracts = schedule.register.contracts
-  names = holds_over_each(schedule)
+  names = hold_names_over_each(schedule)
   in_order = List.filled_by(contracts.size, at => at).sorted_by(at => contracts[at].order)
   prove every at: Size { in_order.has(at) == (at < contracts.size) }
   for step, at in in_order {
@@ -66,11 +66,11 @@ spec fn is_in_force(schedule: Schedule, name: Str) -> Bool {
 spec fn covers(schedule: Schedule, name: Str, at: Int) -> Bool {
   opaque
   at < schedule.register.contracts.size and any above in 0..schedule.register.contracts.size {
-    schedule.register.family.is_within(at, above) and is_on(schedule, name, above)
+    schedule.register.family.is_within(at, above) and has_hold_named(schedule, name, above)
   }
 }
 
-spec fn is_on(schedule: Schedule, name: Str, at: Int) -> Bool {
+spec fn has_hold_named(schedule: Schedule, name: Str, at: Int) -> Bool {
   opaque
   any hold in schedule.register.holds {
     hold.id == name and hold.is_in_force(schedule.day) and schedule.register.is_on(hold, at)
@@ -78,7 +78,7 @@ spec fn is_on(schedule: Schedule, name: Str, at: Int) -> Bool {
 }
 
 // For each contract, finds the names of the holds that are on it or on an agreement above it.
-fn holds_over_each(schedule: Schedule) -> List<Set<Str>> {
+fn hold_names_over_each(schedule: Schedule) -> List<Set<Str>> {
   claim result.size == schedule.register.contracts.size
   claim every at, names in result {
     every name: Text { names.has(name) == covers(schedule, name, at) }
@@ -90,7 +90,7 @@ fn holds_over_each(schedule: Schedule) -> List<Set<Str>> {
       every name: Text { names.has(name) == covers(schedule, name, done) }
     }
 
-    var names = holds_on(schedule, at)
+    var names = hold_names_on(schedule, at)
     if parent is some(above) { names.add_all(all[above]) }
     all.push(names)
   }
@@ -98,18 +98,18 @@ fn holds_over_each(schedule: Schedule) -> List<Set<Str>> {
   all
 }
 
-fn holds_on(schedule: Schedule, at: Size) -> Set<Str> {
-  require at < schedule.holds_on.size
-  claim every name: Text { result.has(name) == is_on(schedule, name, at) }
+fn hold_names_on(schedule: Schedule, at: Size) -> Set<Str> {
+  require at < schedule.hold_rows.size
+  claim every name: Text { result.has(name) == has_hold_named(schedule, name, at) }
 
-  Set.of(schedule.holds_on[at].map(row => schedule.register.holds[row].id[..]))
+  Set.of(schedule.hold_rows[at].map(row => schedule.register.holds[row].id[..]))
 }
 
 pub fn report(schedule: Schedule, top: io.Folder, records: Path) -> Text {
   var lines = Map<Size, Text>()
   for at, contract in schedule.register.contracts {
     if not schedule.is_held(at) { continue }
-    state = if archive.can_find_folder(top, contract) { "found" } else { "not found" }
+    state = if archive.is_folder_seen(top, contract) { "found" } else { "not found" }
     lines[at] = "{title(contract.id, contract.folder)}: {state}"
   }
 

@@ -86,7 +86,7 @@ fn dispose_of(item: Item, top: io.Folder, edit recheck: Recheck, edit journal: J
 
   if recheck.objection(top, item.contract, item.folder) is some(reason) { fail Obstacle { reason } }
   at = recheck.position(item.contract) else panic("a contract that's cleared is in the register")
-  if not archive.has_folder(top, recheck.schedule.register.contracts[at]) {
+  if not archive.may_have_folder(top, recheck.schedule.register.contracts[at]) {
     fail Obstacle { reason: "it's no longer in the archive" }
   }
 

@@ -56,7 +56,7 @@ fn hold_text(schedule: Schedule, hold: Hold, held: Size) -> Text {
 fn holds_text(schedule: Schedule, at: Size, held: Size) -> Text {
   contract = schedule.register.contracts[held]
   var holds = Set<Text>()  // This keeps their order, and leaves out repeats.
-  for row in schedule.holds_on[held] {
+  for row in schedule.hold_rows[held] {
     holds.add(hold_text(schedule, schedule.register.holds[row], held))
   }
 

@@ -19,7 +19,7 @@ pub fn choose(schedule: Schedule, top: io.Folder) -> Choice {
   registered = Set.of(contracts.map(contract => contract.folder))
   var ready = List<(Size, Item)>(), obstacles = Map<Size, Text>()
   for at, contract in contracts {
-    if not schedule.is_due(at) or not archive.has_folder(top, contract) { continue }
+    if not schedule.is_due(at) or not archive.may_have_folder(top, contract) { continue }
     found = inventory.list(top, contract.folder, registered) catch Obstacle(obstacle) {
       obstacles[at] = obstacle.reason
       continue

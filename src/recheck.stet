@@ -97,7 +97,7 @@ fn Recheck.remaining_under(self, top: io.Folder, at: Size) -> Text? {
   var pending = copy @children[at]
   while pending.pop() is some(under) {
     contract = @schedule.register.contracts[under]
-    if archive.has_folder(top, contract) { return contract.id }
+    if archive.may_have_folder(top, contract) { return contract.id }
     pending.extend(@children[under])
   }
 

@@ -15,7 +15,7 @@ pub fn report(schedule: Schedule, top: io.Folder) -> Text {
   for at, disposal in schedule.disposal_dates() {
     contract = schedule.register.contracts[at]
     line = "{title(contract.id, contract.folder)}: {disposal_text(disposal)}"
-    if not archive.has_folder(top, contract) {
+    if not archive.may_have_folder(top, contract) {
       absent.push(line)
     } else if schedule.is_due(at) {
       due.push("{line} ({basis(schedule, at)})")

@@ -98,7 +98,7 @@ spec fn Register.has_hold(self, at: Int, day: Date) -> Bool {
 }
 
 // Whether these are the positions of all the holds in force on the contract, and of no others.
-pub spec fn Register.are_holds_on(self, rows: [Size], at: Int, day: Date) -> Bool {
+pub spec fn Register.are_hold_rows(self, rows: [Size], at: Int, day: Date) -> Bool {
   opaque
   (every row in rows { row < @holds.size }) and every row, hold in @holds {
     rows.has(row) == (hold.is_in_force(day) and @is_on(hold, at))
@@ -106,13 +106,13 @@ pub spec fn Register.are_holds_on(self, rows: [Size], at: Int, day: Date) -> Boo
 }
 
 // For each contract, finds the holds in force that are on it.
-fn Register.holds_on_each(self, counterparty_from: [Size?], day: Date) -> List<List<Size>> {
+fn Register.hold_rows_of_each(self, counterparty_from: [Size?], day: Date) -> List<List<Size>> {
   proved require @are_sources(counterparty_from)
   claim result.size == @contracts.size
-  claim every at, rows in result { @are_holds_on(rows, at, day) }
+  claim every at, rows in result { @are_hold_rows(rows, at, day) }
 
   index = index_of(@holds, day)
-  List.filled_by(@contracts.size, at => @holds_on(at, counterparty_from[at], index, day))
+  List.filled_by(@contracts.size, at => @find_hold_rows(at, counterparty_from[at], index, day))
 }
 
 // The positions of the holds in force: by the contract that they name, or else with their filters.
@@ -156,7 +156,7 @@ spec fn HoldIndex.is_of(self, holds: [Hold], day: Date) -> Bool {
     }
 }
 
-fn Register.holds_on(
+fn Register.find_hold_rows(
   self,
   at: Size,
   counterparty_from: Size?,
@@ -166,7 +166,7 @@ fn Register.holds_on(
   proved require at < @contracts.size
     and @is_source(counterparty_from, at)
     and index.is_of(@holds, day)
-  claim @are_holds_on(result, at, day)
+  claim @are_hold_rows(result, at, day)
 
   var rows: List<Size> = index.named.get(@contracts[at].id) else []
   for step, (row, filter) in index.filters {
@@ -210,12 +210,12 @@ pub type Schedule {
   pub readonly register: Register,
   pub readonly day: Date,  // what it's judged by: today, or with `--on`, perhaps years ahead
   counterparty_from: List<Size?>,  // the nearest contract that has one, from each contract upward
-  pub readonly holds_on: List<List<Size>>,  // each contract's holds in force, as positions in order
+  pub readonly hold_rows: List<List<Size>>,  // each contract's holds in force, by position, sorted
   pub readonly reasons: List<Reason?>,  // none for each folder that's due
 }
   claim @reasons.size == @register.contracts.size
-  claim @holds_on.size == @register.contracts.size
-  claim every at, rows in @holds_on { @register.are_holds_on(rows, at, @day) }
+  claim @hold_rows.size == @register.contracts.size
+  claim every at, rows in @hold_rows { @register.are_hold_rows(rows, at, @day) }
   // A folder is due exactly when its contract and all those under it have expired and aren't held.
   claim every at, reason in @reasons { (reason is none) == @register.may_go(at, @day) }
   // A hold comes before any other reason.
@@ -225,10 +225,10 @@ pub fn Schedule.new(take register: Register, day: Date) -> Schedule {
   claim result.register == old register and result.day == day
 
   counterparty_from = register.counterparty_sources()
-  holds_on = register.holds_on_each(counterparty_from, day)
-  has_hold = holds_on.map(rows => not rows.is_empty())
+  hold_rows = register.hold_rows_of_each(counterparty_from, day)
+  has_hold = hold_rows.map(rows => not rows.is_empty())
   prove every at, is_marked in has_hold { is_marked == register.has_hold(at, day) } by {
-    prove if is_marked { holds_on[at].has(holds_on[at][0]) }
+    prove if is_marked { hold_rows[at].has(hold_rows[at][0]) }
   }
 
   held_by = register.family.marked_above(has_hold)
@@ -236,7 +236,7 @@ pub fn Schedule.new(take register: Register, day: Date) -> Schedule {
   must_stay = List.filled_by(held_by.size, at => held_by[at] is not none or not is_expired[at])
   needed_by = register.family.marked_below(must_stay)
   reasons = List.filled_by(held_by.size, at => reason(held_by[at], is_expired[at], needed_by[at]))
-  Schedule { register, day: day, counterparty_from, holds_on, reasons }
+  Schedule { register, day, counterparty_from, hold_rows, reasons }
 }
 
 fn reason(held_by: Size?, is_expired: Bool, needed_by: Size?) -> Reason? {

@@ -32,7 +32,7 @@ pub fn kept_folders(
     }
 
     if not contract.terms.looks_overdue(schedule.day) { continue }
-    if not archive.has_folder(top, contract) { continue }
+    if not archive.may_have_folder(top, contract) { continue }
     reason = why_kept(schedule, at) else obstacle(at) else continue
     kept.push(Finding { contract: contract.id, folder: contract.folder, reason })
   }
@@ -43,7 +43,7 @@ pub fn kept_folders(
 
 spec fn is_accounted_for(contract: Contract, day: Date, kept: [Finding]) -> Bool {
   not contract.terms.looks_overdue(day)
-    or archive.has_folder(contract: contract) returned false
+    or archive.may_have_folder(contract: contract) returned false
     or any one in kept {
       one.contract == contract.id and one.folder == contract.folder
     }
@@ -62,11 +62,11 @@ pub fn held_but_not_found(schedule: Schedule, top: io.Folder) -> List<Finding> {
   for at, contract in contracts {
     invariant every done in 0..at {
       if schedule.is_held(done) {
-        lost.has(done) or archive.can_find_folder(contract: contracts[done]) returned true
+        lost.has(done) or archive.is_folder_seen(contract: contracts[done]) returned true
       }
     }
 
-    if schedule.is_held(at) and not archive.can_find_folder(top, contract) { lost.push(at) }
+    if schedule.is_held(at) and not archive.is_folder_seen(top, contract) { lost.push(at) }
   }
 
   lost.sorted_by(at => contracts[at].order).map(at => {
@@ -76,7 +76,7 @@ pub fn held_but_not_found(schedule: Schedule, top: io.Folder) -> List<Finding> {
 }
 
 spec fn is_found_or_named(contract: Contract, named: [Finding]) -> Bool {
-  archive.can_find_folder(contract: contract) returned true or any one in named {
+  archive.is_folder_seen(contract: contract) returned true or any one in named {
     one.contract == contract.id and one.folder == contract.folder
   }
 }
