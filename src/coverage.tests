@@ -1,11 +1,8 @@
 // `dispose holds`, on a simulated machine.
 import file_details
 import io
-import server/scenarios { main_host }
-import ./main
-import ./office { add_files, output_of, refusal_of, set_up, set_up_wide }
-
-fn with_tool(scene: fn()) { scenarios.run(main.main, autostart: false, scene) }
+import server/scenarios
+import ./office { add_files, on_disk, output_of, refusal_of, set_up, set_up_wide, with_tool }
 
 test "each hold in force lists what it names or matches, and all that's under that" with scenarios {
   contracts = """
@@ -56,7 +53,7 @@ test "with no hold in force there's just one line, and no records folder is made
     set_up("A,a,sales,,,2010-01-01", holds: "H1,A,2020-01-01,settled")
     add_files(["a/1"])
     expect output_of("holds") == "Holds in force: 0\n"
-    expect not main_host().run_function(() => io.exists("records") catch e { panic("{e}") })
+    expect not on_disk(() => io.exists("records"))
   })
 }
 
@@ -92,8 +89,7 @@ test "a folder that's reached by a link refuses the report" with scenarios {
   with_tool(() => {
     set_up("A,a,sales,,,\nB,b,sales,,,", holds: "H1,B,,")
     add_files(["a/1"])
-    main_host()
-      .run_function(() => file_details.make_symlink("a", "archive/b") catch e { panic("{e}") })
+    on_disk(() => file_details.make_symlink("a", "archive/b"))
     expect refusal_of("holds").contains(`"B" reaches its folder by a symbolic link`)
   })
 }

@@ -2,13 +2,12 @@
 import codec
 import file_details
 import sha256
-import server/scenarios { main_host, remove_file, write_file }
-import ./main
-import ./office { add_files, output_of, refusal_of, set_up_wide }
+import server/scenarios { remove_file, write_file }
+import ./office { add_files, on_disk, output_of, refusal_of, set_up_wide, with_tool }
 
 // A to E are all under one hold, and only the folders of C and D are there.
 fn with_hold(scene: fn()) {
-  scenarios.run(main.main, autostart: false, () => {
+  with_tool(() => {
     contracts =
       ["A", "B", "C", "D", "E"].map(id => "{id},{id.lower_ascii()},sales,,,2010-01-01,Acme")
     set_up_wide(contracts.join("\n"), "H1,,,dispute,Acme,")
@@ -144,8 +143,7 @@ test "an open batch that's damaged or can't be read refuses the report" with sce
       1 => remove_file("records/batch-1/removals/1.json")
       2 => write_file("records/batch-1/removals/2.json", "")
       3 => write_file("records/batch-1/approval.json", "")
-      else => main_host()
-        .run_function(() => file_details.chmod("records/batch-1", 0) catch e { panic("{e}") })
+      else => on_disk(() => file_details.chmod("records/batch-1", 0))
     }
 
     _ = refusal_of(each("show 1", "holds"))

@@ -3,12 +3,11 @@ import file_details
 import io
 import sim
 import server/scenarios {
-  check_concurrent, kill, main_host, start_command, power_loss, read_file, remove_file, run_command,
-  write_file,
+  kill, power_loss, read_file, remove_file, run_command, start_command, write_file,
 }
-import ./main
 import ./office {
-  add_files, add_row, approve_batch, destroyed_in, has_file, output_of, refusal_of, set_up,
+  add_files, add_row, approve_batch, destroyed_in, has_file, on_disk, output_of, refusal_of, set_up,
+  with_tool,
 }
 
 const files: List<Text> = ["lease/1", "msa/1", "msa/order/1", "msa/order/2"]
@@ -21,14 +20,14 @@ fn make_read_only() {
 }
 
 fn with_read_only_batch(scene: fn()) {
-  scenarios.run(main.main, autostart: false, () => {
+  with_tool(() => {
     set_up("""
       MSA,msa,sales,,,2010-01-31
       ORDER,msa/order,sales,MSA,,2011-01-31
       LEASE,lease,sales,,,2009-01-31
       """)
     add_files(files.map(path => path[..]))
-    main_host().run_function(() => make_read_only() catch e { panic("{e}") })
+    on_disk(make_read_only)
 
     approve_batch()
     scene()
@@ -36,9 +35,7 @@ fn with_read_only_batch(scene: fn()) {
 }
 
 fn mode_of(path: Str) -> Int? {
-  main_host().run_function(() => {
-    file_details.metadata_in(io.Folder.open_to_read("archive"), path)?.mode catch e { panic("{e}") }
-  })
+  on_disk(() => file_details.metadata_in(io.Folder.open_to_read("archive"), path)?.mode)
 }
 
 fn gone() -> List<Text> {
@@ -155,7 +152,7 @@ fn put_empty_folder_for_archive() {
 test "an archive that isn't mounted isn't recorded as destroyed" with scenarios {
   with_read_only_batch(() => {
     crash_in_a_folder()
-    main_host().run_function(() => put_empty_folder_for_archive() catch e { panic("{e}") })
+    on_disk(put_empty_folder_for_archive)
     expect refusal_of(each("run 1", "cancel 1")).contains("is it mounted?")
   })
 }
@@ -163,7 +160,7 @@ test "an archive that isn't mounted isn't recorded as destroyed" with scenarios 
 test "a file left in the mount point doesn't make it the archive" with scenarios {
   with_read_only_batch(() => {
     crash_in_a_folder()
-    main_host().run_function(() => put_empty_folder_for_archive() catch e { panic("{e}") })
+    on_disk(put_empty_folder_for_archive)
     add_files(["NOT_MOUNTED"])
     expect refusal_of(each("run 1", "cancel 1")).contains("is it mounted?")
   })
@@ -179,10 +176,10 @@ test "whatever stands in for the archive after a crash, the record stays exact" 
   stray = each("NOT_MOUNTED", "lost+found/1", "new/contract/1")
   with_read_only_batch(() => {
     _ = run_with(kill)
-    main_host().run_function(() => put_empty_folder_for_archive() catch e { panic("{e}") })
+    on_disk(put_empty_folder_for_archive)
     add_files([stray])
     _ = run_command("cancel 1")
-    main_host().run_function(() => put_archive_back() catch e { panic("{e}") })
+    on_disk(put_archive_back)
     expect_exact(run_command("run 1").stdout)
   })
 }
@@ -200,13 +197,11 @@ test "a batch can be finished after its archive has moved to a new disk" with sc
   set_time_limit(300s)
   with_read_only_batch(() => {
     _ = run_with(kill)
-    main_host().run_function(() => move_archive() catch e { panic("{e}") })
+    on_disk(move_archive)
     if run_command("run 1").stderr.cut_text("make an empty folder \"") is (_, some(rest)) {
       folder = rest.cut('"').0
       expect mode_of(folder) is none
-      main_host().run_function(() => {
-        io.Folder.open_to_edit("archive").make_folders(folder) catch e { panic("{e}") }
-      })
+      on_disk(() => io.Folder.open_to_edit("archive").make_folders(folder))
     }
 
     expect destroyed_in(output_of("run 1")) == (files + folders).sorted()

@@ -1,14 +1,14 @@
 // The commands that take `--on DATE`, run on a simulated machine.
 import io
 import server/scenarios { main_host, read_file, remove_file, run_command, write_file }
-import ./main
 import ./office {
-  add_files, add_row, destroyed_in, has_file, output_of, refusal_of, set_date, set_up, set_up_wide,
+  add_files, add_row, destroyed_in, has_file, on_disk, output_of, refusal_of, set_date, set_up,
+  set_up_wide, with_tool,
 }
 
 // SALE falls due on 2091-01-07, and LEASE a day later.
 fn with_four_contracts(scene: fn()) {
-  scenarios.run(main.main, autostart: false, () => {
+  with_tool(() => {
     set_up_wide("""
       SALE,sale,sales,,,2084-01-06,Acme
       LEASE,lease,property,,,2089-07-07,Beta
@@ -23,7 +23,7 @@ fn with_four_contracts(scene: fn()) {
 
 // ORDER is held through 2091-01-07. LEASE is held for good, and its folder is missing.
 fn with_two_holds(scene: fn()) {
-  scenarios.run(main.main, autostart: false, () => {
+  with_tool(() => {
     contracts = """
       MSA,acme/msa,sales,,,2080-12-31,Acme Ltd
       ORDER,acme/order,sales,MSA,,2082-06-30,
@@ -100,7 +100,7 @@ test "a review for a later day leaves out the holds that are released by then" w
 }
 
 test "the last day that there is doesn't make a period that never ends run out" with scenarios {
-  scenarios.run(main.main, autostart: false, () => {
+  with_tool(() => {
     set_up("A,a,sales,,,9992-12-30\nB,b,sales,,,9992-12-31\nC,c,sales,,,9999-12-31")
     add_files(["a/1", "b/1", "c/1"])
     expect output_of("review --on 9999-12-31").contains("Due (1):\n  \"A\" in \"a\": ")
@@ -205,7 +205,7 @@ test "a missing folder is warned of by the day that's judged, and by a run's own
 }
 
 test "a batch can't be run while a hold that its proposal passed over is in force" with scenarios {
-  scenarios.run(main.main, autostart: false, () => {
+  with_tool(() => {
     set_up("A,a,sales,,,2010-01-31\nH,misfiled,sales,,,2010-01-31", holds: "H1,H,2030-01-01,")
     add_files(["a/1", "a/misfiled/1"])
     _ = output_of("propose --on 2091-01-07")
@@ -229,7 +229,7 @@ const saved_approval = `{"by":"Ann","signature":{"at":"2027-01-04T10:00:00Z","us
 
 test "an early run is refused for its day before its places, and the approval stands"
     with scenarios {
-  scenarios.run(main.main, autostart: false, () => {
+  with_tool(() => {
     set_up("A,a,sales,,,2010-01-31")
     write_file("archive/a/signed.txt", "signed\n")
     write_file("records/batch-1/proposal.json", saved_proposal)
@@ -294,9 +294,7 @@ test "a batch that has begun shows its day too" with scenarios {
   })
 }
 
-fn has_records() -> Bool {
-  main_host().run_function(() => io.exists("records") catch e { panic("{e}") })
-}
+fn has_records() -> Bool { on_disk(() => io.exists("records")) }
 
 test "anything but a date is refused, and repeated" with scenarios {
   given = each(

@@ -1,13 +1,12 @@
 // These tests run the real main on a simulated machine.
 import file_details
 import io
-import server/scenarios { main_host, move_clock, read_file, remove_file, run_command, write_file }
+import server/scenarios { move_clock, read_file, remove_file, run_command, write_file }
 import ./helpers { day }
 import ./office {
-  add_files, add_row, approve_batch, destroyed_in, has_file, output_of, refusal_of, set_up,
+  add_files, add_row, approve_batch, destroyed_in, has_file, on_disk, output_of, refusal_of, set_up,
+  with_tool,
 }
-
-fn with_tool(scene: fn()) { scenarios.run(main, autostart: false, scene) }
 
 test "a review dates every folder, and explains those that look overdue" with scenarios {
   with_tool(() => {
@@ -57,8 +56,7 @@ test "a contract can't reach into another's folder by a link" with scenarios {
   with_tool(() => {
     set_up("A,a,sales,,,2010-01-31\nB,{each("b", "b/annex")},sales,,,2010-01-31", holds: "H,B,,")
     add_files(["a/annex/1"])
-    main_host()
-      .run_function(() => file_details.make_symlink("a", "archive/b") catch e { panic("{e}") })
+    on_disk(() => file_details.make_symlink("a", "archive/b"))
     expect refusal_of("review").contains(`"B" reaches its folder by a symbolic link`)
   })
 }
@@ -241,11 +239,7 @@ test "a change after approval keeps the folder and its parent" with scenarios {
 }
 
 fn set_mode(path: Str, mode: Int) {
-  main_host().run_function(() => {
-    file_details.set_metadata(io.Folder.open_to_edit("archive"), path, mode: mode) catch e {
-      panic("{e}")
-    }
-  })
+  on_disk(() => file_details.set_metadata(io.Folder.open_to_edit("archive"), path, mode: mode))
 }
 
 test "a contract in a folder that can't be listed doesn't stop its batch" with scenarios {
@@ -268,8 +262,7 @@ test "whatever a folder's mode, a contract goes or stays whole and its batch end
   with_tool(() => {
     set_up("A,a,sales,,,2010-01-31\nB,eu/de/b,sales,,,2010-01-31")
     add_files(["a/1", "eu/de/b/1", "eu/de/b/annex/1"])
-    main_host()
-      .run_function(() => io.make_folders("archive/eu/de/b/empty") catch e { panic("{e}") })
+    on_disk(() => io.make_folders("archive/eu/de/b/empty"))
     if not is_set_late { set_mode(path, mode) }
     approve_batch()
     if is_set_late { set_mode(path, mode) }
@@ -339,8 +332,7 @@ test "a link that's made after approval can't lead a held contract into the batc
   with_approved_batch(() => {
     add_row("contracts.csv", "HELD,{each("held", "held/order")},sales,,,2010-01-31")
     add_row("holds.csv", "H1,HELD,,")
-    main_host()
-      .run_function(() => file_details.make_symlink("msa", "archive/held") catch e { panic("{e}") })
+    on_disk(() => file_details.make_symlink("msa", "archive/held"))
     expect refusal_of("run 1").contains(`"HELD" reaches its folder by a symbolic link`)
     expect has_file("msa/1") and has_file("msa/order/1") and has_file("lease/1")
   })
@@ -427,7 +419,7 @@ test "a stray folder is named at any depth, or else the one that can't be listed
   with_tool(() => {
     set_up("A,eu/de/acme/a,sales,,,2026-01-31\nB,us/b,sales,,,2026-01-31")
     add_files(["eu/de/acme/a/1", "eu/de/acme/stray/1", "eu/fr/1", "us/b/1"])
-    main_host().run_function(() => file_details.chmod("archive/us", 0) catch e { panic("{e}") })
+    on_disk(() => file_details.chmod("archive/us", 0))
     expect output_of("review").ends_with("""
       Kept, though they look overdue (3):
         "eu/de/acme/stray": it isn't in the register
@@ -449,7 +441,7 @@ fn set_local_time(ahead: Duration, date: Str, time_of_day: Duration) {
 
 test "a folder stays until local midnight at the end of its period" with scenarios {
   (zone, ahead) = each_zone()
-  scenarios.run(main, autostart: false, settings: ["TZ={zone}"], () => {
+  with_tool(settings: ["TZ={zone}"], () => {
     set_up("A,a,sales,,,2020-01-07")
     add_files(["a/1"])
     set_local_time(ahead, "2027-01-07", 24h - 1s)
@@ -464,7 +456,7 @@ test "a folder stays until local midnight at the end of its period" with scenari
 
 test "a run on the last evening of a hold keeps the folder, even past midnight" with scenarios {
   (zone, ahead) = each_zone()
-  scenarios.run(main, autostart: false, settings: ["TZ={zone}"], () => {
+  with_tool(settings: ["TZ={zone}"], () => {
     set_up("A,a,sales,,,2010-01-31")
     add_files(["a/1"])
     approve_batch()
@@ -476,7 +468,7 @@ test "a run on the last evening of a hold keeps the folder, even past midnight" 
 
 test "`--on` takes today's date until local midnight" with scenarios {
   (zone, ahead) = each_zone()
-  scenarios.run(main, autostart: false, settings: ["TZ={zone}"], () => {
+  with_tool(settings: ["TZ={zone}"], () => {
     set_up("A,a,sales,,,2020-01-07")
     add_files(["a/1"])
     set_local_time(ahead, "2027-01-07", 24h - 1s)
@@ -489,7 +481,7 @@ test "`--on` takes today's date until local midnight" with scenarios {
 
 test "a batch can't be run until local midnight at the start of its day" with scenarios {
   (zone, ahead) = each_zone()
-  scenarios.run(main, autostart: false, settings: ["TZ={zone}"], () => {
+  with_tool(settings: ["TZ={zone}"], () => {
     set_up("A,a,sales,,,2010-01-31")
     add_files(["a/1"])
     _ = output_of("propose --on 2027-01-09")
@@ -503,7 +495,7 @@ test "a batch can't be run until local midnight at the start of its day" with sc
 }
 
 test "an unknown time zone isn't taken for UTC" with scenarios {
-  scenarios.run(main, autostart: false, settings: ["TZ=Nowhere/Town"], () => {
+  with_tool(settings: ["TZ=Nowhere/Town"], () => {
     set_up("A,a,sales,,,2010-01-31")
     add_files(["a/1"])
     expect refusal_of("propose").contains("Nowhere/Town")

@@ -1,10 +1,10 @@
 // Compares whole runs on generated registers with a plain model of SPEC.md's rules.
 import file_details
 import io
-import server/scenarios { main_host, run_command }
-import ./main
+import server/scenarios { run_command }
 import ./office {
-  add_files, add_row, destroyed_in, has_file, output_of, refusal_of, set_date, set_up_wide,
+  add_files, add_row, destroyed_in, has_file, on_disk, output_of, refusal_of, set_date, set_up_wide,
+  with_tool,
 }
 
 // What the register says about a contract. `is_over` says whether its own period has ended.
@@ -178,7 +178,7 @@ fn add_late_rows(contracts: [Modeled], wide: [Wide] = []) {
 
 // With `is_ahead`, the batch is proposed years before its day, and a run is tried on the eve too.
 fn expect_exact_run(contracts: [Modeled], wide: [Wide], is_ahead: Bool = false) {
-  scenarios.run(main.main, autostart: false, () => {
+  with_tool(() => {
     write_register(contracts, wide)
     if is_ahead { set_date("2016-01-01") }
     _ = output_of(if is_ahead { "propose --on 2027-01-07" } else { "propose" })
@@ -253,10 +253,8 @@ fn arrange(at: Int, whereabouts: Whereabouts) {
 }
 
 fn arrange_all(places: [Whereabouts]) {
-  main_host().run_function(() => {
-    for at, place in places {
-      arrange(at, place) catch e { panic("{e}") }
-    }
+  on_disk(() => {
+    for at, place in places { arrange(at, place) }
   })
 }
 
@@ -299,7 +297,7 @@ test "exactly the held folders that can't be found are named, at every step" (
   is_canceled: Bool,
 ) with scenarios {
   (contracts, places) = (contracts_of(draws), drawn_places[..draws.size])
-  scenarios.run(main.main, autostart: false, () => {
+  with_tool(() => {
     write_register(contracts)
     arrange_all(places)
     proposed = warning(contracts, places, is_approved: false)
@@ -333,7 +331,7 @@ test "`--on` gives the review and the batch that waiting for that day would" (
   pick: u8,
 ) with scenarios {
   date = later_days[Int(pick) % later_days.size]
-  scenarios.run(main.main, autostart: false, () => {
+  with_tool(() => {
     write_register(contracts_of(draws), rows_of(wide))
     arrange_all(drawn_places[..draws.size].map(place => place else :in_place))
     review = output_of("review --on {date}")
@@ -392,7 +390,7 @@ test "`holds` lists exactly the contracts that each hold covers" (
   drawn_places: [Whereabouts; 8],
 ) with scenarios {
   (contracts, wide, places) = (contracts_of(draws), rows_of(drawn_wide), drawn_places[..draws.size])
-  scenarios.run(main.main, autostart: false, () => {
+  with_tool(() => {
     write_register(contracts, wide)
     add_late_rows(contracts, wide)
     arrange_all(places)

@@ -1,10 +1,9 @@
 // A hold can't protect a folder that isn't where the register says, so people are warned of it.
 import sim
 import server/scenarios { kill, read_file, run_command, start_command }
-import ./main
-import ./office { add_files, add_row, approve_batch, destroyed_in, has_file, output_of, set_up }
-
-fn with_tool(scene: fn()) { scenarios.run(main.main, autostart: false, scene) }
+import ./office {
+  add_files, add_row, approve_batch, destroyed_in, has_file, output_of, set_up, with_tool,
+}
 
 const warning = """
 

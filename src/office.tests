@@ -1,7 +1,19 @@
 // A simulated machine with a register and an archive, for the tests that run `main`.
+import io
 import server/scenarios { main_host, move_clock, read_file, run_command, write_file }
 import ./helpers { day, sheets, wide_sheets }
+import ./main
 import ./sheet { Sheets }
+
+// Installs the program on a new machine, with these environment variables, and runs the scene.
+pub fn with_tool(settings: [Str] = [], scene: fn()) {
+  scenarios.run(main.main, autostart: false, settings: settings, scene)
+}
+
+// Works on that machine's disk, as another program would. The work has to succeed.
+pub fn on_disk<T>(work: fn() -> T fails io.Error) -> T {
+  main_host().run_function(() => work() catch e { panic("{e}") })
+}
 
 // Sets the date to 2027-01-07, and writes a register with these rows.
 pub fn set_up(contracts: Str, amendments: Str = "", holds: Str = "") {

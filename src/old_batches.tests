@@ -1,8 +1,7 @@
 // Opens a batch that was saved before placeholder dates counted as blank, and before batches listed
 // the holds that weren't found. Its files are exactly as that program wrote them.
 import server/scenarios { read_file, remove_file, run_command, write_file }
-import ./main
-import ./office { add_files, destroyed_in, has_file, output_of, set_up }
+import ./office { add_files, destroyed_in, has_file, output_of, set_up, with_tool }
 
 const item = `{"contract":"A","folder":"a","basis":"end date 1899-12-30, retention 7 years",`
   + `"entries":[{"path":"a","content":"folder","has_other_links":false},`
@@ -47,7 +46,7 @@ const record = """
 
 // A is in the batch, and the register now says that it `ends` on this date. C is held and missing.
 fn with_old_approval(ends: Str, scene: fn()) {
-  scenarios.run(main.main, autostart: false, () => {
+  with_tool(() => {
     set_up("A,a,sales,,,{ends}\nC,a-c,sales,,,2010-01-31", holds: "H1,C,,dispute")
     write_file("records/batch-1/proposal.json", proposal)
     write_file("records/batch-1/approval.json", approval)

@@ -1,9 +1,6 @@
 // Exports write an empty date as 1900-01-01 or the like, so a date before 1971 counts as blank.
 import server/scenarios
-import ./main
-import ./office { add_files, add_row, output_of, set_up }
-
-fn with_tool(scene: fn()) { scenarios.run(main.main, autostart: false, scene) }
+import ./office { add_files, add_row, output_of, set_up, with_tool }
 
 test "a placeholder doesn't release a hold" with scenarios {
   with_tool(() => {

@@ -1,11 +1,12 @@
 // What `propose` does to the batches that are already in the records.
 import io
 import server/scenarios { main_host, remove_file }
-import ./main
-import ./office { add_files, approve_batch, destroyed_in, output_of, refusal_of, set_up }
+import ./office {
+  add_files, approve_batch, destroyed_in, on_disk, output_of, refusal_of, set_up, with_tool,
+}
 
 fn with_contract(scene: fn()) {
-  scenarios.run(main.main, autostart: false, () => {
+  with_tool(() => {
     set_up("A,a,sales,,,2010-01-31")
     add_files(["a/1"])
     scene()
@@ -49,7 +50,7 @@ test "whichever files a batch has lost, a proposal changes none, and can be run"
     _ = output_of("run 2")
     for name in lost {
       if name == "removals" { remove_file("records/batch-2/removals/1.json") }
-      main_host().run_function(() => io.remove("records/batch-2/{name}") catch e { panic("{e}") })
+      on_disk(() => io.remove("records/batch-2/{name}"))
     }
 
     // An empty folder isn't a batch. A crash leaves one if it comes before the proposal is saved.

@@ -3,24 +3,19 @@ import file_details
 import io
 import tasks
 import server/scenarios { main_host, run_command, start_command, write_file }
-import ./main
-import ./office { add_files, add_row, approve_batch, has_file, set_up }
+import ./office { add_files, add_row, approve_batch, has_file, on_disk, set_up, with_tool }
 
 const user = 1000
 
 // Batch 1 has A, and was approved by a user who isn't root and who owns the register.
 fn with_approved_batch(scene: fn()) {
-  scenarios.run(main.main, autostart: false, () => {
+  with_tool(() => {
     main_host().edit_disk(disk => { disk.user = user })
     set_up("A,a,sales,,,2010-01-31")
     add_files(["a/1"])
     approve_batch()
     scene()
   })
-}
-
-fn on_disk(change: fn() fails io.Error) {
-  main_host().run_function(() => change() catch e { panic("{e}") })
 }
 
 // Moves a register file to another name, and leaves a link to that in its place.

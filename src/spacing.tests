@@ -1,12 +1,9 @@
 // White space and invisible characters in a counterparty's name.
 import server/scenarios
 import ./helpers { day, wide_sheets }
-import ./main
-import ./office { add_files, output_of, set_up_wide }
+import ./office { add_files, output_of, set_up_wide, with_tool }
 import ./register
 import ./schedule { Schedule }
-
-fn with_tool(scene: fn()) { scenarios.run(main.main, autostart: false, scene) }
 
 test "a hold covers a contract however the words of its counterparty are spaced" with scenarios {
   contracts = """

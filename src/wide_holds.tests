@@ -1,13 +1,13 @@
 // Holds that are on a counterparty or a category, and not on one contract.
 import sim
 import server/scenarios { run_command }
-import ./main
 import ./office {
   add_files, add_row, approve_batch, destroyed_in, has_file, output_of, refusal_of, set_up_wide,
+  with_tool,
 }
 
 fn with_register(contracts: Str, holds: Str, scene: fn()) {
-  scenarios.run(main.main, autostart: false, () => {
+  with_tool(() => {
     set_up_wide(contracts, holds)
     scene()
   })
