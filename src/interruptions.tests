@@ -1,7 +1,6 @@
 // What a run does when something happens in the middle of it.
 import file_details
 import io
-import sim
 import server/scenarios {
   kill, power_loss, read_file, remove_file, run_command, start_command, write_file,
 }
@@ -9,6 +8,7 @@ import ./office {
   add_files, add_row, approve_batch, destroyed_in, has_file, on_disk, output_of, refusal_of, set_up,
   with_tool,
 }
+import ./pauses { pause_anywhere, pause_at }
 
 const files: List<Text> = ["lease/1", "msa/1", "msa/order/1", "msa/order/2"]
 const folders: List<Text> = ["lease", "msa", "msa/order"]
@@ -48,15 +48,9 @@ fn expect_exact(record: Str) {
   expect folders.all(path => mode_of(path) is none | some(0o555))
 }
 
-const last_operation = 500
-
 // Runs the batch, and calls `meanwhile` just before one of the run's file operations, each in turn.
 fn run_with(meanwhile: concurrent fn()) -> scenarios.CommandResult {
-  operation = each(1..=last_operation)
-  (result, happened) =
-    sim.pause_at_file_operation(operation, 1m, () => run_command("run 1"), _ => meanwhile())
-  if operation == last_operation { expect happened is none }  // So no operation is left out.
-  result
+  pause_anywhere(() => run_command("run 1"), meanwhile).0
 }
 
 test "whatever fails, running again finishes the batch, and the record is exact" with scenarios {
@@ -112,10 +106,15 @@ test "canceling after a crash records what went, and removes no more" with scena
   })
 }
 
-// Kills a run once it has saved the plan for its first folder.
+// By this operation, a run has locked the archive, saved the plan for its first folder and made
+// that folder writable, but has removed nothing. By trial, that's so from about 155 to 175. If the
+// program drifts out of that range, `crash_in_a_folder` fails, and this needs a new number.
+const in_first_folder = 160
+
 fn crash_in_a_folder() {
-  _ = sim.pause_at_file_operation(160, 1m, () => run_command("run 1"), _ => kill())
+  _ = pause_at(in_first_folder, () => run_command("run 1"), kill)
   expect output_of("show 1").contains("perhaps partly destroyed (1)")
+  expect mode_of("lease") == 0o755 and gone() == []
 }
 
 test "a canceled batch's record is still exact after a power cut" with scenarios {
@@ -212,12 +211,7 @@ test "a signal stops the run with its record up to date" with scenarios {
   set_time_limit(300s)
   with_read_only_batch(() => {
     process = start_command("run 1")
-    (exit_code, _) = sim.pause_at_file_operation(
-      each(1..=last_operation),
-      1m,
-      () => process.wait_for_exit(5m),
-      _ => process.signal(:term),
-    )
+    (exit_code, _) = pause_anywhere(() => process.wait_for_exit(5m), () => process.signal(:term))
 
     shown = output_of("show 1")
     expect exit_code is 0 | 143 and not shown.contains("perhaps partly destroyed (1)")
@@ -250,12 +244,7 @@ test "a hold or another edit that arrives during the run stops it at the next fi
   set_time_limit(300s)
   late = each(LateEdit.all)
   with_read_only_batch(() => {
-    (result, held) = sim.pause_at_file_operation(
-      each(1..=last_operation),
-      1m,
-      () => run_command("run 1"),
-      _ => keep_order(late),
-    )
+    (result, held) = pause_anywhere(() => run_command("run 1"), () => keep_order(late))
 
     // Only a removal that had already passed its check can still happen.
     there = held else []
@@ -303,11 +292,10 @@ test "a cancel doesn't take the removals of another office's run for its own" wi
     _ = output_of("--records other propose")
     _ = output_of("--records other approve 1 --by Bo")
     crash_in_a_folder()
-    (_, message) = sim.pause_at_file_operation(
-      150,
-      1m,
+    (_, message) = pause_at(
+      in_first_folder,
       () => run_command("--records other run 1"),
-      _ => refusal_of("cancel 1"),
+      () => refusal_of("cancel 1"),
     )
 
     expect message == "dispose: it's busy: another command is at work in archive\n"
@@ -402,7 +390,7 @@ test "`holds` agrees with the records after a crash, and once the batch is close
 
 test "a run that ends while `holds` is at work doesn't make a folder look lost" with scenarios {
   set_time_limit(300s)
-  (has_crashed, operation) = (each(false, true), each(1..=150))
+  has_crashed = each(false, true)
   with_read_only_batch(() => {
     copy_register_with_hold()
     if has_crashed {
@@ -410,14 +398,8 @@ test "a run that ends while `holds` is at work doesn't make a folder look lost" 
       remove_file("archive/lease/1")  // As if the crash had come just after this went.
     }
 
-    (report, record) = sim.pause_at_file_operation(
-      operation,
-      1m,
-      () => output_of("--register copy holds"),
-      _ => output_of("run 1"),
-    )
+    (report, _) = pause_anywhere(() => output_of("--register copy holds"), () => output_of("run 1"))
 
-    if operation == 150 { expect record is none }  // So no operation is left out.
     for folder in folders { expect state_in(report, folder) != "not found" }
     if has_crashed { expect state_in(report, "lease").ends_with(" in batch 1") }
   })

@@ -1,9 +1,9 @@
 // A hold can't protect a folder that isn't where the register says, so people are warned of it.
-import sim
 import server/scenarios { kill, read_file, run_command, start_command }
 import ./office {
   add_files, add_row, approve_batch, destroyed_in, has_file, output_of, set_up, with_tool,
 }
+import ./pauses { pause_anywhere }
 
 const warning = """
 
@@ -94,46 +94,37 @@ test "a batch keeps the list as it was proposed, but a run makes its own" with s
   })
 }
 
-const last_operation = 400
-
 test "wherever a run is stopped, `show` and the record have the same list" with scenarios {
   set_time_limit(120s)
-  (operation, is_killed) = (each(1..=last_operation), each(false, true))
+  is_killed = each(false, true)
   with_misspelled_folder("2010-01-01", () => {
     add_row("contracts.csv", "B,b,sales,C,,2010-01-01")  // This one is held too, but is there.
     add_files(["b/1"])
     approve_batch()
     process = start_command("run 1")
-    (_, happened) = sim.pause_at_file_operation(
-      operation,
-      1m,
+    _ = pause_anywhere(
       () => process.wait_for_exit(5m),
-      _ => if is_killed { kill() } else { process.signal(:term) },
+      () => if is_killed { kill() } else { process.signal(:term) },
     )
 
-    if operation == last_operation { expect happened is none }  // So no operation is left out.
     expect output_of("show 1").ends_with(warning) and output_of("run 1").ends_with(warning)
   })
 }
 
 test "a hold that arrives while files are still going is in the record" with scenarios {
   set_time_limit(120s)
-  operation = each(1..=last_operation)
   with_tool(() => {
     set_up("A,a,sales,,,2010-01-01\nC,a-c,sales,,,2130-01-01")
     add_files(["a/c/1"])
     approve_batch()
-    (record, was_in_time) = sim.pause_at_file_operation(
-      operation,
-      1m,
+    (record, was_in_time) = pause_anywhere(
       () => output_of("run 1"),
-      _ => {
+      () => {
         add_row("holds.csv", "H1,C,,dispute")
         has_file("a/c/1")
       },
     )
 
-    if operation == last_operation { expect was_in_time is none }
     if was_in_time == true { expect record.ends_with(warning) }
   })
 }

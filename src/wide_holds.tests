@@ -1,10 +1,10 @@
 // Holds that are on a counterparty or a category, and not on one contract.
-import sim
 import server/scenarios { run_command }
 import ./office {
   add_files, add_row, approve_batch, destroyed_in, has_file, output_of, refusal_of, set_up_wide,
   with_tool,
 }
+import ./pauses { pause_anywhere }
 
 fn with_register(contracts: Str, holds: Str, scene: fn()) {
   with_tool(() => {
@@ -123,12 +123,10 @@ table LateRow              | file_name: Str  | row: Str {
   its_parents_counterparty | "contracts.csv" | "P,p,sales,,,2090-01-01,Acme"
 }
 
-const last_operation = 400
-
 test "a hold or a counterparty that's saved during the run stops it at the next file"
     with scenarios {
   set_time_limit(300s)
-  (late, operation) = (each(LateRow.all), each(1..=last_operation))
+  late = each(LateRow.all)
   contracts = """
     A,a,sales,,,2090-01-01,Acme
     P,p,sales,,,2090-01-01,Beta
@@ -139,17 +137,13 @@ test "a hold or a counterparty that's saved during the run stops it at the next 
   with_register(contracts, "H1,,,,acme,", () => {
     add_files(files.map(path => path[..]))
     approve_batch()
-    (result, held) = sim.pause_at_file_operation(
-      operation,
-      1m,
+    (result, held) = pause_anywhere(
       () => run_command("run 1"),
-      _ => {
+      () => {
         add_row(late.file_name, late.row)
         files.filter(path => has_file(path))
       },
     )
-
-    if operation == last_operation { expect held is none }  // So no operation is left out.
 
     // Only a removal that had already passed its check can still happen.
     there = held else []
