@@ -5,7 +5,7 @@ import server/scenarios { move_clock, read_file, remove_file, run_command, write
 import ./helpers { day }
 import ./office {
   add_files, add_row, approve_batch, destroyed_in, has_file, on_disk, output_of, refusal_of, set_up,
-  with_tool,
+  with_approved_batch, with_tool,
 }
 
 test "a review dates every folder, and explains those that look overdue" with scenarios {
@@ -121,20 +121,6 @@ test "an approval is given once, by name, to one exact proposal" with scenarios 
     proposal = read_file("records/batch-1/proposal.json") else panic("it was saved")
     write_file("records/batch-1/proposal.json", proposal.replace("a/1", "a/2"))
     expect refusal_of("show 1").contains("has changed since it was approved")
-  })
-}
-
-// A master agreement with an order inside its folder, and an unrelated lease. All three are due.
-fn with_approved_batch(scene: fn()) {
-  with_tool(() => {
-    set_up("""
-      MSA,msa,sales,,,2010-01-31
-      ORDER,msa/order,sales,MSA,,2011-01-31
-      LEASE,lease,sales,,,2012-01-31
-      """)
-    add_files(["msa/1", "msa/order/1", "lease/1"])
-    approve_batch()
-    scene()
   })
 }
 

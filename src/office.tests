@@ -65,6 +65,20 @@ pub fn approve_batch() {
   _ = output_of("approve 1 --by Ann")
 }
 
+// A master agreement with an order inside its folder, and an unrelated lease. All three are due.
+pub fn with_approved_batch(scene: fn()) {
+  with_tool(() => {
+    set_up("""
+      MSA,msa,sales,,,2010-01-31
+      ORDER,msa/order,sales,MSA,,2011-01-31
+      LEASE,lease,sales,,,2012-01-31
+      """)
+    add_files(["msa/1", "msa/order/1", "lease/1"])
+    approve_batch()
+    scene()
+  })
+}
+
 // Returns the paths that a disposal record calls destroyed.
 pub fn destroyed_in(record: Str) -> List<Text> {
   record.lines()

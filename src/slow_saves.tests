@@ -8,7 +8,7 @@ import ./office { add_files, add_row, approve_batch, has_file, on_disk, set_up, 
 const user = 1000
 
 // Batch 1 has A, and was approved by a user who isn't root and who owns the register.
-fn with_approved_batch(scene: fn()) {
+fn with_users_own_batch(scene: fn()) {
   with_tool(() => {
     main_host().edit_disk(disk => { disk.user = user })
     set_up("A,a,sales,,,2010-01-31")
@@ -57,7 +57,7 @@ test "a run waits for a hold or a renewal that's being saved behind a link" with
   (name, row) =
     each(("holds.csv", "H1,A,,dispute"), ("amendments.csv", "A,renewal,2010-01-04,2090-01-31"))
 
-  with_approved_batch(() => {
+  with_users_own_batch(() => {
     add_row(name, row)
     link(name, "2027.csv")
     expect run_during_save(name, 6s).exit_code == 1 and has_file("a/1")
@@ -65,7 +65,7 @@ test "a run waits for a hold or a renewal that's being saved behind a link" with
 }
 
 test "a run waits for a hold that's being saved in another user's file" with scenarios {
-  with_approved_batch(() => {
+  with_users_own_batch(() => {
     add_row("holds.csv", "H1,A,,dispute")
     give_away("holds.csv")
     expect run_during_save("holds.csv", 6s).exit_code == 1 and has_file("a/1")
@@ -73,15 +73,15 @@ test "a run waits for a hold that's being saved in another user's file" with sce
 }
 
 // A last row that keeps A. Two periods for one category refuse the register.
-table Sheet  | file_name: Str   | row: Str                          | exit_code: Int {
-  retention  | "retention.csv"  | "sales,permanent"                 | 2
-  contracts  | "contracts.csv"  | "A,a,sales,,,2090-01-31"          | 1
-  amendments | "amendments.csv" | "A,renewal,2010-01-04,2090-01-31" | 1
-  holds      | "holds.csv"      | "H1,A,,dispute"                   | 1
+table LastRow | file_name: Str   | row: Str                          | exit_code: Int {
+  retention   | "retention.csv"  | "sales,permanent"                 | 2
+  contracts   | "contracts.csv"  | "A,a,sales,,,2090-01-31"          | 1
+  amendments  | "amendments.csv" | "A,renewal,2010-01-04,2090-01-31" | 1
+  holds       | "holds.csv"      | "H1,A,,dispute"                   | 1
 }
 
 // How a register file is kept, and whether Linux can then tell that it's open for writing.
-table Kept                    | can_tell: Bool {
+table Storage                 | can_tell: Bool {
   plain                       | true
   behind_a_link               | true
   behind_a_full_path          | true
@@ -90,9 +90,9 @@ table Kept                    | can_tell: Bool {
   another_users_behind_a_link | false
 }
 
-fn arrange(name: Str, kept: Kept) {
-  if not kept.can_tell { give_away(name) }
-  match kept {
+fn arrange(name: Str, storage: Storage) {
+  if not storage.can_tell { give_away(name) }
+  match storage {
     :plain | :another_users => {}
     :behind_a_link | :another_users_behind_a_link => link(name, "2027.csv")
     :behind_a_full_path => link(name, "/here/register/2027.csv")
@@ -107,20 +107,20 @@ fn arrange(name: Str, kept: Kept) {
 }
 
 test "however a file is kept, a run goes by the whole of a save that pauses" with scenarios {
-  (sheet, kept) = (each(Sheet.all), each(Kept.all))
-  pause = each(4s, if kept.can_tell { 50s } else { 20s })
-  with_approved_batch(() => {
-    add_row(sheet.file_name, sheet.row)
-    arrange(sheet.file_name, kept)
-    expect run_during_save(sheet.file_name, pause).exit_code == sheet.exit_code and has_file("a/1")
+  (last, storage) = (each(LastRow.all), each(Storage.all))
+  pause = each(4s, if storage.can_tell { 50s } else { 20s })
+  with_users_own_batch(() => {
+    add_row(last.file_name, last.row)
+    arrange(last.file_name, storage)
+    expect run_during_save(last.file_name, pause).exit_code == last.exit_code and has_file("a/1")
   })
 }
 
 test "a run waits 2 s if Linux can tell that nobody is writing, and else 20 s" with scenarios {
-  (sheet, kept) = (each(Sheet.all), each(Kept.all))
-  with_approved_batch(() => {
-    arrange(sheet.file_name, kept)
-    (started, wait) = (Clock.now(), if kept.can_tell { 2s } else { 20s })
+  (last, storage) = (each(LastRow.all), each(Storage.all))
+  with_users_own_batch(() => {
+    arrange(last.file_name, storage)
+    (started, wait) = (Clock.now(), if storage.can_tell { 2s } else { 20s })
     expect run_command("run 1").exit_code == 0 and not has_file("a/1")
     expect wait <= Clock.now() - started < wait + 1s
   })
@@ -128,7 +128,7 @@ test "a run waits 2 s if Linux can tell that nobody is writing, and else 20 s" w
 
 test "the 20 s begin again at each change, and a run still gives up after a minute" with scenarios {
   (pauses, exit_code) = each((2, 1), (3, 2))
-  with_approved_batch(() => {
+  with_users_own_batch(() => {
     give_away("holds.csv")
     (_, result) = tasks.all(
       () => on_disk(() => {
@@ -148,7 +148,7 @@ test "the 20 s begin again at each change, and a run still gives up after a minu
 }
 
 test "a link to nothing isn't taken for an empty file, but its file may arrive" with scenarios {
-  with_approved_batch(() => {
+  with_users_own_batch(() => {
     link("holds.csv", "2028.csv")
     expect run_command("run 1").stderr
       .ends_with(`"register/holds.csv": no such file or folder` + "\n")
