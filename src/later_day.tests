@@ -2,8 +2,8 @@
 import io
 import server/scenarios { main_host, read_file, remove_file, run_command, write_file }
 import ./office {
-  add_files, add_row, destroyed_in, has_file, on_disk, output_of, refusal_of, set_date, set_up,
-  set_up_wide, with_tool,
+  add_files, add_row, destroyed_in, each_zone, has_file, on_disk, output_of, refusal_of, set_date,
+  set_local_time, set_up, set_up_wide, with_tool,
 }
 
 // SALE falls due on 2091-01-07, and LEASE a day later.
@@ -335,5 +335,33 @@ test "the other commands refuse `--on` as they do any unknown option" with scena
     refusal = refusal_of("{command} --on 2091-01-07")
     expect refusal.contains("unknown option --on")
     expect refusal == refusal_of("{command} --xyz 2091-01-07").replace("--xyz", "--on")
+  })
+}
+
+test "`--on` takes today's date until local midnight" with scenarios {
+  (zone, ahead) = each_zone()
+  with_tool(settings: ["TZ={zone}"], () => {
+    set_up("A,a,sales,,,2020-01-07")
+    add_files(["a/1"])
+    set_local_time(ahead, "2027-01-07", 24h - 1s)
+    expect output_of("review --on 2027-01-07") == output_of("review")
+
+    set_local_time(ahead, "2027-01-08", 1ms)  // The clock only moves by whole milliseconds.
+    expect refusal_of("review --on 2027-01-07").contains("today or a later day")
+  })
+}
+
+test "a batch can't be run until local midnight at the start of its day" with scenarios {
+  (zone, ahead) = each_zone()
+  with_tool(settings: ["TZ={zone}"], () => {
+    set_up("A,a,sales,,,2010-01-31")
+    add_files(["a/1"])
+    _ = output_of("propose --on 2027-01-09")
+    _ = output_of("approve 1 --by Ann")
+    set_local_time(ahead, "2027-01-08", 24h - 1s)
+    expect refusal_of("run 1").contains("2027-01-09") and has_file("a/1")
+
+    set_local_time(ahead, "2027-01-09", 1ms)
+    expect destroyed_in(output_of("run 1")) == ["a", "a/1"]
   })
 }

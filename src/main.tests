@@ -1,8 +1,7 @@
 // These tests run the real main on a simulated machine.
 import file_details
 import io
-import server/scenarios { move_clock, read_file, remove_file, run_command, write_file }
-import ./helpers { day }
+import server/scenarios { move_clock, read_file, run_command, write_file }
 import ./office {
   add_files, add_row, approve_batch, destroyed_in, has_file, on_disk, output_of, refusal_of, set_up,
   with_approved_batch, with_tool,
@@ -40,15 +39,6 @@ test "a review dates every folder, and explains those that look overdue" with sc
         "acme/stray": it isn't in the register
 
       """
-  })
-}
-
-test "a missing list of holds isn't taken for an empty one" with scenarios {
-  with_tool(() => {
-    set_up("A,a,sales,,,2010-01-31")
-    add_files(["a/1"])
-    remove_file("register/holds.csv")
-    expect refusal_of("review") == "dispose: \"register/holds.csv\": no such file or folder\n"
   })
 }
 
@@ -134,58 +124,6 @@ test "a run destroys the batch, and writes its record" with scenarios {
   })
 }
 
-test "a record isn't replaced by one that leaves out a lost removal" with scenarios {
-  with_approved_batch(() => {
-    record = output_of("run 1")
-    remove_file("records/batch-1/removals/3.json")
-    expect refusal_of(each("run 1", "show 1", "holds")).contains("doesn't match")
-    expect read_file("records/batch-1/record.txt") == record
-  })
-}
-
-type Damage = lost | emptied | cut_short
-
-test "damage to any file of a closed batch can't change its record or reopen it" with scenarios {
-  name = each("proposal", "approval", "closing", "removals/1")
-  (path, damage) = ("records/batch-1/{name}.json", each(Damage.all))
-  with_approved_batch(() => {
-    add_row("holds.csv", "H1,ORDER,,")
-    record = run_command("run 1").stdout
-    write_file("register/holds.csv", "hold,contract,released,reason\n")
-
-    saved = read_file(path) else panic("it was saved")
-    match damage {
-      :lost => remove_file(path)
-      :emptied => write_file(path, "")
-      :cut_short => write_file(path, saved.first_bytes(saved.size / 2))
-    }
-
-    _ = refusal_of(each("show 1", "run 1", "cancel 1", "approve 1 --by Bo", "holds"))
-    expect read_file("records/batch-1/record.txt") == record and has_file("msa/order/1")
-  })
-}
-
-test "a closed batch that's damaged doesn't stop the next" with scenarios {
-  with_approved_batch(() => {
-    _ = output_of("cancel 1")
-    remove_file("records/batch-1/closing.json")
-    _ = output_of("propose")
-    _ = output_of("approve 2 --by Ann")
-    expect destroyed_in(output_of("run 2")).size == 6
-  })
-}
-
-test "a record that's lost is written again, and one that's altered is noticed" with scenarios {
-  with_approved_batch(() => {
-    record = output_of("run 1")
-    write_file("records/batch-1/record.txt", record.replace("Ann", "Bo"))
-    expect refusal_of(each("run 1", "show 1", "holds")).contains("doesn't match")
-
-    remove_file("records/batch-1/record.txt")
-    expect output_of("run 1") == record and read_file("records/batch-1/record.txt") == record
-  })
-}
-
 test "nothing goes without approval, or by another register" with scenarios {
   with_approved_batch(() => {
     _ = output_of("propose")
@@ -263,57 +201,6 @@ test "whatever a folder's mode, a contract goes or stays whole and its batch end
   })
 }
 
-test "a mistyped hold stops the whole run" with scenarios {
-  with_approved_batch(() => {
-    add_row("holds.csv", "H1,LAESE,,")
-    expect refusal_of("run 1") == """
-      dispose: batch 1 stopped early, and `show 1` lists what has gone
-      dispose: the register has to be mended first:
-        holds.csv line 3: "LAESE" isn't in contracts.csv
-
-      """
-    expect has_file("lease/1")
-  })
-}
-
-test "a hold between two ditto marks isn't taken for part of a reason" with scenarios {
-  with_approved_batch(() => {
-    add_row("holds.csv", "H1,MSA,,Smith v. Us\nH1,ORDER,,\"\nH1,LEASE,,\"")
-    result = run_command("run 1")
-    expect has_file("lease/1")
-    expect result.exit_code == 2 and result.stderr.contains("holds.csv line 4: a quote")
-  })
-}
-
-test "a stray quote in a header can't hide a hold or a renewal" with scenarios {
-  (name, text) = each(
-    (
-      "holds.csv",
-      "hold,contract,released,reason,\"notes\nH1,LEASE,,dispute,\nH2,LEASE,,audit,\"\n",
-    ),
-    (
-      "amendments.csv",
-      "contract,kind,signed,ends,\"notes\nLEASE,renewal,2010-01-04,2090-01-31,\"\n",
-    ),
-  )
-
-  with_approved_batch(() => {
-    write_file("register/{name}", text)
-    expect refusal_of(each("run 1", "holds", "propose")).contains(name) and has_file("lease/1")
-  })
-}
-
-test "a heading may have two lines" with scenarios {
-  with_approved_batch(() => {
-    write_file(
-      "register/holds.csv",
-      "hold,contract,released,reason,\"Date\nreceived\"\nH1,LEASE,,dispute,2020-01-01\n",
-    )
-    expect output_of("holds")
-      == "Holds in force: 1\n\nHold \"H1\" covers (1):\n  \"LEASE\" in \"lease\": found\n"
-  })
-}
-
 test "a link that's made after approval can't lead a held contract into the batch" with scenarios {
   with_approved_batch(() => {
     add_row("contracts.csv", "HELD,{each("held", "held/order")},sales,,,2010-01-31")
@@ -388,19 +275,6 @@ test "a record says who approved, and when each step was taken" with scenarios {
   })
 }
 
-test "the tenth batch and the tenth folder come after the ninth" with scenarios {
-  with_tool(() => {
-    folders = List.filled_by(11, at => "c{at}")
-    set_up(folders.map(folder => "{folder},{folder},sales,,,2010-01-31").join("\n"))
-    for folder in folders { add_files(["{folder}/1"]) }
-    for number in 1..=11 { expect output_of("propose").starts_with("Batch {number} ") }
-
-    _ = output_of("approve 11 --by Ann")
-    expect destroyed_in(output_of("run 11"))
-      == folders.flat_map(folder => [folder, "{folder}/1"]).sorted()
-  })
-}
-
 test "a stray folder is named at any depth, or else the one that can't be listed" with scenarios {
   with_tool(() => {
     set_up("A,eu/de/acme/a,sales,,,2026-01-31\nB,us/b,sales,,,2026-01-31")
@@ -413,77 +287,5 @@ test "a stray folder is named at any depth, or else the one that can't be listed
         "us": it can't be listed: access is denied
 
       """)
-  })
-}
-
-// Each zone, and how far its clocks are ahead of UTC in January.
-fn each_zone() -> (Str, Duration) {
-  each(("UTC", 0h), ("EST5EDT,M3.2.0,M11.1.0", -5h), ("IST-5:30", 5h + 30m), ("LINT-14", 14h))
-}
-
-fn set_local_time(ahead: Duration, date: Str, time_of_day: Duration) {
-  move_clock(day(date).start_of_day() + time_of_day - ahead - Clock.now())
-}
-
-test "a folder stays until local midnight at the end of its period" with scenarios {
-  (zone, ahead) = each_zone()
-  with_tool(settings: ["TZ={zone}"], () => {
-    set_up("A,a,sales,,,2020-01-07")
-    add_files(["a/1"])
-    set_local_time(ahead, "2027-01-07", 24h - 1s)
-    expect output_of("review").starts_with("Review of 2027-01-07\n\nDue (0):")
-    expect output_of("propose").starts_with("There's nothing to propose.")
-
-    set_local_time(ahead, "2027-01-08", 0s)
-    approve_batch()
-    expect destroyed_in(output_of("run 1")) == ["a", "a/1"]
-  })
-}
-
-test "a run on the last evening of a hold keeps the folder, even past midnight" with scenarios {
-  (zone, ahead) = each_zone()
-  with_tool(settings: ["TZ={zone}"], () => {
-    set_up("A,a,sales,,,2010-01-31")
-    add_files(["a/1"])
-    approve_batch()
-    add_row("holds.csv", "H1,A,2027-01-08,")
-    set_local_time(ahead, "2027-01-08", 24h - 1s)
-    expect run_command("run 1").exit_code == 1 and has_file("a/1")
-  })
-}
-
-test "`--on` takes today's date until local midnight" with scenarios {
-  (zone, ahead) = each_zone()
-  with_tool(settings: ["TZ={zone}"], () => {
-    set_up("A,a,sales,,,2020-01-07")
-    add_files(["a/1"])
-    set_local_time(ahead, "2027-01-07", 24h - 1s)
-    expect output_of("review --on 2027-01-07") == output_of("review")
-
-    set_local_time(ahead, "2027-01-08", 1ms)  // The clock only moves by whole milliseconds.
-    expect refusal_of("review --on 2027-01-07").contains("today or a later day")
-  })
-}
-
-test "a batch can't be run until local midnight at the start of its day" with scenarios {
-  (zone, ahead) = each_zone()
-  with_tool(settings: ["TZ={zone}"], () => {
-    set_up("A,a,sales,,,2010-01-31")
-    add_files(["a/1"])
-    _ = output_of("propose --on 2027-01-09")
-    _ = output_of("approve 1 --by Ann")
-    set_local_time(ahead, "2027-01-08", 24h - 1s)
-    expect refusal_of("run 1").contains("2027-01-09") and has_file("a/1")
-
-    set_local_time(ahead, "2027-01-09", 1ms)
-    expect destroyed_in(output_of("run 1")) == ["a", "a/1"]
-  })
-}
-
-test "an unknown time zone isn't taken for UTC" with scenarios {
-  with_tool(settings: ["TZ=Nowhere/Town"], () => {
-    set_up("A,a,sales,,,2010-01-31")
-    add_files(["a/1"])
-    expect refusal_of("propose").contains("Nowhere/Town")
   })
 }

@@ -34,6 +34,15 @@ fn set_up_sheets(given: Sheets) {
 
 pub fn set_date(date: Str) { move_clock(day(date).start_of_day() + 9h - Clock.now()) }
 
+// Each zone, and how far its clocks are ahead of UTC in January.
+pub fn each_zone() -> (Str, Duration) {
+  each(("UTC", 0h), ("EST5EDT,M3.2.0,M11.1.0", -5h), ("IST-5:30", 5h + 30m), ("LINT-14", 14h))
+}
+
+pub fn set_local_time(ahead: Duration, date: Str, time_of_day: Duration) {
+  move_clock(day(date).start_of_day() + time_of_day - ahead - Clock.now())
+}
+
 // Each file's contents are its own path.
 pub fn add_files(paths: [Str]) {
   for path in paths { write_file("archive/{path}", path) }

@@ -1,8 +1,9 @@
-// What `propose` does to the batches that are already in the records.
+// How batches are numbered, and what the commands make of one that's damaged.
 import io
-import server/scenarios { main_host, remove_file }
+import server/scenarios { main_host, read_file, remove_file, run_command, write_file }
 import ./office {
-  add_files, approve_batch, destroyed_in, on_disk, output_of, refusal_of, set_up, with_tool,
+  add_files, add_row, approve_batch, destroyed_in, has_file, on_disk, output_of, refusal_of, set_up,
+  with_approved_batch, with_tool,
 }
 
 fn with_contract(scene: fn()) {
@@ -61,5 +62,70 @@ test "whichever files a batch has lost, a proposal changes none, and can be run"
     _ = output_of("approve {number} --by Ann")
     expect destroyed_in(output_of("run {number}")) == ["a", "a/2"]
     expect List.filled_by(number - 1, at => files_of(at + 1)).flat_map(files => files) == before
+  })
+}
+
+test "the tenth batch and the tenth folder come after the ninth" with scenarios {
+  with_tool(() => {
+    folders = List.filled_by(11, at => "c{at}")
+    set_up(folders.map(folder => "{folder},{folder},sales,,,2010-01-31").join("\n"))
+    for folder in folders { add_files(["{folder}/1"]) }
+    for number in 1..=11 { expect output_of("propose").starts_with("Batch {number} ") }
+
+    _ = output_of("approve 11 --by Ann")
+    expect destroyed_in(output_of("run 11"))
+      == folders.flat_map(folder => [folder, "{folder}/1"]).sorted()
+  })
+}
+
+test "a record isn't replaced by one that leaves out a lost removal" with scenarios {
+  with_approved_batch(() => {
+    record = output_of("run 1")
+    remove_file("records/batch-1/removals/3.json")
+    expect refusal_of(each("run 1", "show 1", "holds")).contains("doesn't match")
+    expect read_file("records/batch-1/record.txt") == record
+  })
+}
+
+type Damage = lost | emptied | cut_short
+
+test "damage to any file of a closed batch can't change its record or reopen it" with scenarios {
+  name = each("proposal", "approval", "closing", "removals/1")
+  (path, damage) = ("records/batch-1/{name}.json", each(Damage.all))
+  with_approved_batch(() => {
+    add_row("holds.csv", "H1,ORDER,,")
+    record = run_command("run 1").stdout
+    write_file("register/holds.csv", "hold,contract,released,reason\n")
+
+    saved = read_file(path) else panic("it was saved")
+    match damage {
+      :lost => remove_file(path)
+      :emptied => write_file(path, "")
+      :cut_short => write_file(path, saved.first_bytes(saved.size / 2))
+    }
+
+    _ = refusal_of(each("show 1", "run 1", "cancel 1", "approve 1 --by Bo", "holds"))
+    expect read_file("records/batch-1/record.txt") == record and has_file("msa/order/1")
+  })
+}
+
+test "a closed batch that's damaged doesn't stop the next" with scenarios {
+  with_approved_batch(() => {
+    _ = output_of("cancel 1")
+    remove_file("records/batch-1/closing.json")
+    _ = output_of("propose")
+    _ = output_of("approve 2 --by Ann")
+    expect destroyed_in(output_of("run 2")).size == 6
+  })
+}
+
+test "a record that's lost is written again, and one that's altered is noticed" with scenarios {
+  with_approved_batch(() => {
+    record = output_of("run 1")
+    write_file("records/batch-1/record.txt", record.replace("Ann", "Bo"))
+    expect refusal_of(each("run 1", "show 1", "holds")).contains("doesn't match")
+
+    remove_file("records/batch-1/record.txt")
+    expect output_of("run 1") == record and read_file("records/batch-1/record.txt") == record
   })
 }

@@ -1,4 +1,6 @@
+import server/scenarios { remove_file }
 import ./helpers { day, mistakes, sheets, wide_sheets }
+import ./office { add_files, add_row, has_file, refusal_of, set_up, with_approved_batch, with_tool }
 
 const one = "A,a,sales,,,2010-01-01\n"
 
@@ -127,4 +129,26 @@ test "a damaged sheet is read or refused, with no panic" (position: u16, byte: A
   var bytes = copy whole.contracts.bytes
   bytes[Int(position) % bytes.size] = byte
   _ = mistakes(Sheets { ..whole, contracts: bytes.utf8_lossy() })
+}
+
+test "a missing list of holds isn't taken for an empty one" with scenarios {
+  with_tool(() => {
+    set_up("A,a,sales,,,2010-01-31")
+    add_files(["a/1"])
+    remove_file("register/holds.csv")
+    expect refusal_of("review") == "dispose: \"register/holds.csv\": no such file or folder\n"
+  })
+}
+
+test "a mistyped hold stops the whole run" with scenarios {
+  with_approved_batch(() => {
+    add_row("holds.csv", "H1,LAESE,,")
+    expect refusal_of("run 1") == """
+      dispose: batch 1 stopped early, and `show 1` lists what has gone
+      dispose: the register has to be mended first:
+        holds.csv line 3: "LAESE" isn't in contracts.csv
+
+      """
+    expect has_file("lease/1")
+  })
 }

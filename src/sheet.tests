@@ -1,5 +1,7 @@
 // Stray quotes, and the cells and headings of several lines that look like them.
+import server/scenarios { run_command, write_file }
 import ./helpers { mistakes, sheets }
+import ./office { add_row, has_file, output_of, refusal_of, with_approved_batch }
 
 // A line of a sheet, in which each x is free text.
 table Typed  | header: Str                                         | line: Str {
@@ -79,4 +81,42 @@ test "a spreadsheet's cell may have several lines of prose" {
     "Smith v. Us, filed 2019-05-01\n\nKeep mail, letters, drafts, bills, notes, maps, and tapes"
   line = typed.line.replace("x", "\"{prose}\"")
   expect count_rows(typed, "{typed.header}\n" + "{line}\n".repeat(3)) == 3
+}
+
+test "a hold between two ditto marks isn't taken for part of a reason" with scenarios {
+  with_approved_batch(() => {
+    add_row("holds.csv", "H1,MSA,,Smith v. Us\nH1,ORDER,,\"\nH1,LEASE,,\"")
+    result = run_command("run 1")
+    expect has_file("lease/1")
+    expect result.exit_code == 2 and result.stderr.contains("holds.csv line 4: a quote")
+  })
+}
+
+test "a stray quote in a header can't hide a hold or a renewal" with scenarios {
+  (name, text) = each(
+    (
+      "holds.csv",
+      "hold,contract,released,reason,\"notes\nH1,LEASE,,dispute,\nH2,LEASE,,audit,\"\n",
+    ),
+    (
+      "amendments.csv",
+      "contract,kind,signed,ends,\"notes\nLEASE,renewal,2010-01-04,2090-01-31,\"\n",
+    ),
+  )
+
+  with_approved_batch(() => {
+    write_file("register/{name}", text)
+    expect refusal_of(each("run 1", "holds", "propose")).contains(name) and has_file("lease/1")
+  })
+}
+
+test "a heading may have two lines" with scenarios {
+  with_approved_batch(() => {
+    write_file(
+      "register/holds.csv",
+      "hold,contract,released,reason,\"Date\nreceived\"\nH1,LEASE,,dispute,2020-01-01\n",
+    )
+    expect output_of("holds")
+      == "Holds in force: 1\n\nHold \"H1\" covers (1):\n  \"LEASE\" in \"lease\": found\n"
+  })
 }
