@@ -178,7 +178,7 @@ test "a run keeps what's held on its own day, whatever day its batch is for" wit
   })
 }
 
-test "a change that's dated ahead counts from its day, but not for a run before" with scenarios {
+test "a change that's dated ahead counts from its day, in a review and in a batch" with scenarios {
   with_four_contracts(() => {
     add_row("amendments.csv", "OLD,amendment,2030-01-01,2030-06-30")
     doubt = `"OLD" in "old": the amendment signed on 2030-01-01 is dated in the future`
@@ -187,6 +187,26 @@ test "a change that's dated ahead counts from its day, but not for a run before"
     expect output_of("propose --on 2037-07-01").contains("To destroy (1):\n  \"OLD\" in ")
     _ = output_of("approve 1 --by Ann")
     expect refusal_of("run 1").contains("2037-07-01") and has_file("old/1")
+
+    set_date("2037-07-01")
+    expect destroyed_in(output_of("run 1")) == ["old", "old/1"]
+  })
+}
+
+test "a run doubts a change until its own day reaches it, whatever its batch's day" with scenarios {
+  with_four_contracts(() => {
+    _ = output_of("propose --on 2029-01-01")
+    _ = output_of("approve 1 --by Ann")
+    add_row("amendments.csv", "OLD,amendment,2030-01-01,2030-06-30")
+    (date, reason) = each(
+      ("2029-12-31", "the amendment signed on 2030-01-01 is dated in the future"),
+      ("2030-01-01", "it isn't due until 2037-07-01"),
+    )
+
+    set_date(date)
+    result = run_command("run 1")
+    expect result.exit_code == 1 and has_file("old/1")
+    expect result.stdout.contains(`"OLD" in "old": ` + reason)
   })
 }
 
