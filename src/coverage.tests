@@ -1,7 +1,7 @@
 // `dispose holds`, on a simulated machine.
 import file_details
 import io
-import server/scenarios
+import server/scenarios { write_file }
 import ./office { add_files, on_disk, output_of, refusal_of, set_up, set_up_wide, with_tool }
 
 test "each hold in force lists what it names or matches, and all that's under that" with scenarios {
@@ -91,5 +91,25 @@ test "a folder that's reached by a link refuses the report" with scenarios {
     add_files(["a/1"])
     on_disk(() => file_details.make_symlink("a", "archive/b"))
     expect refusal_of("holds").contains(`"B" reaches its folder by a symbolic link`)
+  })
+}
+
+test "it reads a spreadsheet's export from the folders that the options name" with scenarios {
+  with_tool(() => {
+    set_up("A,a/,sales,,,2010-01-31\nB,b,sales,A,,2010-01-31")
+    on_disk(() => io.rename("register", "lists"))
+    write_file(
+      "lists/holds.csv",
+      "\u{feff}Reason, Contract ,Lawyer,Released,Hold\r\n\"Smith, Jones\",A,Ann,,H1\r\n,,,,\r\n",
+    )
+    write_file("files/a/1", "")
+    expect output_of("--register lists --archive files holds") == """
+      Holds in force: 1
+
+      Hold "H1" covers (2):
+        "A" in "a": found
+        "B" in "b": not found
+
+      """
   })
 }

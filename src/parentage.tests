@@ -1,4 +1,6 @@
+import server/scenarios
 import ./helpers { mistakes, sheets }
+import ./office { add_files, refusal_of, set_up, with_tool }
 import ./register { parse }
 
 const one = "A,a,sales,,,2010-01-01\n"
@@ -21,4 +23,12 @@ test "a folder inside another is found at any depth, and in either case" {
   inner = each("Acme/b", "acme/annexes/2015/signed/b")
   expect mistakes(sheets("A,acme,sales,,,\nB,{inner},sales,,,"))
     == `"B" has its folder inside that of "A", but isn't under it`
+}
+
+test "a folder isn't proposed if it has an unrelated contract's inside it" with scenarios {
+  with_tool(() => {
+    set_up("A,a,sales,,,2010-01-31\nB,a/b,sales,,,2090-01-31")
+    add_files(["a/1", "a/b/1"])
+    expect refusal_of("propose").contains("isn't under it")
+  })
 }

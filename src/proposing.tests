@@ -39,3 +39,42 @@ test "a parent isn't proposed while a folder under it can't be" with scenarios {
       """
   })
 }
+
+test "nothing is proposed that has a contradictory date or no period" with scenarios {
+  contracts = """
+    A,a,sales,,,2010-01-31
+    A,a,sales,,,2011-01-31
+    B,b,sales,,2011-01-01,2010-01-31
+    C,c,sales,,,2012-01-31
+    D,d,sales,,,2010-01-31
+    E,e,sales,,,2010-01-31
+    F,f,sales,,,2010-01-31
+    G,g,Sales,,,2010-01-31
+    """
+
+  amendments = """
+    C,renewal,2009-01-01,2011-01-31
+    D,renewal,2009-01-01,2011-01-31
+    D,renewal,2009-01-01,2012-01-31
+    E,amendment,2009-01-01,2008-12-31
+    F,renewal,2999-01-01,2999-12-31
+    """
+
+  with_tool(() => {
+    set_up(contracts, amendments)
+    add_files(["a/1", "b/1", "c/1", "d/1", "e/1", "f/1", "g/1"])
+    expect output_of("propose") == """
+      There's nothing to propose.
+
+      Kept, though they look overdue (7):
+        "A" in "a": it's listed as ending on both 2010-01-31 and 2011-01-31
+        "B" in "b": its end date of 2010-01-31 is before its start
+        "C" in "c": the renewal signed on 2009-01-01 moves its end back to 2011-01-31
+        "D" in "d": changes signed on 2009-01-01 give different end dates
+        "E" in "e": the amendment signed on 2009-01-01 ends it before that, on 2008-12-31
+        "F" in "f": the renewal signed on 2999-01-01 is dated in the future
+        "G" in "g": its category isn't in retention.csv
+
+      """
+  })
+}

@@ -1,7 +1,7 @@
 // `dispose review`, on a simulated machine.
 import file_details
 import server/scenarios
-import ./office { add_files, on_disk, output_of, set_up, with_tool }
+import ./office { add_files, add_row, on_disk, output_of, set_up, with_tool }
 
 test "a review dates every folder, and explains those that look overdue" with scenarios {
   with_tool(() => {
@@ -50,5 +50,37 @@ test "a stray folder is named at any depth, or else the one that can't be listed
         "us": it can't be listed: access is denied
 
       """)
+  })
+}
+
+test "a parent takes the date of a contract that was cut short, and some never go" with scenarios {
+  contracts = """
+    MSA,acme/msa,sales,,,2010-12-31
+    ORDER,acme/msa/order,sales,MSA,,2099-12-31
+    NDA,nda,nda,,,2020-01-31
+    DEED,deed,deeds,,,1990-01-01
+    """
+
+  with_tool(() => {
+    set_up(contracts, "ORDER,amendment,2011-06-01,2012-06-30")
+    add_row("retention.csv", "nda,1 month\ndeeds,permanent")
+    add_files(["acme/msa/1", "acme/msa/order/1", "acme/stray/1", "nda/1", "deed/1"])
+    expect output_of("review --on 2091-01-07") == """
+      Review of 2091-01-07
+
+      Due (3):
+        "MSA" in "acme/msa": disposal date 2019-07-01 (end date 2010-12-31, retention 7 years)
+        "ORDER" in "acme/msa/order": disposal date 2019-07-01 (end date 2012-06-30 by the amendment signed on 2011-06-01, retention 7 years)
+        "NDA" in "nda": disposal date 2020-03-01 (end date 2020-01-31, retention 1 month)
+
+      Staying (1):
+        "DEED" in "deed": kept permanently
+
+      Not in the archive (0):
+
+      Kept, though they look overdue (1):
+        "acme/stray": it isn't in the register
+
+      """
   })
 }
