@@ -226,10 +226,33 @@ hashed. The program can write only in the archive and the records.
 - With `--on`, a missing folder isn't warned of if its hold is released before that day. If that hold is
   then extended, the first warning is in the record, as it is for any hold that comes after the proposal.
 - A hold on a counterparty misses a contract that spells the name another way, even by a missing
-  space or by an invisible character other than the three above. There's no warning so long as one
-  contract has the hold's spelling.
+  space or by an invisible character other than the three above. Nor does `YILMAZ` match `Yılmaz`.
+  There's no warning so long as one contract has the hold's spelling.
 - A hold on a category misses a contract whose category is mistyped. That contract has no period, and is
   kept. But the hold can then miss the contracts under it too, and those may be destroyed.
+- Only a held contract is warned of when its folder isn't found. Any other whose files are really in
+  a folder that's due loses them, and neither the proposal nor the record names it.
+- A file that's opened for writing after the run has hashed it is still removed, and what's written
+  to it afterward is lost.
+- If you put files back from a backup after a crash, and before `run` or `cancel`, the record doesn't
+  say that they were destroyed. If you make the empty folder that a refusal asks for, while the real
+  archive is only renamed, all of that folder's files are recorded as destroyed.
+- `review`, `propose` and `holds` don't wait for a save, so they can miss a hold while it's being written.
+- An open batch that's damaged, even by a newline added to its approved proposal.json, can't be
+  canceled, and stops every later run until the file is restored.
+- After a crash, a batch can't be canceled while its archive has another path, even with a link at the
+  old one, or while the interrupted folder is a link or can't be looked into.
+- A read-only folder is left writable if it's setgid and its owner isn't in its group, or if it's moved
+  during its removal.
+- With a umask of 022, a second person can't approve or cancel a batch.
+- A batch's number is used again if the latest batch's folder has been filed elsewhere, so two disposal
+  records can have one number.
+- `propose` takes folders that this user can't remove, and only the run finds that out. If the archive
+  itself is the cause, the reason calls it `""`.
+- A register file that's a link out of the register's folder is refused with advice to edit
+  package.stet. Move the file into that folder instead.
+- An agreement with many counterparties is slow. With 1,000 of them, 20,000 orders under it that give
+  none, and 200 holds on other counterparties, `review` took 30 to 50 s.
 - `holds` only knows of the batches in the records folder that it's given. If that folder, or a batch's
   whole folder, is missing, what was destroyed there is just `not found`.
 - A contract's folder that's a symbolic link isn't seen if it's behind one that this user can't look
@@ -237,7 +260,7 @@ hashed. The program can write only in the archive and the records.
 - After a crash, files that were moved out of the interrupted folder are recorded as found gone. So
   are all of them if another disk that looks like the archive is mounted in its place.
 - A file that can't be unlinked, such as an immutable one, leaves its folder destroyed in part.
-- Anyone who may write a batch's folder may approve it, even the person who proposed it.
+- Anyone who may write a batch's folder may approve it, even the person who proposed it, under any name.
 - A file that's lost from the records is only sure to be noticed while the batch's record.txt is there.
 - The machine's clock and time zone are trusted.
 
